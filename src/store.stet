@@ -1,0 +1,116 @@
+// Asks the block store about one image, and checks its answers. Each function here sends exactly
+// one request, and leaves pacing and retries to its caller.
+import web
+import ./layout { ByteRange }
+
+// How long the store may stay silent, before or during an answer.
+const timeout = 30s
+
+// The wait after a refusal that doesn't say how long to wait.
+const default_pause = 1s
+
+pub type Store { api: web.Client }
+
+// `version` is the header by which a change to the image can be noticed, if the store sends one.
+pub data Image { size: Size, version: Header? }
+pub data Header { name: Text, value: Text }
+
+pub type Remedy = retry | retry_after(Duration) | give_up
+pub data Failure { message: Text, remedy: Remedy }
+
+pub fn at(url: Url) -> Store {
+  headers: List<(Text, Text)> = [("accept-encoding", "identity")]
+  Store { api: web.Client { site: web.site(url), timeout, headers } }
+}
+
+pub fn Store.describe_image(self) -> Image fails Failure {
+  // Without `:once`, the client may send a request again unseen, and so go over the rate limit.
+  sent = @api.send("/", web.Request { method: "HEAD", effect: :once })
+  :response(response) = sent else fail failure_of(sent)
+  if response.status != 200 { fail failure_of(sent) }
+
+  // `content_length` would cap a huge size, and not report it.
+  length = response.header("content-length")?.parse_digits(10)
+    else fail lasting("the store didn't give the image's size")
+  size = Size.of(length) else fail lasting("the image is too large")
+  Image { size, version: header_of(response, "etag") else header_of(response, "last-modified") }
+}
+
+// Returns the bytes in `range`. It calls `on_answer` if a good answer begins, before its body
+// comes.
+pub fn Store.fetch(self, image: Image, range: ByteRange, on_answer: fn()) -> List<u8>
+    fails Failure {
+  claim if succeeds { result.size == range.size() }
+
+  request = web.Request {
+    headers: [("range", "bytes={range.start}-{range.end - 1}")],
+    effect: :once,
+    // This leaves room for a page that explains an error. The size of a range is checked below.
+    max_body: max(range.size(), 1 << 20),
+    truncate_body: true,
+  }
+
+  var call = @api.open("/", request) catch sent { fail failure_of(sent) }
+  check_headers(call.response, image, range)
+  on_answer()
+
+  var body = List<u8>(), piece = List<u8>()
+  body.reserve(range.size())
+  while call.next(edit piece) catch sent { fail failure_of(sent) } { body.extend(piece) }
+  if body.size != range.size() {
+    fail Failure { message: "the store sent {body.size} of {range.size()} bytes", remedy: :retry }
+  }
+
+  body
+}
+
+fn check_headers(response: web.Response, image: Image, range: ByteRange) fails Failure {
+  if image.version is some(version) and header_of(response, version.name) != version {
+    fail lasting("the image has changed since the restore began")
+  }
+
+  // A store may answer a range that covers the whole image as if there were no range.
+  if response.status == 200 and range.size() == image.size { return }
+  if response.status != 206 { fail lasting("the store doesn't serve byte ranges") }
+
+  wanted = "bytes {range.start}-{range.end - 1}/"
+  given =
+    response.header("content-range") else fail lasting("the store didn't say which range it sent")
+  total = given.strip_prefix(wanted) else fail lasting("the store sent the wrong range")
+  if total != "*" and total != "{image.size}" {
+    fail lasting("the image has changed since the restore began")
+  }
+}
+
+fn header_of(response: web.Response, name: Str) -> Header? {
+  Header { name, value: try response.header(name) }
+}
+
+fn lasting(message: Str) -> Failure { Failure { message, remedy: :give_up } }
+
+fn failure_of(sent: web.SendResult) -> Failure {
+  match sent {
+    :response(response) => Failure {
+      message: "the store answered with status {response.status}",
+      remedy: remedy_for(response.status, response.retry_after(Clock.now())),
+    }
+    :too_large(status, _) | :truncated(status, _) => Failure {
+      message: sent.describe(),
+      remedy: if 200 <= status < 300 { :retry } else { remedy_for(status, none) },
+    }
+    :not_sent(cause) if cause.is_lasting() => lasting(sent.describe())
+    :invalid(_) => lasting(sent.describe())
+    :not_sent(_) | :lost(_) | :timed_out | :canceled(_) => Failure {
+      message: sent.describe(),
+      remedy: :retry,
+    }
+  }
+}
+
+fn remedy_for(status: u16, asked_wait: Duration?) -> Remedy {
+  match status {
+    429 | 503 => :retry_after(asked_wait else default_pause)
+    408 | 500 | 502 | 504 => :retry
+    else => :give_up
+  }
+}

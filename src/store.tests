@@ -1,0 +1,111 @@
+import client
+import fake_net
+import test_peers { Step, with_peers }
+
+with fake_net, Http = client.new_pool(quiet: true)
+
+const image = Image { size: 10, version: Header { name: "etag", value: `"v1"` } }
+const good_headers = "etag: \"v1\"\r\ncontent-range: bytes 4-7/10\r\n"
+
+fn reply(status: Int, headers: Str, body: Str) -> Step {
+  test_peers.send(5, "HTTP/1.1 {status} X\r\n{headers}content-length: {body.size}\r\n\r\n{body}")
+}
+
+// Runs `program` against a store that follows one script for each request that it gets. Returns the
+// result, and the requests.
+fn against(
+  scripts: [List<Step>],
+  program: concurrent fn(Store) -> Text fails Failure,
+) -> (Text?, List<Text>) {
+  store = at("http://store:80/disk.img")
+  var requests = List<Text>()
+  outcome = with_peers(
+    5m,
+    [test_peers.Server { port: 80 }],
+    [],
+    (_, received) => {
+      requests.push(test_peers.read_http_message(edit received) else return [])
+      scripts[requests.size - 1]
+    },
+    () => program(store) catch failure { "{failure.remedy}: {failure.message}" },
+  )
+  (outcome.result, requests)
+}
+
+fn fetch_middle(store: Store) -> Text {
+  store.fetch(image, ByteRange { start: 4, end: 8 }, () => {}).utf8_lossy()
+}
+
+fn fetched(script: List<Step>) -> Text {
+  against([script], store => fetch_middle(store)).0 else "no result"
+}
+
+fn described(status: Int, headers: Str) -> Text? {
+  script = [test_peers.send(5, "HTTP/1.1 {status} X\r\n{headers}\r\n")]
+  against([script], store => {
+    found = store.describe_image()
+    "{found.size} {found.version?.value else "unversioned"}"
+  }).0
+}
+
+test "an image is described by its headers" {
+  expect described(200, "content-length: 10\r\n") == "10 unversioned"
+  expect described(200, "content-length: 99999999999\r\nlast-modified: Mon\r\n")
+    == "99999999999 Mon"
+  expect described(200, "content-length: 0\r\nlast-modified: Mon\r\netag: \"a\"\r\n") == `0 "a"`
+  expect described(200, "") == "give_up: the store didn't give the image's size"
+  expect described(200, "content-length: 99999999999999999\r\n")
+    == "give_up: the image is too large"
+  expect described(404, "") == "give_up: the store answered with status 404"
+}
+
+test "a range is asked for by its first and last bytes" {
+  (result, requests) = against([[reply(206, good_headers, "4567")]], store => fetch_middle(store))
+  expect result == "4567"
+  expect requests[0].starts_with("GET /disk.img ") and requests[0].contains("range: bytes=4-7\r\n")
+}
+
+test "bytes from another place or another image are refused" {
+  changed = "give_up: the image has changed since the restore began"
+  expect fetched([reply(206, good_headers.replace("v1", "v2"), "4567")]) == changed
+  expect fetched([reply(206, good_headers.replace("/10", "/11"), "4567")]) == changed
+  expect fetched([reply(206, good_headers.replace("4-7", "0-3"), "0123")])
+    == "give_up: the store sent the wrong range"
+}
+
+test "a store may ignore a range only if it covers the whole image" {
+  whole = [reply(200, "etag: \"v1\"\r\n", "0123456789")]
+  expect fetched(whole) == "give_up: the store doesn't serve byte ranges"
+  expect fetched([
+    test_peers.send(5, "HTTP/1.1 200 OK\r\netag: \"v1\"\r\ncontent-length: 9999999999\r\n\r\n"),
+  ]) == "give_up: the store doesn't serve byte ranges"
+  expect against(
+    [whole],
+    store => store.fetch(image, ByteRange { start: 0, end: 10 }, () => {}).utf8_lossy(),
+  ).0 == "0123456789"
+}
+
+test "a body of the wrong size, a hang-up and a silence can be retried" {
+  cut = test_peers.send(5, "HTTP/1.1 206 X\r\n{good_headers}content-length: 4\r\n\r\n45")
+  expect fetched([reply(206, good_headers, each("456", "45678"))]).starts_with("retry: ")
+  expect fetched([cut, Step { action: :close }]).starts_with("retry: ")
+  expect fetched([cut]).starts_with("retry: ")
+  expect fetched([]).starts_with("retry: ")
+}
+
+test "a status says whether and when to try again" {
+  expect fetched([reply(429, "retry-after: 7\r\n", "slow down")]).starts_with("retry_after(7s): ")
+  expect fetched([reply(503, "", "")]).starts_with("retry_after(1s): ")
+  expect fetched([reply(500, "", "")]).starts_with("retry: ")
+  expect fetched([reply(403, "", "")]).starts_with("give_up: ")
+}
+
+test "a request isn't sent again unseen when its kept connection closes" {
+  good = [reply(206, good_headers, "4567")]
+  (result, requests) = against(
+    [good, [Step { action: :close }], good],
+    store => fetch_middle(store) + fetch_middle(store),
+  )
+  expect result is some(text) and text.starts_with("retry: ")
+  expect requests.size == 2
+}
