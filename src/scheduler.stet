@@ -1,0 +1,150 @@
+// Decides which request goes to the store next, and keeps the clusters that come back. It uses no
+// ports: it's told what has happened and when, and the restore module does the waiting and sending.
+import lru { Lru }
+import ./layout { ByteRange, Layout, Span }
+import ./merging
+import ./pacer { Pacer }
+import ./readahead { Readahead }
+import ./store { Failure }
+
+pub type Count = Size where it >= 1
+
+pub data Limits { cache_size: Size, connections: Count }
+
+pub type Kind = demand | speculative
+pub data Request { kind: Kind, span: Span, range: ByteRange }
+pub type Next = send(Request) | wait(Duration)
+
+pub type Bytes = Frozen<List<u8>>
+pub type Fetched = ok(Bytes) | failed(Failure)
+
+// A request that's under way.
+type Flight { request: Request, is_answered: Bool = false }
+
+// The restore asks for one cluster at a time. Its bytes wait here and not just in the cache, where
+// other arrivals could evict them before the restore has run.
+type Need = nothing | missing(Size) | settled(Fetched)
+
+pub data Totals { demand: Size = 0, speculative: Size = 0 }
+
+pub type Scheduler {
+  layout: Layout,
+  limits: Limits,
+  pacer: Pacer,
+  readahead: Readahead,
+  cache: Lru<Int, Bytes>,
+  flights: List<Flight> = [],
+  need: Need = :nothing,
+  sent: Totals = Totals {},
+}
+
+pub fn Scheduler.new(layout: Layout, limits: Limits, take pacer: Pacer) -> Scheduler {
+  capacity = limits.cache_size / layout.shape.cluster_size
+
+  // Between a guess's arrival and its use, about two windows' worth of clusters become more recent
+  // than it. So with a quarter of the cache, guesses aren't evicted before they're read.
+  readahead = Readahead.new(layout, budget: capacity / 4)
+  Scheduler { layout, limits, pacer, readahead, cache: Lru.new(capacity, limits.cache_size) }
+}
+
+pub fn Scheduler.totals(self) -> Totals { @sent }
+
+// Says which cluster the restore needs now. `collect` returns it once it's here.
+pub fn Scheduler.ask(edit self, cluster: Size) {
+  require cluster < @layout.cluster_count()
+
+  @readahead.note_read(cluster)
+  @need = if @cache.get(cluster) is some(bytes) { :settled(:ok(bytes)) } else { :missing(cluster) }
+}
+
+pub fn Scheduler.collect(edit self) -> Fetched? {
+  :settled(fetched) = copy @need else return none
+  @need = :nothing
+  fetched
+}
+
+fn is_in_flight(flights: [Flight], cluster: Int) -> Bool {
+  flights.any(flight => flight.request.span.has(cluster))
+}
+
+fn is_held(cache: Lru<Int, Bytes>, flights: [Flight], cluster: Int) -> Bool {
+  is_in_flight(flights, cluster) or cache.peek_index(cluster) is not none
+}
+
+// Returns a request to send straight away, or how long to wait if nothing else happens first.
+// Windows are only merged now, so that each request takes in all that has queued up.
+pub fn Scheduler.next(edit self, now: MonotonicTime) -> Next {
+  (kind, first) = @choose() else return :wait(forever)
+
+  // A guess leaves a connection and a turn free, for a miss that may come at any moment.
+  spare = if kind is :speculative { 1 } else { 0 }
+  if @flights.size + spare >= @limits.connections { return :wait(forever) }
+  if @pacer.try_start(now, spare) is :wait(delay) { return :wait(delay) }
+
+  span = merging.merge_from(
+    @layout,
+    first,
+    cluster => @readahead.expects(cluster),
+    cluster => is_held(@cache, @flights, cluster),
+  )
+  request = Request { kind, span, range: @layout.bytes_of(span) }
+  @readahead.note_sent(span)
+  @flights.push(Flight { request })
+  match kind {
+    :demand => @sent.demand += 1
+    :speculative => @sent.speculative += 1
+  }
+
+  :send(request)
+}
+
+// Returns the kind of request that's at the front of the line, and the cluster that it starts at.
+fn Scheduler.choose(edit self) -> (Kind, Size)? {
+  if @need is :missing(cluster) and not is_in_flight(@flights, cluster) {
+    return (:demand, cluster)
+  }
+
+  // Until a miss is answered it may still be connecting, and a guess could reach the store first.
+  if @flights.any(flight => flight.request.kind is :demand and not flight.is_answered) {
+    return none
+  }
+
+  (:speculative, try @readahead.next_guess(cluster => is_held(@cache, @flights, cluster)))
+}
+
+fn Scheduler.index_of(self, request: Request) -> Size {
+  @flights.find_where(flight => flight.request == request) else panic("the request is under way")
+}
+
+// Notes that the store has begun to answer a request.
+pub fn Scheduler.note_answer(edit self, request: Request, now: MonotonicTime) {
+  index = @index_of(request)
+  if not @flights[index].is_answered {
+    @flights[index].is_answered = true
+    @pacer.note_answer(now)
+  }
+}
+
+fn Scheduler.end_flight(edit self, request: Request, now: MonotonicTime) {
+  @note_answer(request, now)
+  _ = @flights.remove(@index_of(request))
+}
+
+pub fn Scheduler.note_success(edit self, request: Request, body: Bytes, now: MonotonicTime) {
+  require body.value.size == request.range.size()
+
+  @end_flight(request, now)
+  for cluster in request.span.first..request.span.end {
+    range = @layout.bytes_of(Span { first: cluster, end: cluster + 1 })
+    bytes =
+      Frozen.of(copy body.value[range.start - request.range.start..range.end - request.range.start])
+    if @need is :missing(needed) and needed == cluster { @need = :settled(:ok(bytes)) }
+    _ = @cache.put(cluster, bytes, weight: range.size())
+  }
+}
+
+// A guess that fails is dropped. If the restore is waiting for one of its clusters, that's a miss.
+pub fn Scheduler.note_failure(edit self, request: Request, failure: Failure, now: MonotonicTime) {
+  @end_flight(request, now)
+  if request.kind is :demand { @need = :settled(:failed(failure)) }
+}

@@ -1,0 +1,165 @@
+import ./layout { Shape }
+
+// A cluster has 2 bytes, and a request holds 4 clusters. The image's last cluster is short.
+const small_layout = Layout { shape: Shape { cluster_size: 2, max_request: 9 }, image_size: 199 }
+
+const server_error = Failure { message: "500", remedy: :retry }
+
+// A scheduler and its clock. Each byte of the image is its own offset.
+type Bench { scheduler: Scheduler, now: MonotonicTime }
+
+fn bench(rate: pacer.Rate = 100, cache_size: Size = 128, connections: Count = 4) -> Bench {
+  limits = Limits { cache_size, connections }
+  Bench { scheduler: Scheduler.new(small_layout, limits, Pacer.new(rate)), now: Clock.monotonic() }
+}
+
+fn bytes_between(start: Int, end: Int) -> List<u8> {
+  List.filled_by(end - start, i => u8(start + i))
+}
+
+fn Bench.try_send(edit self) -> Request? {
+  if @scheduler.next(@now) is :send(request) { request } else { none }
+}
+
+fn Bench.send(edit self) -> Request { @try_send() else panic("nothing was sent") }
+
+fn Bench.serve(edit self, request: Request) {
+  body = Frozen.of(bytes_between(request.range.start, request.range.end))
+  @scheduler.note_success(request, body, @now)
+}
+
+fn Bench.received(edit self) -> List<u8>? {
+  if @scheduler.collect() is some(:ok(bytes)) { bytes.value } else { none }
+}
+
+// Reads each cluster, and sends only the misses, so that guesses queue up.
+fn Bench.read(edit self, clusters: [Size]) {
+  for cluster in clusters {
+    @scheduler.ask(cluster)
+    if @received() is none {
+      @serve(@send())
+      expect @received() is not none
+    }
+  }
+}
+
+fn summary(request: Request) -> Text { "{request.kind} {request.span.first}..{request.span.end}" }
+
+test "a miss is fetched once, and then comes from the cache" {
+  var run = bench()
+  run.scheduler.ask(99)
+  expect run.received() is none
+  request = run.send()
+  expect request.range == ByteRange { start: 198, end: 199 }
+  expect run.try_send() is none
+
+  run.serve(request)
+  expect run.received() == [198]
+  run.scheduler.ask(99)
+  expect run.received() == [198] and run.try_send() is none
+}
+
+test "the cluster that was used longest ago is evicted" {
+  var run = bench(cache_size: 4)
+  run.read([50, 30, 50, 10, 50])
+  expect run.scheduler.totals().demand == 3
+  run.read([30])
+  expect run.scheduler.totals().demand == 4
+}
+
+test "a miss overtakes guesses that were waiting for their turn" {
+  var run = bench(rate: 3)
+  run.read([0, 1, 2, 3])
+  expect run.try_send() is none
+
+  run.scheduler.ask(70)
+  run.now += 2s
+  miss = run.send()
+  expect summary(miss) == "demand 70..71"
+  expect run.try_send() is none
+
+  run.scheduler.note_answer(miss, run.now)
+  expect summary(run.send()) == "speculative 5..9"
+}
+
+test "a miss on a queued guess is sent as a miss, and takes the window along" {
+  var run = bench()
+  run.read([0, 1, 2, 3, 4])
+  run.scheduler.ask(5)
+  expect summary(run.send()) == "demand 5..9"
+}
+
+test "guesses leave a connection and a turn for a miss" {
+  var run = if each(true, false) { bench(connections: 2) } else { bench(rate: 4) }
+  run.read([0, 1, 2, 3, 4])
+  expect summary(run.send()) == "speculative 5..9"
+  expect run.try_send() is none
+  run.scheduler.ask(70)
+  expect summary(run.send()) == "demand 70..71"
+}
+
+test "a cluster that's on its way is waited for, and becomes a miss if that guess fails" {
+  var run = bench(connections: 2)
+  run.read([0, 1, 2, 3, 4])
+  guess = run.send()
+  run.scheduler.ask(5)
+  expect run.try_send() is none
+
+  run.scheduler.note_failure(guess, server_error, run.now)
+  expect run.scheduler.collect() is none
+  expect summary(run.send()) == "demand 5..9"
+}
+
+type Step = Int where -3 <= it <= 6
+type Cluster = Int where 0 <= it < 100
+type Few = Int where 1 <= it <= 4
+type CacheSize = Int where 2 <= it <= 80
+type Event = step(Step) | jump(Cluster) | send | answer(u8) | serve(u8) | lose(u8) | pass(Few)
+
+test "in any order of events, reads are right and requests keep the rules" (
+  events: List<Event>,
+  rate: Few,
+  connections: Few,
+  cache_size: CacheSize,
+) {
+  var run = bench(rate, cache_size, connections)
+  var position = 0, is_waiting = false, flying = List<Request>()
+  for event in events {
+    match event {
+      :step(by) => if not is_waiting { position = (position + by).floor_mod(100) }
+      :jump(to) => if not is_waiting { position = to }
+      :send => while run.try_send() is some(request) {
+        expect flying.all(
+          other => other.range.end <= request.range.start or request.range.end <= other.range.start
+        )
+        expect run.scheduler.cache.entries.all(entry => not request.span.has(entry.key))
+        is_missing = is_waiting and not flying.any(other => other.span.has(position))
+        expect (request.kind is :demand) == is_missing
+        flying.push(request)
+        expect flying.size <= connections
+      }
+      :answer(pick) => if flying.size > 0 {
+        run.scheduler.note_answer(flying[Int(pick) % flying.size], run.now)
+      }
+      :serve(pick) => if flying.size > 0 { run.serve(flying.remove(Int(pick) % flying.size)) }
+      :lose(pick) => if flying.size > 0 {
+        run.scheduler.note_failure(flying.remove(Int(pick) % flying.size), server_error, run.now)
+      }
+      :pass(time) => run.now += 400ms * time
+    }
+
+    if event is :step(_) | :jump(_) and not is_waiting {
+      run.scheduler.ask(position)
+      is_waiting = true
+    }
+
+    if run.scheduler.collect() is some(fetched) {
+      is_waiting = false
+      if fetched is :ok(bytes) {
+        expect bytes.value == bytes_between(position * 2, min(position * 2 + 2, 199))
+      }
+    }
+
+    expect run.scheduler.cache.entries.sum(entry => entry.value.value.size) <= cache_size
+  }
+}
