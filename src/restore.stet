@@ -1,0 +1,108 @@
+// Runs a restore. One task reads the ranges that are asked for, a cluster at a time, while a task
+// for each connection sends whatever the scheduler gives it.
+import tasks
+import ./layout { ByteRange, Layout, Shape, Span }
+import ./pacer { Pacer }
+import ./scheduler { Bytes, Limits, Request, Scheduler, Totals }
+import ./store { Failure, Image, Store }
+
+shared port Schedule = Scheduler {
+  ask,
+  collect,
+  next,
+  note_answer,
+  note_success,
+  note_failure,
+  totals,
+}
+
+// Woken after each call that tells the scheduler something.
+const changed = tasks.Notify.new()
+
+// An image that the store has described. The pacer has counted that request.
+pub type Source { store: Store, pub readonly image: Image, pacer: Pacer }
+
+pub fn open(take store: Store, rate: pacer.Rate) -> Source {
+  var pacer = Pacer.new(rate)
+  while pacer.try_start(Clock.monotonic()) is :wait(delay) {
+    if tasks.sleep(delay) is not :woke { fail interrupted() }
+  }
+
+  image = store.describe_image()
+  pacer.note_answer(Clock.monotonic())
+  Source { store, image, pacer }
+}
+
+// Reads each range that `next_range` gives, and passes its bytes to `write` with their offset. It
+// only asks for a range when it has written the one before.
+pub fn Source.restore<E>(
+  take self,
+  shape: Shape,
+  limits: Limits,
+  next_range: fn() -> ByteRange? fails E | Failure,
+  write: fn(Size, [u8]) fails E | Failure,
+) -> Totals fails E | Failure {
+  layout = Layout { shape, image_size: @image.size }
+  with Schedule = Scheduler.new(layout, limits, @pacer) {
+    // Guesses that are still under way at the end are canceled.
+    tasks.cancel_when(
+      () => while next_range() is some(range) { copy_range(layout, range, write) },
+      () => tasks.each_index(limits.connections, _ => send_requests(@store, @image)),
+    )
+    Schedule.totals()
+  }
+}
+
+fn copy_range<E>(layout: Layout, range: ByteRange, write: fn(Size, [u8]) fails E | Failure)
+    fails E | Failure {
+  require range.end <= layout.image_size
+
+  var at = range.start
+  while at < range.end {
+    cluster = at / layout.shape.cluster_size
+    whole = layout.bytes_of(Span { first: cluster, end: cluster + 1 })
+    end = min(whole.end, range.end)
+    bytes = read_cluster(cluster)
+    write(at, bytes.value[at - whole.start..end - whole.start])
+    at = end
+  }
+}
+
+fn read_cluster(cluster: Size) -> Bytes {
+  // A long run of cache hits never waits, and would otherwise keep guesses from being sent.
+  if not tasks.yield_now() { fail interrupted() }
+
+  Schedule.ask(cluster)
+  changed.wake_all()
+  match changed.wait_for_item(() => Schedule.collect()) {
+    :ok(:ok(bytes)) => bytes
+    :ok(:failed(failure)) => fail failure
+    :not_yet | :done => fail interrupted()
+  }
+}
+
+fn send_requests(store: Store, image: Image) {
+  while not tasks.is_canceled() {
+    match Schedule.next(Clock.monotonic()) {
+      :send(request) => send(store, image, request)
+      :wait(delay) => _ = changed.wait(delay)
+    }
+  }
+}
+
+fn send(store: Store, image: Image, request: Request) {
+  body = store.fetch(image, request.range, () => {
+    Schedule.note_answer(request, Clock.monotonic())
+    changed.wake_all()
+  }) catch failure {
+    Schedule.note_failure(request, failure, Clock.monotonic())
+    return changed.wake_all()
+  }
+
+  Schedule.note_success(request, Frozen.of(body), Clock.monotonic())
+  changed.wake_all()
+}
+
+fn interrupted() -> Failure {
+  Failure { message: "the restore was interrupted", remedy: :give_up }
+}

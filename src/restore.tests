@@ -1,0 +1,171 @@
+// These tests restore from a scripted store on a simulated network. The store checks the rules
+// about ranges and about its rate at every request.
+import client
+import fake_net
+import test_peers { Step, with_peers }
+
+with fake_net, Http = client.new_pool(quiet: true)
+
+// A request holds 16 clusters. The image has 401, and the last is short.
+const shape = Shape { cluster_size: 10, max_request: 165 }
+const image_size = 4003
+const whole_image = ByteRange { start: 0, end: image_size }
+
+fn image_bytes(start: Int, end: Int) -> List<u8> {
+  List.filled_by(end - start, i => u8((start + i) % 251))
+}
+
+fn clusters(numbers: [Int]) -> List<ByteRange> {
+  numbers.map(number => ByteRange { start: number * 10, end: min(number * 10 + 10, image_size) })
+}
+
+data Setup {
+  rate: pacer.Rate = 5,
+  limits: Limits = Limits { cache_size: 5000, connections: 4 },
+  delays_ms: List<Int> = [20],  // how long each answer takes, in rotation
+}
+
+// A range request, as the store saw it.
+data Seen { at_ms: Int, range: ByteRange }
+
+data Run { failure: Text?, seen: List<Seen> }
+
+fn range_in(request: Str) -> ByteRange? {
+  (first, last) = (try request.cut_text("range: bytes=").1).cut('\r').0.cut('-')
+  ByteRange { start: try first.to_int(), end: (try last?.to_int()) + 1 }
+}
+
+fn answer(range: ByteRange, after_ms: Int) -> List<Step> {
+  head = "HTTP/1.1 206 Partial Content\r\ncontent-length: {range.size()}\r\n"
+    + "content-range: bytes {range.start}-{range.end - 1}/{image_size}\r\n\r\n"
+  [Step { after_ms, action: :send(concat([head, image_bytes(range.start, range.end)])) }]
+}
+
+// Restores `order`, and checks that just those bytes are written, in that order.
+fn read_in_order(setup: Setup, order: [ByteRange]) -> Text? {
+  var asked = 0, written = List<(Int, u8)>()
+  source = open(store.at("http://store:80/disk.img"), setup.rate) catch e { return "{e}" }
+  _ = source.restore(
+    shape,
+    setup.limits,
+    () => {
+      asked += 1
+      order.get(asked - 1)
+    },
+    (at, bytes) => for i, byte in bytes { written.push((at + i, byte)) },
+  ) catch Failure(failure) {
+    return failure.message
+  }
+
+  expect written == order.flat_map(
+    range => List.filled_by(range.size(), i => (range.start + i, u8((range.start + i) % 251)))
+  )
+  none
+}
+
+// `trouble` may give the steps that take the place of a good answer, given the earlier requests.
+fn restore_with(
+  setup: Setup,
+  order: [ByteRange],
+  trouble: fn(ByteRange, [Seen]) -> List<Step>?,
+) -> Run {
+  var seen = List<Seen>(), arrivals = List<Int>()
+  outcome = with_peers(
+    1h,
+    [test_peers.Server { port: 80 }],
+    [],
+    (event, received) => {
+      request = test_peers.read_http_message(edit received) else return []
+      arrivals.push(event.at_ms)
+      expect arrivals.count(at_ms => event.at_ms - at_ms <= 1000) <= setup.rate
+
+      range = range_in(request)
+        else return [test_peers.send(20, "HTTP/1.1 200 OK\r\ncontent-length: {image_size}\r\n\r\n")]
+      expect range.start % 10 == 0 and (range.end % 10 == 0 or range.end == image_size)
+      expect range.end <= image_size and range.size() <= 165
+
+      steps =
+        trouble(range, seen) else answer(range, setup.delays_ms[seen.size % setup.delays_ms.size])
+      seen.push(Seen { at_ms: event.at_ms, range })
+      steps
+    },
+    () => read_in_order(setup, order),
+  )
+
+  Run { failure: outcome.result else panic("the restore never ended"), seen }
+}
+
+fn restore_well(setup: Setup, order: [ByteRange]) -> List<Seen> {
+  run = restore_with(setup, order, (_, _) => none)
+  expect run.failure is none
+  run.seen
+}
+
+fn has_overlap(seen: [Seen]) -> Bool {
+  ranges = seen.map(request => request.range).sorted_by(range => range.start)
+  any i in 1..ranges.size { ranges[i - 1].end > ranges[i].start }
+}
+
+test "a whole image takes few requests, and no byte is fetched twice" {
+  seen = restore_well(Setup { rate: each(1, 2, 5, 1000) }, [whole_image])
+  expect not has_overlap(seen)
+  expect seen.size <= 30  // At least 26 are needed.
+}
+
+test "interleaved and strided reads are merged too" {
+  interleaved = List.filled_by(400, i => i / 2 + i % 2 * 200)
+  strided = List.filled_by(130, i => i * 3)
+  seen = restore_well(Setup {}, clusters(if each(true, false) { interleaved } else { strided }))
+  expect not has_overlap(seen)
+  expect seen.size <= 36
+}
+
+test "scattered reads fetch only what they need" {
+  order = clusters([300, 7, 150, 400, 90, 220])
+  expect restore_well(Setup {}, order).map(request => request.range) == order
+}
+
+test "a miss reaches the store before the guesses that were waiting" {
+  // The run from 0 to 21 leaves a window of over 60 clusters to fetch, at three requests a second.
+  order = clusters(List.filled_by(22, i => i) + [390, 350, 310, 270])
+  seen = restore_well(Setup { rate: 3 }, order)
+  jump = seen.find_where(request => request.range.start == 3900) else panic("it wasn't fetched")
+  expect seen[..jump].all(request => request.range.end < 700)
+  expect seen[jump..].map(request => request.range.start) == [3900, 3500, 3100, 2700]
+}
+
+test "a cache of one cluster is enough" {
+  setup = Setup { rate: 1000, limits: Limits { cache_size: 10, connections: 4 } }
+  expect restore_well(setup, [ByteRange { start: 5, end: 95 }]).size == 10
+}
+
+type Start = Int where 0 <= it < image_size
+type Length = Int where 1 <= it <= 400
+type Reads = List<(Start, Length)> where it.size <= 8
+type Few = Int where 1 <= it <= 5
+type CacheSize = Int where 10 <= it <= 2000
+type Delay = Int where 0 <= it <= 1500
+
+test "any order is restored within the store's rules" (
+  reads: Reads,
+  rate: Few,
+  connections: Few,
+  cache_size: CacheSize,
+  delays: [Delay; 3],
+) {
+  setup = Setup {
+    rate,
+    limits: Limits { cache_size, connections },
+    delays_ms: delays.map(delay => Int(delay)),
+  }
+
+  _ = restore_well(setup, reads.map(((start, length)) => ByteRange {
+    start,
+    end: min(start + length, image_size),
+  }))
+}
+
+test "a refused miss ends the restore" {
+  run = restore_with(Setup {}, [whole_image], (_, _) => test_peers.response_steps(20, 403, ""))
+  expect run.failure == "the store answered with status 403" and run.seen.size == 1
+}
