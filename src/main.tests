@@ -100,6 +100,18 @@ test "a second restore to the same target is refused" {
   })
 }
 
+test "a store that's busy at first is waited for" {
+  with_tool(() => {
+    address = command()
+    scenarios.set_peer("store", :status(503))
+    process = start_command(address)
+    wait(3s)
+    scenarios.set_peer("store", :ok)
+    expect process.wait_for_exit(1m) == 0 and read_file("out") == alphabet
+    expect process.stderr().starts_with("restore: waiting 1s: the store answered with status 503\n")
+  })
+}
+
 test "whatever fails, success means that the target is the image" {
   with_tool(() => {
     if simulate(() => run_command(command())).exit_code != 0 {

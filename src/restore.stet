@@ -1,8 +1,10 @@
 // Runs a restore. One task reads the ranges that are asked for, a cluster at a time, while a task
 // for each connection sends whatever the scheduler gives it.
+import system
 import tasks
 import ./layout { ByteRange, Layout, Shape, Span }
 import ./pacer { Pacer }
+import ./retries
 import ./scheduler { Bytes, Limits, Request, Scheduler, Totals }
 import ./store { Failure, Image, Store }
 
@@ -23,14 +25,24 @@ const changed = tasks.Notify.new()
 pub type Source { store: Store, pub readonly image: Image, pacer: Pacer }
 
 pub fn open(take store: Store, rate: pacer.Rate) -> Source {
-  var pacer = Pacer.new(rate)
-  while pacer.try_start(Clock.monotonic()) is :wait(delay) {
-    if tasks.sleep(delay) is not :woke { fail interrupted() }
-  }
+  var pacer = Pacer.new(rate), attempts = 0
+  loop {
+    while pacer.try_start(Clock.monotonic()) is :wait(delay) {
+      if tasks.sleep(delay) is not :woke { fail interrupted() }
+    }
 
-  image = store.describe_image()
-  pacer.note_answer(Clock.monotonic())
-  Source { store, image, pacer }
+    attempts += 1
+    image = store.describe_image() catch failure {
+      pacer.note_answer(Clock.monotonic())
+      pause = retries.delay_after(failure, attempts) else fail failure
+      pacer.pause(Clock.monotonic() + pause)
+      log_pause(failure, pause)
+      continue
+    }
+
+    pacer.note_answer(Clock.monotonic())
+    return Source { store, image, pacer }
+  }
 }
 
 // Reads each range that `next_range` gives, and passes its bytes to `write` with their offset. It
@@ -95,12 +107,19 @@ fn send(store: Store, image: Image, request: Request) {
     Schedule.note_answer(request, Clock.monotonic())
     changed.wake_all()
   }) catch failure {
-    Schedule.note_failure(request, failure, Clock.monotonic())
+    if Schedule.note_failure(request, failure, Clock.monotonic()) is some(pause) {
+      log_pause(failure, pause)
+    }
+
     return changed.wake_all()
   }
 
   Schedule.note_success(request, Frozen.of(body), Clock.monotonic())
   changed.wake_all()
+}
+
+fn log_pause(failure: Failure, pause: Duration) {
+  Log.line("restore: waiting {pause}: {system.unquoted_line(failure.message)}")
 }
 
 fn interrupted() -> Failure {

@@ -35,10 +35,13 @@ fn range_in(request: Str) -> ByteRange? {
   ByteRange { start: try first.to_int(), end: (try last?.to_int()) + 1 }
 }
 
-fn answer(range: ByteRange, after_ms: Int) -> List<Step> {
-  head = "HTTP/1.1 206 Partial Content\r\ncontent-length: {range.size()}\r\n"
+fn head_for(range: ByteRange) -> Text {
+  "HTTP/1.1 206 Partial Content\r\ncontent-length: {range.size()}\r\n"
     + "content-range: bytes {range.start}-{range.end - 1}/{image_size}\r\n\r\n"
-  [Step { after_ms, action: :send(concat([head, image_bytes(range.start, range.end)])) }]
+}
+
+fn answer(range: ByteRange, after_ms: Int) -> List<Step> {
+  [Step { after_ms, action: :send(concat([head_for(range), image_bytes(range.start, range.end)])) }]
 }
 
 // Restores `order`, and checks that just those bytes are written, in that order.
@@ -168,4 +171,55 @@ test "any order is restored within the store's rules" (
 test "a refused miss ends the restore" {
   run = restore_with(Setup {}, [whole_image], (_, _) => test_peers.response_steps(20, 403, ""))
   expect run.failure == "the store answered with status 403" and run.seen.size == 1
+}
+
+test "nothing is sent for as long as a throttling store asks" {
+  throttle =
+    test_peers.send(0, "HTTP/1.1 429 Too Many\r\nretry-after: 5\r\ncontent-length: 0\r\n\r\n")
+  at = each(0, 1, 7, 12)
+  run = restore_with(Setup {}, [whole_image], (_, seen) => if seen.size == at {
+    [throttle]
+  } else {
+    none
+  })
+
+  expect run.failure is none
+
+  // Requests that were sent before the refusal came back may still arrive.
+  expect not run.seen.any(request => 15 < request.at_ms - run.seen[at].at_ms < 5000)
+}
+
+test "a miss that keeps failing is tried ten times" {
+  run = restore_with(Setup {}, [whole_image], (_, _) => test_peers.response_steps(20, 500, ""))
+  expect run.failure == "the store answered with status 500" and run.seen.size == 10
+}
+
+test "an unreadable cluster that was only guessed doesn't fail the restore" {
+  run = restore_with(Setup { rate: each(1, 5) }, [ByteRange { start: 0, end: 300 }], (range, _) => {
+    if range.start <= 300 < range.end { test_peers.response_steps(20, 500, "") } else { none }
+  })
+
+  expect run.failure is none and run.seen.any(request => request.range.end > 300)
+}
+
+type Mishap = fine | error | throttle | hang_up | silence | short_body
+type Mishaps = List<Mishap> where it.size <= 9
+
+test "a restore outlasts any nine mishaps, within the store's rules" (
+  mishaps: Mishaps,
+  from: Few,
+  rate: Few,
+) {
+  run = restore_with(Setup { rate }, [ByteRange { start: 0, end: 1500 }], (range, seen) => {
+    match try mishaps.get(seen.size - (from - 1)) {
+      :fine => none
+      :error => test_peers.response_steps(20, 500, "")
+      :throttle => test_peers.response_steps(20, 429, "")
+      :hang_up => [Step { action: :reset }]
+      :silence => []
+      :short_body => [test_peers.send(20, head_for(range)), Step { action: :close }]
+    }
+  })
+
+  expect run.failure is none
 }

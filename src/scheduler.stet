@@ -5,6 +5,7 @@ import ./layout { ByteRange, Layout, Span }
 import ./merging
 import ./pacer { Pacer }
 import ./readahead { Readahead }
+import ./retries
 import ./store { Failure }
 
 pub type Count = Size where it >= 1
@@ -25,6 +26,10 @@ type Flight { request: Request, is_answered: Bool = false }
 // other arrivals could evict them before the restore has run.
 type Need = nothing | missing(Size) | settled(Fetched)
 
+// How the fetching of the needed cluster has gone. After an error it's asked for alone, in case the
+// fault is in a cluster that was merged with it.
+type Attempts { failed: Size = 0, goes_alone: Bool = false }
+
 pub data Totals { demand: Size = 0, speculative: Size = 0 }
 
 pub type Scheduler {
@@ -35,6 +40,7 @@ pub type Scheduler {
   cache: Lru<Int, Bytes>,
   flights: List<Flight> = [],
   need: Need = :nothing,
+  attempts: Attempts = Attempts {},
   sent: Totals = Totals {},
 }
 
@@ -54,6 +60,7 @@ pub fn Scheduler.ask(edit self, cluster: Size) {
   require cluster < @layout.cluster_count()
 
   @readahead.note_read(cluster)
+  @attempts = Attempts {}
   @need = if @cache.get(cluster) is some(bytes) { :settled(:ok(bytes)) } else { :missing(cluster) }
 }
 
@@ -81,10 +88,11 @@ pub fn Scheduler.next(edit self, now: MonotonicTime) -> Next {
   if @flights.size + spare >= @limits.connections { return :wait(forever) }
   if @pacer.try_start(now, spare) is :wait(delay) { return :wait(delay) }
 
+  goes_alone = kind is :demand and @attempts.goes_alone
   span = merging.merge_from(
     @layout,
     first,
-    cluster => @readahead.expects(cluster),
+    cluster => not goes_alone and @readahead.expects(cluster),
     cluster => is_held(@cache, @flights, cluster),
   )
   request = Request { kind, span, range: @layout.bytes_of(span) }
@@ -143,8 +151,29 @@ pub fn Scheduler.note_success(edit self, request: Request, body: Bytes, now: Mon
   }
 }
 
-// A guess that fails is dropped. If the restore is waiting for one of its clusters, that's a miss.
-pub fn Scheduler.note_failure(edit self, request: Request, failure: Failure, now: MonotonicTime) {
+// Returns how long all requests will now be paused, if they will be. A guess that fails is dropped,
+// so if the restore is waiting for one of its clusters, that becomes a miss.
+pub fn Scheduler.note_failure(
+  edit self,
+  request: Request,
+  failure: Failure,
+  now: MonotonicTime,
+) -> Duration? {
   @end_flight(request, now)
-  if request.kind is :demand { @need = :settled(:failed(failure)) }
+  pause = try match request.kind {
+    :demand => @retry_miss(failure)
+    :speculative => if failure.remedy is :retry_after(asked) { asked } else { none }
+  }
+
+  @pacer.pause(now + pause)
+  pause
+}
+
+// Returns how long the miss has to wait for its next attempt, or none if it has failed for good.
+fn Scheduler.retry_miss(edit self, failure: Failure) -> Duration? {
+  @attempts.failed += 1
+  if failure.remedy is :retry { @attempts.goes_alone = true }
+  delay = retries.delay_after(failure, @attempts.failed)
+  if delay is none { @need = :settled(:failed(failure)) }
+  delay
 }

@@ -105,9 +105,32 @@ test "a cluster that's on its way is waited for, and becomes a miss if that gues
   run.scheduler.ask(5)
   expect run.try_send() is none
 
-  run.scheduler.note_failure(guess, server_error, run.now)
+  _ = run.scheduler.note_failure(guess, server_error, run.now)
   expect run.scheduler.collect() is none
   expect summary(run.send()) == "demand 5..9"
+}
+
+test "no guess goes while a miss waits to be retried" {
+  var run = bench()
+  run.read([0, 1, 2, 3, 4])
+  run.scheduler.ask(5)
+  expect run.scheduler.note_failure(run.send(), server_error, run.now) == 250ms
+  expect run.scheduler.next(run.now) == :wait(250ms)
+
+  run.now += 250ms
+  expect summary(run.send()) == "demand 5..6"
+}
+
+test "a throttled guess pauses misses too" {
+  var run = bench()
+  run.read([0, 1, 2, 3, 4])
+  _ = run.scheduler.note_failure(
+    run.send(),
+    Failure { message: "429", remedy: :retry_after(3s) },
+    run.now,
+  )
+  run.scheduler.ask(70)
+  expect run.scheduler.next(run.now) == :wait(3s)
 }
 
 type Step = Int where -3 <= it <= 6
@@ -143,7 +166,11 @@ test "in any order of events, reads are right and requests keep the rules" (
       }
       :serve(pick) => if flying.size > 0 { run.serve(flying.remove(Int(pick) % flying.size)) }
       :lose(pick) => if flying.size > 0 {
-        run.scheduler.note_failure(flying.remove(Int(pick) % flying.size), server_error, run.now)
+        _ = run.scheduler.note_failure(
+          flying.remove(Int(pick) % flying.size),
+          server_error,
+          run.now,
+        )
       }
       :pass(time) => run.now += 400ms * time
     }
