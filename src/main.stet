@@ -6,6 +6,7 @@ import client
 import io
 import settings
 import system
+import ./blocks { BadList, BlockList }
 import ./layout { ByteCount, ByteRange, Shape }
 import ./pacer
 import ./restore
@@ -22,7 +23,10 @@ data Options {
   max_request: SizeOption = SizeOption { bytes: 4 << 20 },  // the most to ask for in one request
   cache: SizeOption = SizeOption { bytes: 128 << 20 },  // the most to keep in the cache
   connections: Connections = 4,  // the most requests to have under way
-  overwrite: Bool,  // discard what the target already holds
+  // restore just these blocks, in this order, with N or FIRST-LAST on each line
+  blocks: cli.FileOrDash?,
+  block_size: SizeOption = SizeOption { bytes: 4 << 10 },  // the size of a block in that list
+  overwrite: Bool,                                         // discard what the target already holds
 }
   where cluster_size.bytes <= max_request.bytes, "--max-request is less than one cluster",
     cluster_size.bytes <= cache.bytes, "--cache is less than one cluster"
@@ -32,7 +36,8 @@ Options is cli.Cli {
   target as "TARGET",
   cluster_size as "--cluster-size SIZE",
   max_request as "--max-request SIZE",
-  cache as "--cache SIZE"
+  cache as "--cache SIZE",
+  block_size as "--block-size SIZE"
 }
 
 // Each one has a task, whether or not it's used.
@@ -58,22 +63,40 @@ SizeOption is FromText {
   }
 }
 
-fn run(options: Options, image_store: Store, target_path: Path) -> Totals {
-  // The target isn't touched until the store has shown that it has the image.
+// The order in which the restore asks for the image's bytes.
+unique type Order = whole_image | listed(BlockList) | done
+
+fn Order.next_range(edit self, image_size: Size) -> ByteRange? {
+  match edit self {
+    :listed(list) => list.next_range(image_size)
+    :whole_image if image_size > 0 => {
+      self = :done
+      ByteRange { start: 0, end: image_size }
+    }
+    :whole_image | :done => none
+  }
+}
+
+fn open_order(options: Options) -> Order {
+  list = options.blocks else return :whole_image
+  if list.path() is some(path) and io.is_same_file(path, options.target.path()) {
+    fail BadList { message: "the block list is the target" }
+  }
+
+  :listed(blocks.open(list.path(), options.block_size.bytes))
+}
+
+fn run(options: Options, image_store: Store) -> Totals {
+  // The target isn't touched until the list is open, and the store has shown that it has the image.
+  var order = open_order(options)
   source = restore.open(image_store, options.rate)
   image_size = source.image.size
-  output = target.open(target_path, options.overwrite)
-
-  var whole_image: ByteRange? = if image_size > 0 {
-    ByteRange { start: 0, end: image_size }
-  } else {
-    none
-  }
+  output = target.open(options.target.path(), options.overwrite)
 
   totals = source.restore(
     Shape { cluster_size: options.cluster_size.bytes, max_request: options.max_request.bytes },
     Limits { cache_size: options.cache.bytes, connections: options.connections },
-    () => whole_image.take(),
+    () => order.next_range(image_size),
     (at, bytes) => output.write(at, bytes),
   )
   output.finish(image_size)
@@ -91,9 +114,10 @@ fn main() -> u8 {
   image_store = store.at(url) catch e { return cli.report(cli.invalid("restore", "{e}")) }
 
   with Http = client.new_pool(quiet: true) {
-    totals = run(options, image_store, options.target.path()) catch e {
+    totals = run(options, image_store) catch e {
       return match e {
         store.Failure(failure) => report_unfinished(1, failure.message)
+        BadList(list) => report_unfinished(2, list.message)
         io.Error { reason: :exists, .. } =>
           report_unfinished(3, "the target isn't empty, and --overwrite wasn't given")
         io.Error(reason) => report_unfinished(3, "{reason}")

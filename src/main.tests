@@ -64,6 +64,44 @@ test "a target that holds something is only replaced on request" {
   })
 }
 
+test "listed blocks go to their own offsets, and the rest of the target is zeros" {
+  with_tool(() => {
+    write_file("list", "8\n\n0-1\r\n4\n0")
+    expect run_command(command("--blocks list --block-size 3")).exit_code == 0
+    expect read_file("out")?.replace("\0", ".") == "abcdef......mno.........yz"
+    expect Peers.ranges[..2] == ["24-25", "0-3"]
+  })
+}
+
+test "blocks from a pipe are restored as they're asked for" {
+  with_tool(() => {
+    process = start_command(command("--blocks - --block-size 4"))
+    process.type_text("0\n")
+    wait(5s)
+    expect read_file("out") == "abcd"
+    process.type_text("1-6\n")
+    process.close_input()
+    expect process.wait_for_exit(1m) == 0 and read_file("out") == alphabet
+  })
+}
+
+test "a mistake in the list is reported with its line" {
+  with_tool(() => {
+    expect run_command(command("--blocks - --block-size 4"), input: "0\n\n7\n") == CommandResult {
+      exit_code: 2,
+      stderr: "restore: not finished: line 3 of the block list: the block is past the image's end\n",
+    }
+  })
+}
+
+test "a list that's missing, or is the target, leaves the target alone" {
+  with_tool(() => {
+    write_file("out", "0\n")
+    expect run_command(command("--overwrite --blocks {each("missing", "out")}")).exit_code == 2
+    expect read_file("out") == "0\n"
+  })
+}
+
 test "an empty image needs no ranges" with Peers = FakeStore { image: "" } {
   with_tool(() => {
     expect run_command(command()).exit_code == 0

@@ -8,6 +8,7 @@ import subprocess
 import threading
 import time
 
+BLOCK = 4 << 10
 CLUSTER = 64 << 10
 MAX_REQUEST = 4 << 20
 IMAGE_SIZE = (256 << 20) + 12345  # twice the default cache, with a short last cluster
@@ -63,6 +64,24 @@ def check_whole_image(url):
     assert len(ranges) <= IMAGE_SIZE // MAX_REQUEST + 10, len(ranges)
 
 
+def check_block_list(url):
+    """Interleaves three runs of blocks, and throws in a few that are scattered."""
+    generator = random.Random(2)
+    order = [start + step for step in range(2000) for start in (0, 20000, 40000)]
+    for _ in range(10):
+        order.insert(generator.randrange(len(order)), generator.randrange(50000, 65536))
+    with open("list", "w") as blocks:
+        blocks.writelines(f"{block}\n" for block in order)
+
+    restore(url, "some", "--blocks", "list")
+    assert len(ranges) <= 60, len(ranges)
+    listed = set(order)
+    with open("image", "rb") as image, open("some", "rb") as target:
+        for block, expected in enumerate(iter(lambda: image.read(BLOCK), b"")):
+            assert target.read(BLOCK) == (expected if block in listed else bytes(len(expected)))
+        assert target.read() == b""
+
+
 def main():
     generator = random.Random(1)
     with open("image", "wb") as image:
@@ -73,6 +92,7 @@ def main():
     threading.Thread(target=server.serve_forever, daemon=True).start()
     url = f"http://127.0.0.1:{server.server_port}/image"
     check_whole_image(url)
+    check_block_list(url)
 
 
 main()
