@@ -6,7 +6,7 @@
 import ./layout { Layout, Span }
 import ./merging
 
-const max_streams = 8
+const max_streams = 32
 
 // A window reaches this many times as far as its stream has come.
 const growth = 4
@@ -27,10 +27,7 @@ pub type Readahead {
 
 pub fn Readahead.new(layout: Layout, budget: Size) -> Readahead { Readahead { layout, budget } }
 
-// Whether clusters this far apart would be merged into one request.
-fn is_near(layout: Layout, distance: Int) -> Bool { distance <= merging.max_gap(layout.shape) + 1 }
-
-fn Stream.step_to(edit self, layout: Layout, cluster: Size) {
+fn Stream.step_to(edit self, cluster: Size) {
   require cluster > @last
 
   step = cluster - @last
@@ -38,7 +35,6 @@ fn Stream.step_to(edit self, layout: Layout, cluster: Size) {
     @stride = step
   } else if step != @stride and @stride != 1 {
     // Uneven steps could land anywhere, so from now on it expects every cluster.
-    if not is_near(layout, @stride) { @steps = 0 }
     @stride = 1
     @unsent = 0
   }
@@ -48,16 +44,11 @@ fn Stream.step_to(edit self, layout: Layout, cluster: Size) {
   @unsent = max(@unsent, cluster + 1)
 }
 
-// Any two reads are some distance apart, so a long stride only counts once it has been repeated.
-fn Stream.is_trusted(self, layout: Layout) -> Bool {
-  @steps >= if is_near(layout, @stride) { 1 } else { 2 }
-}
-
 pub fn Readahead.note_read(edit self, cluster: Size) {
   if @streams.first() is some(latest) and latest.last == cluster { return }
 
   var stream = @remove_stream_for(cluster) else Stream { last: cluster, unsent: cluster + 1 }
-  if cluster > stream.last { stream.step_to(@layout, cluster) }
+  if cluster > stream.last { stream.step_to(cluster) }
   stream.idle = 0
 
   // A stream that has ended gives up its share of the budget, and its guesses.
@@ -68,31 +59,24 @@ pub fn Readahead.note_read(edit self, cluster: Size) {
   @streams.insert(0, stream)
 }
 
-// Takes out the stream that predicted this read, or else the closest one that it can continue.
+// Takes out the closest stream that this read continues.
 fn Readahead.remove_stream_for(edit self, cluster: Size) -> Stream? {
-  index = try @streams.find_min_by(
-    stream => (
-      not @can_continue(stream, cluster),
-      stream.last + stream.stride != cluster,
-      cluster - stream.last,
-    )
-  )
-  if @can_continue(@streams[index], cluster) { @streams.remove(index) } else { none }
+  index =
+    try @streams.find_min_by(stream => (not @continues(stream, cluster), cluster - stream.last))
+  if @continues(@streams[index], cluster) { @streams.remove(index) } else { none }
 }
 
-fn Readahead.can_continue(self, stream: Stream, cluster: Size) -> Bool {
-  step = cluster - stream.last
-  if step < 0 { return false }
-  stream.steps == 0
-    or step == stream.stride
-    or is_near(@layout, step)
+// A step has to be short enough to merge over, or land on a guess. Following longer strides would
+// save no requests, and would take evenly spaced streams for a single one.
+fn Readahead.continues(self, stream: Stream, cluster: Size) -> Bool {
+  0 <= cluster - stream.last <= merging.max_gap(@layout.shape) + 1
     or @stream_expects(stream, cluster)
 }
 
 // How many clusters the stream's window covers, if the image goes on that far.
 fn Readahead.reach(self, stream: Stream) -> Int {
-  if not stream.is_trusted(@layout) { return 0 }
-  share = @budget / @streams.count(other => other.is_trusted(@layout))
+  if stream.steps == 0 { return 0 }
+  share = @budget / @streams.count(other => other.steps > 0)
   min(share, growth * stream.steps * stream.stride)
 }
 

@@ -29,10 +29,9 @@ test "a window grows with its stream, up to the budget" {
   expect expected_after(between(10, 100)).size == 16
 }
 
-test "an even stride is followed, and a long one has to repeat first" {
+test "an even stride is followed if it's short enough to merge over" {
   expect expected_after([10, 12]) == [14, 16, 18, 20]
-  expect expected_after([10, 15]) == []
-  expect expected_after([10, 15, 20]) == [25, 30, 35]
+  expect expected_after([10, 15, 20]) == []
 }
 
 test "short uneven steps expect every cluster" {
@@ -47,6 +46,11 @@ test "a stream goes on past a hole that's inside its window" {
 test "interleaved streams share the budget" {
   expected = expected_after([0, 500, 1, 501, 2, 502, 3, 503, 4, 504])
   expect expected == [5, 6, 7, 8, 9, 10, 11, 12, 505, 506, 507, 508, 509, 510, 511, 512]
+}
+
+test "evenly spaced streams are told apart" {
+  expected = expected_after([0, 100, 200, 300, 1, 101, 201, 301])
+  expect expected.size == 16 and [2, 102, 202, 302].all(cluster => expected.has(cluster))
 }
 
 test "a stream that has ended gives up its window" {
