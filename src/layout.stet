@@ -42,10 +42,14 @@ pub spec fn Layout.allows(self, range: ByteRange) -> Bool {
     and range.end - range.start <= @shape.max_request
 }
 
+pub spec fn Layout.is_range_of(self, span: Span, range: ByteRange) -> Bool {
+  range.start == span.first * @shape.cluster_size
+    and range.end == min(span.end * @shape.cluster_size, @image_size)
+}
+
 pub fn Layout.bytes_of(self, span: Span) -> ByteRange {
   require span.end <= @cluster_count()
-  claim result.start == span.first * @shape.cluster_size
-  claim result.end == min(span.end * @shape.cluster_size, @image_size)
+  claim @is_range_of(span, result)
   claim if span.size() <= @shape.max_clusters() { @allows(result) }
 
   ByteRange {

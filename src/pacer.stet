@@ -33,6 +33,16 @@ spec fn recent_count(times: [MonotonicTime], t: Int) -> Int {
   times.count(time => t - micros_of(time) <= 1_000_000)
 }
 
+// Whether the requests that the store could count in the second up to `now` are within its limit.
+// That supposes only that the clock hasn't gone backward.
+pub spec fn Pacer.is_within_rate(self, now: MonotonicTime) -> Bool {
+  if every time in @answer_times { time <= now } {
+    @unanswered + recent_count(@answer_times, micros_of(now)) <= @rate
+  } else {
+    true
+  }
+}
+
 pub fn Pacer.new(rate: Rate) -> Pacer { Pacer { rate } }
 
 fn limit_of(rate: Rate) -> WindowLimit { WindowLimit { n: rate, per: period } }
@@ -42,12 +52,7 @@ fn limit_of(rate: Rate) -> WindowLimit { WindowLimit { n: rate, per: period } }
 pub fn Pacer.try_start(edit self, now: MonotonicTime, spare: Size = 0) -> rate_limit.Decision {
   claim @unanswered == old @unanswered + if result is :allowed { 1 } else { 0 }
   claim @answer_times == old @answer_times
-
-  // Of all the requests so far, those that the store could count in the same second as this one are
-  // within the limit. That supposes only that the clock hasn't gone backward.
-  claim if result is :allowed and every time in @answer_times { time <= now } {
-    @unanswered + recent_count(@answer_times, micros_of(now)) <= @rate
-  }
+  claim if result is :allowed { @is_within_rate(now) }
 
   if now < @paused_until { return :wait(@paused_until - now) }
 

@@ -43,8 +43,29 @@ pub type Scheduler {
   attempts: Attempts = Attempts {},
   sent: Totals = Totals {},
 }
+  claim @readahead.layout == @layout
+  claim every flight in @flights {
+    @layout.is_range_of(flight.request.span, flight.request.range)
+  }
+  // The pacer counts every request that's under way and has no answer yet.
+  claim @pacer.unanswered >= @flights.count(flight => not flight.is_answered)
+  // The cache stays within its size.
+  claim lru.is_within_limits(@cache)
+  claim @cache.max_entries * @layout.shape.cluster_size <= @limits.cache_size
+  claim every entry in @cache.entries { entry.value.value.size <= @layout.shape.cluster_size }
+
+// Whether the restore is waiting for `cluster`, and no request for it is under way.
+spec fn Scheduler.is_missing(self, cluster: Int) -> Bool {
+  @need is :missing(needed) and needed == cluster and every flight in @flights {
+    cluster < flight.request.span.first or cluster >= flight.request.span.end
+  }
+}
+
+spec fn are_apart(a: ByteRange, b: ByteRange) -> Bool { a.end <= b.start or b.end <= a.start }
 
 pub fn Scheduler.new(layout: Layout, limits: Limits, take pacer: Pacer) -> Scheduler {
+  require limits.cache_size >= layout.shape.cluster_size
+
   capacity = limits.cache_size / layout.shape.cluster_size
 
   // Between a guess's arrival and its use, about two windows' worth of clusters become more recent
@@ -81,6 +102,28 @@ fn is_held(cache: Lru<Int, Bytes>, flights: [Flight], cluster: Int) -> Bool {
 // Returns a request to send straight away, or how long to wait if nothing else happens first.
 // Windows are only merged now, so that each request takes in all that has queued up.
 pub fn Scheduler.next(edit self, now: MonotonicTime) -> Next {
+  // The range is aligned and isn't too large, and it shares no byte with one that's under way.
+  claim if result is :send(request) { @layout.allows(request.range) }
+  claim if result is :send(request) {
+    every flight in old @flights { are_apart(flight.request.range, request.range) }
+  }
+
+  // While there's a miss, nothing else is sent, and no guess is until the miss has been answered.
+  claim if result is :send(request)
+      and old @need is :missing(cluster)
+      and (old self).is_missing(cluster) {
+    request.kind is :demand and request.span.first == cluster
+  }
+
+  claim if result is :send(request) and request.kind is :speculative {
+    every flight in old @flights { flight.request.kind is :speculative or flight.is_answered }
+  }
+
+  // Each request is recorded as under way, and has a turn from the pacer.
+  claim @flights
+    == if result is :send(request) { old @flights + [Flight { request }] } else { old @flights }
+  claim if result is :send(_) { @pacer.is_within_rate(now) }
+
   (kind, first) = @choose() else return :wait(forever)
 
   // A guess leaves a connection and a turn free, for a miss that may come at any moment.
@@ -96,6 +139,11 @@ pub fn Scheduler.next(edit self, now: MonotonicTime) -> Next {
     cluster => is_held(@cache, @flights, cluster),
   )
   request = Request { kind, span, range: @layout.bytes_of(span) }
+  prove every flight in @flights { are_apart(flight.request.range, request.range) } by {
+    prove is_held(@cache, @flights, flight.request.span.first)
+    prove flight.request.span.end <= span.first or span.end <= flight.request.span.first
+  }
+
   @readahead.note_sent(span)
   @flights.push(Flight { request })
   match kind {
