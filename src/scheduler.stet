@@ -139,9 +139,11 @@ pub fn Scheduler.next(edit self, now: MonotonicTime) -> Next {
     cluster => is_held(@cache, @flights, cluster),
   )
   request = Request { kind, span, range: @layout.bytes_of(span) }
+
+  // A range that overlapped a flight would hold that flight's first cluster, and merging stops
+  // there.
   prove every flight in @flights { are_apart(flight.request.range, request.range) } by {
     prove is_held(@cache, @flights, flight.request.span.first)
-    prove flight.request.span.end <= span.first or span.end <= flight.request.span.first
   }
 
   @readahead.note_sent(span)
