@@ -161,6 +161,27 @@ test "whatever fails, success means that the target is the image" {
   })
 }
 
+test "the same holds while several guesses are under way"
+    with Peers = FakeStore { image: alphabet.repeat(4) } {
+  with_tool(() => {
+    expect not run_command(command("--rate 100")).stdout.contains(" 0 speculative")
+    scenarios.remove_file("out")
+
+    run = simulate(() => run_command(command("--rate 100")))
+    if run.exit_code != 0 {
+      expect run_command(command("--rate 100 --overwrite")).exit_code == 0
+    }
+
+    expect read_file("out") == alphabet.repeat(4)
+  })
+}
+
+test "the help gives sizes as they're typed" {
+  with_tool(() => {
+    expect run_command("--help").stdout.contains("(128M by default)")
+  })
+}
+
 test "a wrong command line is refused before any request" {
   with_tool(() => {
     wrong = each(
