@@ -4,6 +4,7 @@
 - **How does the restore ask for blocks?** SPEC.md doesn't say. Here it asks for every block from first to last, or for those in a list that the user gives. The list is read one line at a time, and the guesses never look ahead in it.
 - **How does the tool learn the store's cluster size and limits?** HTTP has no way to ask, so the user gives them. The image's size comes from a HEAD request, because a first range couldn't be clipped to an end that isn't known yet. A store that refuses HEAD can't be used.
 - **Does "merged ranges never overlap" forbid ever asking for a cluster twice?** With a bounded cache and a network that fails, it can't. Here no request overlaps one that's under way, or asks for a cluster that's in the cache. A cluster is asked for again only after it was evicted, or its request failed.
+- **Whose requests count toward the limit?** Only this run's. Other clients, and a run that ended under a second ago, aren't known. A request that times out counts until a second after it's given up on, though the network could deliver it later still.
 
 ## Rules that must always hold
 1. If the restore says that it's done, each block that I asked for is in the target, at its own offset, just as the image has it.
@@ -12,3 +13,18 @@
 4. A block that the restore is waiting for never queues behind a guess.
 5. The store never gets more requests in one second than its limit, retries included.
 6. The cache never holds more than I allowed.
+
+## Other rules
+- Guesses follow up to 32 interleaved runs of forward reads. Scattered or backward reads get one cluster for each request.
+- Guesses are merged over a gap of up to a quarter of the maximum request size, and the gap is fetched too.
+- A demand miss takes along the guesses that come right after it, in the same request.
+- Guesses leave one connection and one request of the rate limit free. So with `--rate 1` or `--connections 1`, they only travel with a miss.
+- A guess that fails is dropped, and doesn't fail the restore.
+- A miss, or the HEAD request, is tried up to 10 times, with waits that double from 250 ms to 30 s. Each wait is reported on standard error. After an error other than throttling, a miss asks for its one cluster alone.
+- A 429 or a 503 pauses every request, for as long as Retry-After says (up to a day), or else for at least a second.
+- A 408, 500, 502 or 504, a broken connection and 30 s of silence are retried. Other statuses end the restore, and redirects aren't followed.
+- The restore fails if the image's size or ETag changes meanwhile, or its Last-Modified if it has no ETag. A change that shows in none of those goes unnoticed.
+- The target is a regular file, and ends up with the image's size. It isn't touched until the store has answered. A restore that fails leaves it incomplete, and can't be resumed.
+- A second restore to a target that's being written is refused.
+- In a block list, blocks count from 0, a run includes both of its ends, and blank lines are skipped. A wrong line ends the restore when it's reached.
+- In a size, K, M and G are powers of 1,024.
