@@ -1,5 +1,5 @@
-// These tests restore from a scripted store on a simulated network. The store checks the rules
-// about ranges and about its rate at every request.
+// These tests restore from a scripted store on a simulated network. In every run, the store checks
+// the rules about ranges, overlap and its rate.
 import client
 import fake_net
 import test_peers { Step, with_peers }
@@ -10,6 +10,9 @@ with fake_net, Http = client.new_pool(quiet: true)
 const shape = Shape { cluster_size: 10, max_request: 165 }
 const image_size = 4003
 const whole_image = ByteRange { start: 0, end: image_size }
+
+// The simulated network delivers what's sent within this time.
+const max_lag_ms = 15
 
 fn image_bytes(start: Int, end: Int) -> List<u8> {
   List.filled_by(end - start, i => u8((start + i) % 251))
@@ -22,11 +25,18 @@ fn clusters(numbers: [Int]) -> List<ByteRange> {
 data Setup {
   rate: pacer.Rate = 5,
   limits: Limits = Limits { cache_size: 5000, connections: 4 },
-  delays_ms: List<Int> = [20],  // how long each answer takes, in rotation
+  delays_ms: List<Int> = [20],  // how long each answer takes to begin, in rotation
+  body_ms: Int = 0,             // how long its body takes after that
 }
 
 // A range request, as the store saw it.
-data Seen { at_ms: Int, range: ByteRange }
+data Seen {
+  peer: Text,  // its connection
+  at_ms: Int,
+  ended_ms: Int?,  // when the store had dealt with it, or the program hung up
+  range: ByteRange,
+  is_served: Bool,  // whether it got a good answer
+}
 
 data Run { failure: Text?, seen: List<Seen> }
 
@@ -40,8 +50,33 @@ fn head_for(range: ByteRange) -> Text {
     + "content-range: bytes {range.start}-{range.end - 1}/{image_size}\r\n\r\n"
 }
 
-fn answer(range: ByteRange, after_ms: Int) -> List<Step> {
-  [Step { after_ms, action: :send(concat([head_for(range), image_bytes(range.start, range.end)])) }]
+fn answer(range: ByteRange, after_ms: Int, body_ms: Int) -> List<Step> {
+  body = image_bytes(range.start, range.end)
+  if body_ms == 0 {
+    return [Step { after_ms, action: :send(concat([head_for(range), body])) }]
+  }
+
+  [test_peers.send(after_ms, head_for(range)), Step { after_ms: body_ms, action: :send(body) }]
+}
+
+fn Seen.has_ended_by(self, at_ms: Int) -> Bool { @ended_ms is some(ended_ms) and ended_ms <= at_ms }
+
+// A byte is only asked for again once its earlier request has ended. If that was served, the cache
+// must also have overflowed.
+fn check_overlap(seen: [Seen], cache_size: Int) {
+  var fetched = Set<Int>()  // the offset of each cluster that's been served
+  for index, later in seen {
+    for earlier in seen[..index] {
+      if earlier.range.start < later.range.end and later.range.start < earlier.range.end {
+        expect earlier.has_ended_by(later.at_ms)
+        expect not earlier.is_served or fetched.size > cache_size / 10
+      }
+    }
+
+    if later.is_served {
+      for at in later.range.start..later.range.end by 10 { fetched.add(at) }
+    }
+  }
 }
 
 // Restores `order`, and checks that just those bytes are written, in that order.
@@ -78,6 +113,14 @@ fn restore_with(
     [test_peers.Server { port: 80 }],
     [],
     (event, received) => {
+      if event.kind is :ended | :reset {
+        for edit request in seen {
+          if request.peer == event.peer and request.ended_ms is none {
+            request.ended_ms = event.at_ms - max_lag_ms
+          }
+        }
+      }
+
       request = test_peers.read_http_message(edit received) else return []
       arrivals.push(event.at_ms)
       expect arrivals.count(at_ms => event.at_ms - at_ms <= 1000) <= setup.rate
@@ -87,14 +130,23 @@ fn restore_with(
       expect range.start % 10 == 0 and (range.end % 10 == 0 or range.end == image_size)
       expect range.end <= image_size and range.size() <= 165
 
-      steps =
-        trouble(range, seen) else answer(range, setup.delays_ms[seen.size % setup.delays_ms.size])
-      seen.push(Seen { at_ms: event.at_ms, range })
+      mishap = trouble(range, seen)
+      delay_ms = setup.delays_ms[seen.size % setup.delays_ms.size]
+      steps = mishap else answer(range, delay_ms, setup.body_ms)
+      seen.push(Seen {
+        peer: event.peer,
+        at_ms: event.at_ms,
+        ended_ms: test_peers.due_times(event.at_ms, steps).last(),
+        range,
+        is_served: mishap is none,
+      })
+
       steps
     },
     () => read_in_order(setup, order),
   )
 
+  check_overlap(seen, setup.limits.cache_size)
   Run { failure: outcome.result else panic("the restore never ended"), seen }
 }
 
@@ -149,6 +201,10 @@ type Few = Int where 1 <= it <= 5
 type CacheSize = Int where 10 <= it <= 2000
 type Delay = Int where 0 <= it <= 1500
 
+fn ranges_of(reads: Reads) -> List<ByteRange> {
+  reads.map(((start, length)) => ByteRange { start, end: min(start + length, image_size) })
+}
+
 test "any order is restored within the store's rules" (
   reads: Reads,
   rate: Few,
@@ -162,10 +218,7 @@ test "any order is restored within the store's rules" (
     delays_ms: delays.map(delay => Int(delay)),
   }
 
-  _ = restore_well(setup, reads.map(((start, length)) => ByteRange {
-    start,
-    end: min(start + length, image_size),
-  }))
+  _ = restore_well(setup, ranges_of(reads))
 }
 
 test "a refused miss ends the restore" {
@@ -186,7 +239,7 @@ test "nothing is sent for as long as a throttling store asks" {
   expect run.failure is none
 
   // Requests that were sent before the refusal came back may still arrive.
-  expect not run.seen.any(request => 15 < request.at_ms - run.seen[at].at_ms < 5000)
+  expect not run.seen.any(request => max_lag_ms < request.at_ms - run.seen[at].at_ms < 5000)
 }
 
 test "a miss that keeps failing is tried ten times" {
@@ -205,20 +258,51 @@ test "an unreadable cluster that was only guessed doesn't fail the restore" {
 type Mishap = fine | error | throttle | hang_up | silence | short_body
 type Mishaps = List<Mishap> where it.size <= 9
 
+fn Mishap.steps(self, range: ByteRange) -> List<Step>? {
+  match self {
+    :fine => none
+    :error => test_peers.response_steps(20, 500, "")
+    :throttle => test_peers.response_steps(20, 429, "")
+    :hang_up => [Step { action: :reset }]
+    :silence => []
+    :short_body => [test_peers.send(20, head_for(range)), Step { action: :close }]
+  }
+}
+
 test "a restore outlasts any nine mishaps, within the store's rules" (
   mishaps: Mishaps,
   from: Few,
   rate: Few,
 ) {
   run = restore_with(Setup { rate }, [ByteRange { start: 0, end: 1500 }], (range, seen) => {
-    match try mishaps.get(seen.size - (from - 1)) {
-      :fine => none
-      :error => test_peers.response_steps(20, 500, "")
-      :throttle => test_peers.response_steps(20, 429, "")
-      :hang_up => [Step { action: :reset }]
-      :silence => []
-      :short_body => [test_peers.send(20, head_for(range)), Step { action: :close }]
-    }
+    (try mishaps.get(seen.size - (from - 1))).steps(range)
+  })
+
+  expect run.failure is none
+}
+
+// The opening run fills the readahead window, so that the later reads meet guesses that are
+// waiting, under way and cached.
+test "the rules hold when jumps, slow answers and mishaps all come together" (
+  reads: Reads,
+  mishaps: Mishaps,
+  spacing: Few,
+  rate: Few,
+  connections: Few,
+  delays: [Delay; 3],
+  body_ms: Delay,
+) {
+  setup = Setup {
+    rate: rate + 1,
+    limits: Limits { cache_size: each(600, 5000), connections: connections + 1 },
+    delays_ms: delays.map(delay => Int(delay)),
+    body_ms,
+  }
+
+  opening: List<ByteRange> = [ByteRange { start: 0, end: 400 }]
+  run = restore_with(setup, opening + ranges_of(reads), (range, seen) => {
+    if seen.size % spacing != 0 { return none }
+    (try mishaps.get(seen.size / spacing - 1)).steps(range)
   })
 
   expect run.failure is none
