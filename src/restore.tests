@@ -1,5 +1,5 @@
 // These tests restore from a scripted store on a simulated network. In every run, the store checks
-// the rules about ranges, overlap and its rate.
+// the rules about ranges, overlap, priority and its rate.
 import client
 import fake_net
 import test_peers { Step, with_peers }
@@ -27,18 +27,23 @@ data Setup {
   limits: Limits = Limits { cache_size: 5000, connections: 4 },
   delays_ms: List<Int> = [20],  // how long each answer takes to begin, in rotation
   body_ms: Int = 0,             // how long its body takes after that
+  connect_ms: Int = 0,          // how long a new connection takes
 }
 
 // A range request, as the store saw it.
 data Seen {
-  peer: Text,  // its connection
+  peer: Text,    // its connection
+  sent_ms: Int,  // when it would have arrived, if it hadn't had to connect first
   at_ms: Int,
   ended_ms: Int?,  // when the store had dealt with it, or the program hung up
   range: ByteRange,
   is_served: Bool,  // whether it got a good answer
 }
 
-data Run { failure: Text?, seen: List<Seen> }
+// A time during which the restore could do nothing without the byte at `offset`.
+data Wait { offset: Int, from_ms: Int, until_ms: Int }
+
+data Run { failure: Text?, waits: List<Wait>, seen: List<Seen> = [] }
 
 fn range_in(request: Str) -> ByteRange? {
   (first, last) = (try request.cut_text("range: bytes=").1).cut('\r').0.cut('-')
@@ -61,6 +66,22 @@ fn answer(range: ByteRange, after_ms: Int, body_ms: Int) -> List<Step> {
 
 fn Seen.has_ended_by(self, at_ms: Int) -> Bool { @ended_ms is some(ended_ms) and ended_ms <= at_ms }
 
+fn Seen.has(self, offset: Int) -> Bool { @range.start <= offset < @range.end }
+
+// While the restore waits for a byte, nothing else is sent unless a request for that byte is under
+// way. That request is either older than the wait, or reaches the store first.
+fn check_priority(seen: [Seen], wait: Wait) {
+  for index, other in seen {
+    is_during_wait = wait.from_ms + max_lag_ms < other.sent_ms < wait.until_ms
+    if other.has(wait.offset) or not is_during_wait { continue }
+    expect any position, request in seen {
+      request.has(wait.offset)
+        and (request.sent_ms <= wait.from_ms + max_lag_ms or position < index)
+        and not request.has_ended_by(other.sent_ms - 2 * max_lag_ms)
+    }
+  }
+}
+
 // A byte is only asked for again once its earlier request has ended. If that was served, the cache
 // must also have overflowed.
 fn check_overlap(seen: [Seen], cache_size: Int) {
@@ -80,9 +101,14 @@ fn check_overlap(seen: [Seen], cache_size: Int) {
 }
 
 // Restores `order`, and checks that just those bytes are written, in that order.
-fn read_in_order(setup: Setup, order: [ByteRange]) -> Text? {
-  var asked = 0, written = List<(Int, u8)>()
-  source = open(store.at("http://store:80/disk.img"), setup.rate) catch e { return "{e}" }
+fn read_in_order(setup: Setup, order: [ByteRange]) -> Run {
+  start = Clock.monotonic()
+  var asked = 0, written = List<(Int, u8)>(), waits = List<Wait>()
+  source = open(store.at("http://store:80/disk.img"), setup.rate) catch e {
+    return Run { failure: "{e}", waits }
+  }
+
+  var from_ms = (Clock.monotonic() - start).ms()
   _ = source.restore(
     shape,
     setup.limits,
@@ -90,15 +116,20 @@ fn read_in_order(setup: Setup, order: [ByteRange]) -> Text? {
       asked += 1
       order.get(asked - 1)
     },
-    (at, bytes) => for i, byte in bytes { written.push((at + i, byte)) },
+    (at, bytes) => {
+      for i, byte in bytes { written.push((at + i, byte)) }
+      until_ms = (Clock.monotonic() - start).ms()
+      if until_ms > from_ms { waits.push(Wait { offset: at, from_ms, until_ms }) }
+      from_ms = until_ms
+    },
   ) catch Failure(failure) {
-    return failure.message
+    return Run { failure: failure.message, waits }
   }
 
   expect written == order.flat_map(
     range => List.filled_by(range.size(), i => (range.start + i, u8((range.start + i) % 251)))
   )
-  none
+  Run { failure: none, waits }
 }
 
 // `trouble` may give the steps that take the place of a good answer, given the earlier requests.
@@ -107,10 +138,10 @@ fn restore_with(
   order: [ByteRange],
   trouble: fn(ByteRange, [Seen]) -> List<Step>?,
 ) -> Run {
-  var seen = List<Seen>(), arrivals = List<Int>()
+  var seen = List<Seen>(), arrivals = List<Int>(), used_peers = Set<Text>()
   outcome = with_peers(
     1h,
-    [test_peers.Server { port: 80 }],
+    [test_peers.Server { port: 80, dials: [:delay(setup.connect_ms)] }],
     [],
     (event, received) => {
       if event.kind is :ended | :reset {
@@ -122,6 +153,8 @@ fn restore_with(
       }
 
       request = test_peers.read_http_message(edit received) else return []
+      connect_ms = if used_peers.has(event.peer) { 0 } else { setup.connect_ms }
+      used_peers.add(event.peer)
       arrivals.push(event.at_ms)
       expect arrivals.count(at_ms => event.at_ms - at_ms <= 1000) <= setup.rate
 
@@ -135,6 +168,7 @@ fn restore_with(
       steps = mishap else answer(range, delay_ms, setup.body_ms)
       seen.push(Seen {
         peer: event.peer,
+        sent_ms: event.at_ms - connect_ms,
         at_ms: event.at_ms,
         ended_ms: test_peers.due_times(event.at_ms, steps).last(),
         range,
@@ -146,8 +180,10 @@ fn restore_with(
     () => read_in_order(setup, order),
   )
 
+  run = outcome.result else panic("the restore never ended")
   check_overlap(seen, setup.limits.cache_size)
-  Run { failure: outcome.result else panic("the restore never ended"), seen }
+  for wait in run.waits { check_priority(seen, wait) }
+  Run { ..run, seen }
 }
 
 fn restore_well(setup: Setup, order: [ByteRange]) -> List<Seen> {
@@ -283,6 +319,10 @@ test "a restore outlasts any nine mishaps, within the store's rules" (
 
 // The opening run fills the readahead window, so that the later reads meet guesses that are
 // waiting, under way and cached.
+fn after_a_run(reads: Reads) -> List<ByteRange> {
+  [ByteRange { start: 0, end: 400 }] + ranges_of(reads)
+}
+
 test "the rules hold when jumps, slow answers and mishaps all come together" (
   reads: Reads,
   mishaps: Mishaps,
@@ -291,19 +331,44 @@ test "the rules hold when jumps, slow answers and mishaps all come together" (
   connections: Few,
   delays: [Delay; 3],
   body_ms: Delay,
+  connect_ms: Delay,
 ) {
   setup = Setup {
     rate: rate + 1,
     limits: Limits { cache_size: each(600, 5000), connections: connections + 1 },
     delays_ms: delays.map(delay => Int(delay)),
     body_ms,
+    connect_ms,
   }
 
-  opening: List<ByteRange> = [ByteRange { start: 0, end: 400 }]
-  run = restore_with(setup, opening + ranges_of(reads), (range, seen) => {
+  run = restore_with(setup, after_a_run(reads), (range, seen) => {
     if seen.size % spacing != 0 { return none }
     (try mishaps.get(seen.size / spacing - 1)).steps(range)
   })
 
   expect run.failure is none
+}
+
+test "with turns to spare, a miss is sent at once, however slow the guesses are" (
+  reads: Reads,
+  connections: Few,
+  delays: [Delay; 3],
+  body_ms: Delay,
+) {
+  setup = Setup {
+    rate: 1000,
+    limits: Limits { cache_size: each(600, 5000), connections },
+    delays_ms: delays.map(delay => Int(delay)),
+    body_ms,
+  }
+
+  run = restore_with(setup, after_a_run(reads), (_, _) => none)
+  expect run.failure is none
+  for wait in run.waits {
+    expect any request in run.seen {
+      request.has(wait.offset)
+        and request.sent_ms <= wait.from_ms + max_lag_ms
+        and not request.has_ended_by(wait.until_ms - max_lag_ms)
+    }
+  }
 }
