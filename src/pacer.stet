@@ -16,8 +16,9 @@ pub type Pacer {
   pub readonly unanswered: Size = 0,
   answered: Window = Window.new(),
   paused_until: MonotonicTime = MonotonicTime.distant_past(),
-  answer_times: ProofOnly<List<MonotonicTime>> = proof_only([]),
+  pub readonly answer_times: ProofOnly<List<MonotonicTime>> = proof_only([]),
 }
+  claim every method { @rate == old @rate }
   claim @answered.is_well_formed(limit_of(@rate))
   // The window has seen no time but those of the answers, and forgets none of them too soon.
   claim @answered.is_new()

@@ -43,12 +43,23 @@ pub type Scheduler {
   attempts: Attempts = Attempts {},
   sent: Totals = Totals {},
 }
+  claim every method {
+    @layout == old @layout and @limits == old @limits and @pacer.rate == old @pacer.rate
+  }
   claim @readahead.layout == @layout
   claim every flight in @flights {
     @layout.is_range_of(flight.request.span, flight.request.range)
   }
+  // No two requests that are under way share a byte.
+  claim every j in 0..@flights.size {
+    every i in 0..j {
+      are_apart(@flights[i].request.range, @flights[j].request.range)
+    }
+  }
   // The pacer counts every request that's under way and has no answer yet.
   claim @pacer.unanswered >= @flights.count(flight => not flight.is_answered)
+  // Whatever is in the cache can be found there.
+  claim lru.is_well_formed(@cache) and every entry in @cache.entries { lru.never_expires(entry) }
   // The cache stays within its size.
   claim lru.is_within_limits(@cache)
   claim @cache.max_entries * @layout.shape.cluster_size <= @limits.cache_size
@@ -63,8 +74,23 @@ spec fn Scheduler.is_missing(self, cluster: Int) -> Bool {
 
 spec fn are_apart(a: ByteRange, b: ByteRange) -> Bool { a.end <= b.start or b.end <= a.start }
 
+spec fn Scheduler.is_cached(self, cluster: Int) -> Bool {
+  any entry in @cache.entries { entry.key == cluster }
+}
+
+spec fn others(flights: [Flight], request: Request) -> [Flight] {
+  flights.filter(flight => flight.request != request)
+}
+
+// The times of the answers so far, once `request` has its answer. Only its first one counts.
+spec fn Scheduler.answer_times_with(self, request: Request, now: MonotonicTime) -> [MonotonicTime] {
+  if @flights.has(Flight { request }) { @pacer.answer_times + [now] } else { @pacer.answer_times }
+}
+
 pub fn Scheduler.new(layout: Layout, limits: Limits, take pacer: Pacer) -> Scheduler {
   require limits.cache_size >= layout.shape.cluster_size
+  claim result.layout == layout and result.limits == limits and identical(result.pacer, old pacer)
+  claim result.flights.is_empty() and result.need is :nothing
 
   capacity = limits.cache_size / layout.shape.cluster_size
 
@@ -79,6 +105,13 @@ pub fn Scheduler.totals(self) -> Totals { @sent }
 // Says which cluster the restore needs now. `collect` returns it once it's here.
 pub fn Scheduler.ask(edit self, cluster: Size) {
   require cluster < @layout.cluster_count()
+  claim if (old self).is_cached(cluster) {
+    @need is :settled(:ok(_))
+  } else {
+    @need == :missing(cluster)
+  }
+
+  claim @flights == old @flights and identical(@pacer, old @pacer)
 
   @readahead.note_read(cluster)
   @attempts = Attempts {}
@@ -86,6 +119,14 @@ pub fn Scheduler.ask(edit self, cluster: Size) {
 }
 
 pub fn Scheduler.collect(edit self) -> Fetched? {
+  claim if old @need is :settled(fetched) {
+    result == fetched and @need is :nothing
+  } else {
+    result is none and @need == old @need
+  }
+
+  claim @flights == old @flights and identical(@pacer, old @pacer)
+
   :settled(fetched) = copy @need else return none
   @need = :nothing
   fetched
@@ -123,6 +164,7 @@ pub fn Scheduler.next(edit self, now: MonotonicTime) -> Next {
   claim @flights
     == if result is :send(request) { old @flights + [Flight { request }] } else { old @flights }
   claim if result is :send(_) { @pacer.is_within_rate(now) }
+  claim @need == old @need and @pacer.answer_times == old @pacer.answer_times
 
   (kind, first) = @choose() else return :wait(forever)
 
@@ -176,6 +218,15 @@ fn Scheduler.index_of(self, request: Request) -> Size {
 
 // Notes that the store has begun to answer a request.
 pub fn Scheduler.note_answer(edit self, request: Request, now: MonotonicTime) {
+  claim @flights == (old @flights).map(flight => if flight.request == request {
+    Flight { request, is_answered: true }
+  } else {
+    flight
+  })
+
+  claim @pacer.answer_times == (old self).answer_times_with(request, now)
+  claim @need == old @need
+
   index = @index_of(request)
   if not @flights[index].is_answered {
     @flights[index].is_answered = true
@@ -184,12 +235,24 @@ pub fn Scheduler.note_answer(edit self, request: Request, now: MonotonicTime) {
 }
 
 fn Scheduler.end_flight(edit self, request: Request, now: MonotonicTime) {
+  claim @flights == others(old @flights, request)
+  claim @pacer.answer_times == (old self).answer_times_with(request, now)
+
   @note_answer(request, now)
   _ = @flights.remove(@index_of(request))
 }
 
 pub fn Scheduler.note_success(edit self, request: Request, body: Bytes, now: MonotonicTime) {
   require body.value.size == request.range.size()
+  claim @flights == others(old @flights, request)
+  claim @pacer.answer_times == (old self).answer_times_with(request, now)
+
+  // The restore's wait ends if its cluster has come, and not otherwise.
+  claim if old @need is :missing(cluster) and request.span.has(cluster) {
+    @need is :settled(:ok(_))
+  } else {
+    @need == old @need
+  }
 
   @end_flight(request, now)
   for cluster in request.span.first..request.span.end {
@@ -209,6 +272,16 @@ pub fn Scheduler.note_failure(
   failure: Failure,
   now: MonotonicTime,
 ) -> Duration? {
+  claim @flights == others(old @flights, request)
+  claim @pacer.answer_times == (old self).answer_times_with(request, now)
+
+  // Only a miss that won't be tried again fails the restore.
+  claim if request.kind is :demand and result is none {
+    @need == :settled(:failed(failure))
+  } else {
+    @need == old @need
+  }
+
   @end_flight(request, now)
   pause = try match request.kind {
     :demand => @retry_miss(failure)
