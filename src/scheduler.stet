@@ -60,6 +60,7 @@ pub type Scheduler {
   claim @pacer.unanswered >= @flights.count(flight => not flight.is_answered)
   // Whatever is in the cache can be found there.
   claim lru.is_well_formed(@cache) and every entry in @cache.entries { lru.never_expires(entry) }
+  claim if @need is :missing(cluster) { not @is_cached(cluster) }
   // The cache stays within its size.
   claim lru.is_within_limits(@cache)
   claim @cache.max_entries * @layout.shape.cluster_size <= @limits.cache_size
@@ -149,6 +150,13 @@ pub fn Scheduler.next(edit self, now: MonotonicTime) -> Next {
     every flight in old @flights { are_apart(flight.request.range, request.range) }
   }
 
+  // It asks for no cluster that's in the cache.
+  claim if result is :send(request) {
+    every entry in @cache.entries { not request.span.has(entry.key) }
+  }
+
+  claim identical(@cache, old @cache)
+
   // While there's a miss, nothing else is sent, and no guess is until the miss has been answered.
   claim if result is :send(request)
       and old @need is :missing(cluster)
@@ -186,6 +194,10 @@ pub fn Scheduler.next(edit self, now: MonotonicTime) -> Next {
   // there.
   prove every flight in @flights { are_apart(flight.request.range, request.range) } by {
     prove is_held(@cache, @flights, flight.request.span.first)
+  }
+
+  prove every entry in @cache.entries { not span.has(entry.key) } by {
+    prove is_held(@cache, @flights, entry.key)
   }
 
   @readahead.note_sent(span)
