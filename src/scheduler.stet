@@ -22,6 +22,9 @@ pub type Fetched = ok(Bytes) | failed(Failure)
 // A request that's under way.
 type Flight { request: Request, is_answered: Bool = false }
 
+// What the store sent for a range.
+data Answer { range: ByteRange, body: Bytes } where body.value.size == range.size()
+
 // The restore asks for one cluster at a time. Its bytes wait here and not just in the cache, where
 // other arrivals could evict them before the restore has run.
 type Need = nothing | missing(Size) | settled(Fetched)
@@ -42,6 +45,8 @@ pub type Scheduler {
   need: Need = :nothing,
   attempts: Attempts = Attempts {},
   sent: Totals = Totals {},
+  asked: ProofOnly<Size> = proof_only(0),  // the cluster that the restore asked for last
+  answers: ProofOnly<List<Answer>> = proof_only([]),
 }
   claim every method {
     @layout == old @layout and @limits == old @limits and @pacer.rate == old @pacer.rate
@@ -58,6 +63,12 @@ pub type Scheduler {
   }
   // The pacer counts every request that's under way and has no answer yet.
   claim @pacer.unanswered >= @flights.count(flight => not flight.is_answered)
+  // The bytes that are kept for a cluster come from that cluster's place in an answer.
+  claim every entry in @cache.entries { @was_sent(entry.key, entry.value) }
+  claim if @need is :settled(:ok(bytes)) { @was_sent(@asked, bytes) }
+  claim if @need is :missing(cluster) { cluster == @asked }
+  claim every method except [ask] { @asked == old @asked }
+  claim every method except [note_success] { @answers == old @answers }
   // Whatever is in the cache can be found there.
   claim lru.is_well_formed(@cache) and every entry in @cache.entries { lru.never_expires(entry) }
   claim if @need is :missing(cluster) { not @is_cached(cluster) }
@@ -79,6 +90,18 @@ spec fn Scheduler.is_cached(self, cluster: Int) -> Bool {
   any entry in @cache.entries { entry.key == cluster }
 }
 
+// Whether `bytes` are just what `answer` has for the whole of `cluster`.
+spec fn Answer.gives(self, layout: Layout, cluster: Int, bytes: Bytes) -> Bool {
+  start = cluster * layout.shape.cluster_size
+  end = min(start + layout.shape.cluster_size, layout.image_size)
+  @range.start <= start < end <= @range.end
+    and bytes.value == @body.value[start - @range.start..end - @range.start]
+}
+
+spec fn Scheduler.was_sent(self, cluster: Int, bytes: Bytes) -> Bool {
+  any answer in @answers { answer.gives(@layout, cluster, bytes) }
+}
+
 spec fn others(flights: [Flight], request: Request) -> [Flight] {
   flights.filter(flight => flight.request != request)
 }
@@ -91,7 +114,7 @@ spec fn Scheduler.answer_times_with(self, request: Request, now: MonotonicTime) 
 pub fn Scheduler.new(layout: Layout, limits: Limits, take pacer: Pacer) -> Scheduler {
   require limits.cache_size >= layout.shape.cluster_size
   claim result.layout == layout and result.limits == limits and identical(result.pacer, old pacer)
-  claim result.flights.is_empty() and result.need is :nothing
+  claim result.flights.is_empty() and result.need is :nothing and result.answers.is_empty()
 
   capacity = limits.cache_size / layout.shape.cluster_size
 
@@ -106,6 +129,7 @@ pub fn Scheduler.totals(self) -> Totals { @sent }
 // Says which cluster the restore needs now. `collect` returns it once it's here.
 pub fn Scheduler.ask(edit self, cluster: Size) {
   require cluster < @layout.cluster_count()
+  claim @asked == cluster
   claim if (old self).is_cached(cluster) {
     @need is :settled(:ok(_))
   } else {
@@ -115,11 +139,15 @@ pub fn Scheduler.ask(edit self, cluster: Size) {
   claim @flights == old @flights and identical(@pacer, old @pacer)
 
   @readahead.note_read(cluster)
+  @asked = proof_only(cluster)
   @attempts = Attempts {}
   @need = if @cache.get(cluster) is some(bytes) { :settled(:ok(bytes)) } else { :missing(cluster) }
 }
 
 pub fn Scheduler.collect(edit self) -> Fetched? {
+  // The restore gets the bytes that the store sent for the cluster that it asked for.
+  claim if result is some(:ok(bytes)) { @was_sent(@asked, bytes) }
+
   claim if old @need is :settled(fetched) {
     result == fetched and @need is :nothing
   } else {
@@ -256,6 +284,7 @@ fn Scheduler.end_flight(edit self, request: Request, now: MonotonicTime) {
 
 pub fn Scheduler.note_success(edit self, request: Request, body: Bytes, now: MonotonicTime) {
   require body.value.size == request.range.size()
+  claim @answers == old @answers + [Answer { range: request.range, body }]
   claim @flights == others(old @flights, request)
   claim @pacer.answer_times == (old self).answer_times_with(request, now)
 
@@ -267,6 +296,7 @@ pub fn Scheduler.note_success(edit self, request: Request, body: Bytes, now: Mon
   }
 
   @end_flight(request, now)
+  @answers = proof_only(@answers + [Answer { range: request.range, body }])
   for cluster in request.span.first..request.span.end {
     range = @layout.bytes_of(Span { first: cluster, end: cluster + 1 })
     bytes =
