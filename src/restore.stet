@@ -23,6 +23,7 @@ const changed = tasks.Notify.new()
 
 // An image that the store has described. The pacer has counted that request.
 pub type Source { store: Store, pub readonly image: Image, pacer: Pacer }
+  claim @pacer.unanswered == 0
 
 pub fn open(take store: Store, rate: pacer.Rate) -> Source {
   var pacer = Pacer.new(rate), attempts = 0

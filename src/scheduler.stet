@@ -62,7 +62,18 @@ pub type Scheduler {
     }
   }
   // The pacer counts every request that's under way and has no answer yet.
-  claim @pacer.unanswered >= @flights.count(flight => not flight.is_answered)
+  claim @pacer.unanswered == @flights.count(flight => not flight.is_answered)
+  // A miss that's under way is the one that the restore is waiting for.
+  claim every flight in @flights {
+    flight.request.kind is :speculative or @need == :missing(flight.request.span.first)
+  }
+  // Guesses never have all of the connections, or keep all of the turns waiting for an answer.
+  claim @flights.size <= @limits.connections
+  claim @flights.count(flight => flight.request.kind is :speculative) < @limits.connections
+  claim @flights.count(flight => flight.request.kind is :speculative and not flight.is_answered)
+    < @pacer.rate
+  // Only a failure can pause the requests.
+  claim every method except [note_failure] { @pacer.paused_until == old @pacer.paused_until }
   // The bytes that are kept for a cluster come from that cluster's place in an answer.
   claim every entry in @cache.entries { @was_sent(entry.key, entry.value) }
   claim if @need is :settled(:ok(bytes)) { @was_sent(@asked, bytes) }
@@ -82,6 +93,10 @@ spec fn Scheduler.is_missing(self, cluster: Int) -> Bool {
   @need is :missing(needed) and needed == cluster and every flight in @flights {
     cluster < flight.request.span.first or cluster >= flight.request.span.end
   }
+}
+
+spec fn Scheduler.has_unsent_miss(self) -> Bool {
+  @need is :missing(cluster) and @is_missing(cluster)
 }
 
 spec fn are_apart(a: ByteRange, b: ByteRange) -> Bool { a.end <= b.start or b.end <= a.start }
@@ -113,6 +128,7 @@ spec fn Scheduler.answer_times_with(self, request: Request, now: MonotonicTime) 
 
 pub fn Scheduler.new(layout: Layout, limits: Limits, take pacer: Pacer) -> Scheduler {
   require limits.cache_size >= layout.shape.cluster_size
+  proved require pacer.unanswered == 0
   claim result.layout == layout and result.limits == limits and identical(result.pacer, old pacer)
   claim result.flights.is_empty() and result.need is :nothing and result.answers.is_empty()
 
@@ -129,6 +145,7 @@ pub fn Scheduler.totals(self) -> Totals { @sent }
 // Says which cluster the restore needs now. `collect` returns it once it's here.
 pub fn Scheduler.ask(edit self, cluster: Size) {
   require cluster < @layout.cluster_count()
+  require @need is not :missing(_)
   claim @asked == cluster
   claim if (old self).is_cached(cluster) {
     @need is :settled(:ok(_))
@@ -196,10 +213,17 @@ pub fn Scheduler.next(edit self, now: MonotonicTime) -> Next {
     every flight in old @flights { flight.request.kind is :speculative or flight.is_answered }
   }
 
+  // A miss never waits for a connection. It goes if a turn is free, and otherwise is tried again
+  // within a second or so, or when the pause ends.
+  claim if (old self).has_unsent_miss() and (old @pacer).has_free_turn(now) { result is :send(_) }
+  claim if (old self).has_unsent_miss() and @pacer.is_clock_steady(now) and result is :wait(delay) {
+    delay <= max(@pacer.paused_until - now, 1010ms)
+  }
+
   // Each request is recorded as under way, and has a turn from the pacer.
   claim @flights
     == if result is :send(request) { old @flights + [Flight { request }] } else { old @flights }
-  claim if result is :send(_) { @pacer.is_within_rate(now) }
+  claim if result is :send(_) { @pacer.is_within_rate(now) and now >= @pacer.paused_until }
   claim @need == old @need and @pacer.answer_times == old @pacer.answer_times
 
   (kind, first) = @choose() else return :wait(forever)
@@ -317,6 +341,13 @@ pub fn Scheduler.note_failure(
   claim @flights == others(old @flights, request)
   claim @pacer.answer_times == (old self).answer_times_with(request, now)
 
+  claim @pacer.paused_until
+    == if result is some(pause) {
+      max(old @pacer.paused_until, now + pause)
+    } else {
+      old @pacer.paused_until
+    }
+
   // Only a miss that won't be tried again fails the restore.
   claim if request.kind is :demand and result is none {
     @need == :settled(:failed(failure))
@@ -336,6 +367,8 @@ pub fn Scheduler.note_failure(
 
 // Returns how long the miss has to wait for its next attempt, or none if it has failed for good.
 fn Scheduler.retry_miss(edit self, failure: Failure) -> Duration? {
+  proved require every flight in @flights { flight.request.kind is :speculative }
+
   @attempts.failed += 1
   if failure.remedy is :retry { @attempts.goes_alone = true }
   delay = retries.delay_after(failure, @attempts.failed)
