@@ -14,6 +14,12 @@ import ./scheduler { Limits, Totals }
 import ./store { Store }
 import ./target
 
+// Every request to the store goes through the code that takes a turn for it.
+claim never uses network except [Store.describe_image, Store.fetch]
+claim never uses Store.describe_image except [restore.open]
+claim never uses Store.fetch except [restore.send]
+claim never uses restore.send except [restore.send_requests]
+
 // Restores a disk image from a block store that serves byte ranges over HTTP.
 data Options {
   url: cli.Setting,  // the image's address

@@ -2,6 +2,7 @@
 // for each connection sends whatever the scheduler gives it.
 import system
 import tasks
+import web
 import ./layout { ByteRange, Layout, Shape, Span }
 import ./pacer { Pacer }
 import ./retries
@@ -26,6 +27,12 @@ pub type Source { store: Store, pub readonly image: Image, pacer: Pacer }
   claim @pacer.unanswered == 0
 
 pub fn open(take store: Store, rate: pacer.Rate) -> Source {
+  // Each attempt has a turn of its own, which still counts when the ranges begin.
+  claim before Store.describe_image(_) { last Pacer.try_start returned :allowed }
+  claim if succeeds {
+    result.pacer.rate == rate and result.pacer.answer_times.size == Store.describe_image.calls.size
+  }
+
   var pacer = Pacer.new(rate), attempts = 0
   loop {
     while pacer.try_start(Clock.monotonic()) is :wait(delay) {
@@ -55,6 +62,13 @@ pub fn Source.restore<E>(
   next_range: fn() -> ByteRange? fails E | Failure,
   write: fn(Size, [u8]) fails E | Failure,
 ) -> Totals fails E | Failure {
+  // The scheduler works to the limits that were given, and knows of the turns already taken.
+  claim before Scheduler.new(its_layout, its_limits, pacer) {
+    its_layout == Layout { shape, image_size: @image.size }
+      and its_limits == limits
+      and identical(pacer, @pacer)
+  }
+
   layout = Layout { shape, image_size: @image.size }
   with Schedule = Scheduler.new(layout, limits, @pacer) {
     // Guesses that are still under way at the end are canceled.
@@ -95,6 +109,15 @@ fn read_cluster(cluster: Size) -> Bytes {
 }
 
 fn send_requests(store: Store, image: Image) {
+  // It sends what the scheduler has just handed out, and sends that once.
+  claim before send(_, _, request) {
+    last Schedule.next returned :send(handed) and handed == request
+  }
+
+  claim before Schedule.next(_) {
+    send.calls.size == Schedule.next.calls.count(call => call.result is some(:send(_)))
+  }
+
   while not tasks.is_canceled() {
     match Schedule.next(Clock.monotonic()) {
       :send(request) => send(store, image, request)
@@ -104,6 +127,22 @@ fn send_requests(store: Store, image: Image) {
 }
 
 fn send(store: Store, image: Image, request: Request) {
+  claim Store.fetch.calls.size == 1
+  claim before Store.fetch(_, _, range, _) { range == request.range }
+
+  // The scheduler hears how it ended, and is given just the bytes that came.
+  claim Schedule.note_success.calls.size + Schedule.note_failure.calls.size == 1
+  claim before Schedule.note_success(ended, body, _) {
+    ended == request and last Store.fetch returned fetched and body.value == fetched
+  }
+
+  claim before Schedule.note_failure(ended, _, _) { ended == request and Store.fetch failed _ }
+
+  // The turn is held until the store has really begun to answer, or the request has ended.
+  claim before Schedule.note_answer(answered, _) {
+    answered == request and web.Client.open returned _
+  } except [Schedule.note_success, Schedule.note_failure]
+
   body = store.fetch(image, request.range, () => {
     Schedule.note_answer(request, Clock.monotonic())
     changed.wake_all()

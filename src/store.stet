@@ -24,6 +24,10 @@ pub fn at(url: Url) -> Store {
 }
 
 pub fn Store.describe_image(self) -> Image fails Failure {
+  claim never uses network except [web.Client.send]
+  claim web.Client.send.calls.size == 1
+  claim before web.Client.send(_, _, call) { call.method == "HEAD" and call.effect is :once }
+
   // Without `:once`, the client may send a request again unseen, and so go over the rate limit.
   sent = @api.send("/", web.Request { method: "HEAD", effect: :once })
   :response(response) = sent else fail failure_of(sent)
@@ -41,6 +45,14 @@ pub fn Store.describe_image(self) -> Image fails Failure {
 pub fn Store.fetch(self, image: Image, range: ByteRange, on_answer: fn()) -> List<u8>
     fails Failure {
   claim if succeeds { result.size == range.size() }
+  claim never uses network except [web.Client.open, web.Call.next, Http.close, on_answer]
+  claim web.Client.open.calls.size == 1
+  claim before web.Client.open(_, _, call, _) {
+    call.effect is :once
+      and call.headers.size == 1
+      and call.headers[0].0 == "range"
+      and call.headers[0].1 == "bytes={range.start}-{range.end - 1}"
+  }
 
   request = web.Request {
     headers: [("range", "bytes={range.start}-{range.end - 1}")],
