@@ -283,6 +283,38 @@ test "a miss that keeps failing is tried ten times" {
   expect run.failure == "the store answered with status 500" and run.seen.size == 10
 }
 
+test "each miss has its own ten attempts" {
+  order = clusters([300, 7, 150])
+  run = restore_with(Setup {}, order, (_, seen) => {
+    if seen.size % 10 < 9 { test_peers.response_steps(20, 500, "") } else { none }
+  })
+
+  expect run.failure is none and run.seen.size == 30
+}
+
+test "the HEAD request is tried ten times, with waits that double, and within the rate" {
+  rate = each(1, 5)
+  var arrivals = List<Int>()
+  outcome = with_peers(
+    1h,
+    [test_peers.Server { port: 80 }],
+    [],
+    (event, received) => {
+      _ = test_peers.read_http_message(edit received) else return []
+      arrivals.push(event.at_ms)
+      test_peers.response_steps(0, 500, "")
+    },
+    () => read_in_order(Setup { rate }, [whole_image]),
+  )
+
+  expect outcome.result is some(run) and run.failure is not none
+  expect arrivals.size == 10
+  for index, backoff_ms in [250, 500, 1000, 2000, 4000, 8000, 16_000, 30_000, 30_000] {
+    wait_ms = if rate == 1 { max(backoff_ms, 1010) } else { backoff_ms }
+    expect wait_ms <= arrivals[index + 1] - arrivals[index] <= wait_ms + 2 * max_lag_ms
+  }
+}
+
 test "an unreadable cluster that was only guessed doesn't fail the restore" {
   run = restore_with(Setup { rate: each(1, 5) }, [ByteRange { start: 0, end: 300 }], (range, _) => {
     if range.start <= 300 < range.end { test_peers.response_steps(20, 500, "") } else { none }

@@ -73,6 +73,24 @@ test "bytes from another place or another image are refused" {
     == "give_up: the store sent the wrong range"
 }
 
+test "an answer that doesn't say which range or version it holds is refused" {
+  expect fetched([reply(206, "etag: \"v1\"\r\n", "4567")])
+    == "give_up: the store didn't say which range it sent"
+  expect fetched([reply(206, "content-range: bytes 4-7/10\r\n", "4567")])
+    == "give_up: the image has changed since the restore began"
+}
+
+test "without an ETag, a change shows in Last-Modified" {
+  dated = Image { size: 10, version: Header { name: "last-modified", value: "Mon" } }
+  day = each("Mon", "Tue")
+  (result, _) = against(
+    [[reply(206, "last-modified: {day}\r\ncontent-range: bytes 4-7/10\r\n", "4567")]],
+    store => store.fetch(dated, ByteRange { start: 4, end: 8 }, () => {}).utf8_lossy(),
+  )
+  expect result
+    == if day == "Mon" { "4567" } else { "give_up: the image has changed since the restore began" }
+}
+
 test "a store may ignore a range only if it covers the whole image" {
   whole = [reply(200, "etag: \"v1\"\r\n", "0123456789")]
   expect fetched(whole) == "give_up: the store doesn't serve byte ranges"
@@ -93,11 +111,41 @@ test "a body of the wrong size, a hang-up and a silence can be retried" {
   expect fetched([]).starts_with("retry: ")
 }
 
+test "a large body that's too long isn't cut to fit" {
+  large = Image { size: 1 << 20, version: none }
+  (result, _) = against(
+    [[reply(200, "", "x".repeat(large.size + 1))]],
+    store => "{store.fetch(large, ByteRange { start: 0, end: large.size }, () => {}).size} bytes",
+  )
+  expect result is some(text) and text.starts_with("retry: ")
+}
+
+test "the store may be silent for 30 s, before or during an answer" {
+  head = "HTTP/1.1 206 X\r\n{good_headers}content-length: 4\r\n\r\n"
+  expect fetched([test_peers.send(29_000, head), test_peers.send(29_000, "4567")]) == "4567"
+  expect fetched([test_peers.send(31_000, head + "4567")]).starts_with("retry: ")
+  expect fetched([test_peers.send(5, head), test_peers.send(31_000, "4567")]).starts_with("retry: ")
+}
+
+test "a redirect isn't followed" {
+  status = each(301, 302, 307, 308)
+  moved = "location: /disk.img?copy=2\r\n"
+  refusal = "give_up: the store answered with status {status}"
+  expect fetched([reply(status, moved, "")]) == refusal
+  expect described(status, moved) == refusal
+}
+
 test "a status says whether and when to try again" {
   expect fetched([reply(429, "retry-after: 7\r\n", "slow down")]).starts_with("retry_after(7s): ")
   expect fetched([reply(503, "", "")]).starts_with("retry_after(1s): ")
-  expect fetched([reply(500, "", "")]).starts_with("retry: ")
-  expect fetched([reply(403, "", "")]).starts_with("give_up: ")
+  expect fetched([reply(503, "retry-after: 9999999\r\n", "")]).starts_with("retry_after({24h}): ")
+  for status in [408, 500, 502, 504] {
+    expect fetched([reply(status, "", "")]).starts_with("retry: ")
+  }
+
+  for status in [400, 403, 404, 416, 501] {
+    expect fetched([reply(status, "", "")]).starts_with("give_up: ")
+  }
 }
 
 test "a request isn't sent again unseen when its kept connection closes" {
