@@ -13,10 +13,12 @@ shared type FakeStore {
   version: Int = 1,
   changes_after: Int? = none,
   ranges: List<Text> = [],
+  arrivals: List<Moment> = [],
 }
 
 FakeStore is Peers {
   fn respond(edit self, request: PeerRequest) -> FakeResponse {
+    @arrivals.push(request.at)
     if request.route[1..] != ["disk.img"] { return FakeResponse { status: 404 } }
     if @changes_after == @ranges.size { @version = 2 }
     etag = ("etag", "\"{@version}\"")
@@ -70,6 +72,53 @@ test "listed blocks go to their own offsets, and the rest of the target is zeros
     expect run_command(command("--blocks list --block-size 3")).exit_code == 0
     expect read_file("out")?.replace("\0", ".") == "abcdef......mno.........yz"
     expect Peers.ranges[..2] == ["24-25", "0-3"]
+  })
+}
+
+type Block = Int where 0 <= it <= 8
+type Runs = List<(Block, Block)> where it.size <= 6
+
+test "whatever the list, an overwritten target holds its blocks and nothing else" (runs: Runs) {
+  with_tool(() => {
+    var list = "", expected = List.filled(alphabet.size, u8(0))
+    for (a, b) in runs {
+      (first, last) = (min(a, b), max(a, b))
+      list.add("{first}-{last}\n")
+      for at in 0..alphabet.size {
+        if first <= at / 3 <= last { expected[at] = alphabet[at] }
+      }
+    }
+
+    write_file("out", "precious".repeat(5))
+    expect run_command(command("--overwrite --blocks - --block-size 3"), input: list).exit_code == 0
+    expect scenarios.read_file_bytes("out") == expected
+  })
+}
+
+test "--rate is the most that the store gets in a second" {
+  with_tool(() => {
+    rate = each(1, 2, 3)
+    run = run_command(command("--rate {rate} --blocks - --block-size 4"), input: "6\n4\n2\n0\n")
+    expect run.exit_code == 0
+    arrivals = Peers.arrivals
+    expect arrivals.map(from => arrivals.count(at => from <= at <= from + 1s)).max() == rate
+  })
+}
+
+test "--cache is the most that's kept" {
+  with_tool(() => {
+    (cache, requests) = each((11, 4), (12, 3))
+    run = run_command(command("--cache {cache} --blocks - --block-size 4"), input: "4\n2\n0\n4\n")
+    expect run.exit_code == 0 and Peers.ranges.size == requests
+  })
+}
+
+test "guesses only go by themselves if --connections leaves one for a miss"
+    with Peers = FakeStore { image: alphabet.repeat(4) } {
+  with_tool(() => {
+    connections = each(1, 2)
+    run = run_command(command("--rate 100 --connections {connections}"))
+    expect run.exit_code == 0 and run.stdout.contains(" 0 speculative") == (connections == 1)
   })
 }
 
@@ -173,6 +222,26 @@ test "the same holds while several guesses are under way"
     }
 
     expect read_file("out") == alphabet.repeat(4)
+  })
+}
+
+test "the same holds when it's the list that can't be read" {
+  with_tool(() => {
+    write_file("list", "6\n0-1\n")
+    listed = command("--overwrite --blocks list --block-size 4")
+    if simulate(() => run_command(listed)).exit_code != 0 {
+      expect run_command(listed).exit_code == 0
+    }
+
+    expect read_file("out")?.replace("\0", ".") == "abcdefgh................yz"
+  })
+}
+
+test "a full disk is reported as the target's failure" {
+  with_tool(() => {
+    scenarios.main_host().edit_disk(disk => disk.free_bytes = 10)
+    run = run_command(command())
+    expect run.exit_code == 3 and run.stdout == "" and run.stderr.contains("not finished")
   })
 }
 

@@ -53,6 +53,16 @@ test "evenly spaced streams are told apart" {
   expect expected.size == 16 and [2, 102, 202, 302].all(cluster => expected.has(cluster))
 }
 
+test "up to 32 streams are followed" {
+  layout = Layout { shape: Shape { cluster_size: 1, max_request: 8 }, image_size: 4000 }
+  var readahead = Readahead.new(layout, 1000)
+  for step in 0..3 {
+    for stream in 0..32 { readahead.note_read(stream * 100 + step) }
+  }
+
+  expect between(0, 32).all(stream => readahead.expects(stream * 100 + 3))
+}
+
 test "a stream that has ended gives up its window" {
   expected = expected_after(between(500, 510) + between(0, 20))
   expect expected.size == 16 and expected.all(cluster => cluster < 500)
