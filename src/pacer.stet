@@ -82,10 +82,7 @@ pub spec fn Pacer.is_within_rate(self, now: MonotonicTime) -> Bool {
   }
 }
 
-pub fn Pacer.new(rate: Rate) -> Pacer {
-  proof rate_limit.used_within_recent_groups(Window.new(), limit_of(rate), 0)
-  Pacer { rate }
-}
+pub fn Pacer.new(rate: Rate) -> Pacer { Pacer { rate } }
 
 fn limit_of(rate: Rate) -> WindowLimit { WindowLimit { n: rate, per: period } }
 
@@ -134,15 +131,11 @@ pub fn Pacer.note_answer(edit self, now: MonotonicTime) {
     rate_limit.take_counts_once(before, @answered, limit_of(@rate), now, 1, t)
   }
 
-  proof rate_limit.take_merges_only_nearby(before, @answered, limit_of(@rate), now, 1, 0, 0)
   prove every t: Int {
     if is_in_order(@answer_times) {
       @answered.taken_in_recent_groups(memory_of(@rate), t) <= held_count(@answer_times, t)
     }
   } by {
-    prove is_in_order(old @answer_times)
-    prove every time in old @answer_times { time <= now }
-    prove memory_of(@rate) <= 1_030_000
     rate_limit.take_merges_only_nearby(
       before,
       @answered,

@@ -248,6 +248,7 @@ pub fn Scheduler.next(edit self, now: MonotonicTime) -> Next {
     prove is_held(@cache, @flights, flight.request.span.first)
   }
 
+  // A cached cluster is held too, so neither the choice nor the merging takes one in.
   prove every entry in @cache.entries { not span.has(entry.key) } by {
     prove is_held(@cache, @flights, entry.key)
   }
