@@ -4,6 +4,7 @@
 - **How does the restore ask for blocks?** SPEC.md doesn't say. Here it asks for every block from first to last, or for those in a list that the user gives. The list is read one line at a time, and the guesses never look ahead in it.
 - **How does the tool learn the store's cluster size and limits?** HTTP has no way to ask, so the user gives them. The image's size comes from a HEAD request, because a first range couldn't be clipped to an end that isn't known yet. A store that refuses HEAD can't be used.
 - **Does "merged ranges never overlap" forbid ever asking for a cluster twice?** With a bounded cache and a network that fails, it can't. Here no request overlaps one that's under way, or asks for a cluster that's in the cache. A cluster is asked for again only after it was evicted, or its request failed.
+- **Is a block a demand miss if a guess for it is already under way?** Not here, since asking again would overlap that guess. The restore waits for the guess's whole answer, and other guesses may go meanwhile. If the guess fails, the block becomes a miss.
 - **Whose requests count toward the limit?** Only this run's. Other clients, and a run that ended under a second ago, aren't known. A request that times out counts until a second after it's given up on, though the network could deliver it later still.
 
 ## Rules that must always hold

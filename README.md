@@ -23,15 +23,26 @@ It exits with 0 once the target is complete and on the disk, 1 if the store fail
 ## What's proved
 These hold for every range request that the scheduler hands out (src/scheduler.stet):
 - It starts and ends on a cluster boundary, or ends at the image's end, and is no larger than `--max-request`.
-- It shares no byte with a request that's under way.
+- It shares no byte with a request that's under way, and asks for no cluster that's in the cache.
 - It isn't a guess if a demand miss is waiting to be sent, or has been sent and not yet answered.
 - It, the unanswered requests and those answered in the last second add up to no more than `--rate`. The store sees a request before it answers, so delays in the network can't bunch them over its limit.
+- It isn't handed out during a pause, and no more than `--connections` are under way with it counted.
 
-It's also proved that the cached clusters never add up to more than `--cache`.
+And these hold for the clusters that the restore asks for:
+- One that isn't cached is a miss, unless a request for it is under way. If that's a guess and it fails, the cluster becomes a miss then.
+- A miss never waits for a connection. It's handed out if there's no pause, and the unanswered requests and those answered in the last 1.03 s are fewer than `--rate`. Otherwise the scheduler asks for a wait of at most 1.01 s, or until the pause ends.
+- The bytes that the scheduler gives for a cluster, fresh or from the cache, are those at that cluster's place in an answer from the store.
+- The cached clusters never add up to more than `--cache`.
+
+The program asks for each range that's handed out once, and tells the scheduler how that request ended, with the bytes that came (src/restore.stet). Each HEAD request has a turn too, and nothing else uses the network.
+
+The proofs stop at the calls to the HTTP client, and at the bytes that the scheduler gives. Those about time suppose that the scheduler is told the true time, by a clock that doesn't go backward.
 
 ## What's only tested
-- That the program sends just what the scheduler hands out, and tells it truly when each request is answered and ends. The tests check the rules above again from the store's side, with throttling, errors and uneven delays.
-- That the right bytes reach the target, even with a failing network or disk, and that a restore finishes.
-- That the guesses are good, that nearby ones are merged, and that a cached cluster isn't fetched again.
+- That the options reach the scheduler, that it's told the true time, that a waiting connection wakes when it should, and that the HTTP client sends nothing twice. A simulated store checks alignment, size, overlap, priority and rate from its own side, with throttling, errors, slow connections and uneven delays.
+- That an answer's body is put together rightly, that the right bytes of each cluster reach the target, even with a failing network or disk, and that a restore finishes.
+- Which failures are retried, and how long the pauses are.
+- That the guesses are good, that nearby ones are merged, that they leave a turn for a miss, and that a cluster stays in the cache until that's full.
 
-Each answer's range, length and image version are checked at run time. Its bytes have no checksum to be checked against.
+## What's checked at run time
+Each answer's range, length and image version are checked, and so is that the restore waits for one cluster at a time. An answer's bytes have no checksum to be checked against.
