@@ -27,5 +27,6 @@
 - The restore fails if the image's size or ETag changes meanwhile, or its Last-Modified if it has no ETag. A change that shows in none of those goes unnoticed.
 - The target is a regular file, and ends up with the image's size. It isn't touched until the store has answered. A restore that fails leaves it incomplete, and can't be resumed.
 - A second restore to a target that's being written is refused.
+- A target that's also the block list, standard output or standard error is refused, under any name. So the image can't be sent to /dev/stdout.
 - In a block list, blocks count from 0, a run includes both of its ends, and blank lines are skipped. A wrong line ends the restore when it's reached.
 - In a size, K, M and G are powers of 1,024.

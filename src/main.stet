@@ -85,14 +85,30 @@ fn Order.next_range(edit self, image_size: Size) -> ByteRange? {
 
 fn open_order(options: Options) -> Order {
   list = options.blocks else return :whole_image
-  if list.path() is some(path) and io.is_same_file(path, options.target.path()) {
-    fail BadList { message: "the block list is the target" }
-  }
-
   :listed(blocks.open(list.path(), options.block_size.bytes))
 }
 
+// What else the target is being used as.
+table Clash | role: Str {
+  list      | "the block list"
+  output    | "standard output"
+  errors    | "standard error"
+}
+
+// A list in the target would be destroyed, and a message printed to it would spoil the image.
+fn check_target_has_no_other_use(options: Options) {
+  path = options.target.path()
+  if options.blocks is some(list) and io.is_same_file(list.path() else "/dev/stdin", path) {
+    fail Clash.list
+  }
+
+  if io.is_same_file("/dev/stdout", path) { fail Clash.output }
+  if io.is_same_file("/dev/stderr", path) { fail Clash.errors }
+}
+
 fn run(options: Options, image_store: Store) -> Totals {
+  check_target_has_no_other_use(options)
+
   // The target isn't touched until the list is open, and the store has shown that it has the image.
   var order = open_order(options)
   source = restore.open(image_store, options.rate)
@@ -124,6 +140,7 @@ fn main() -> u8 {
       return match e {
         store.Failure(failure) => report_unfinished(1, failure.message)
         BadList(list) => report_unfinished(2, list.message)
+        Clash(clash) => report_unfinished(2, "{clash.role} is the target")
         io.Error { reason: :exists, .. } =>
           report_unfinished(3, "the target isn't empty, and --overwrite wasn't given")
         io.Error(reason) => report_unfinished(3, "{reason}")
