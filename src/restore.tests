@@ -323,6 +323,16 @@ test "an unreadable cluster that was only guessed doesn't fail the restore" {
   expect run.failure is none and run.seen.any(request => request.range.end > 300)
 }
 
+test "nor does one that's refused, or is always unavailable, when it goes with a miss" {
+  status = each(403, 404, 503)
+  run = restore_with(Setup {}, clusters([0, 1, 2]), (range, _) => {
+    if range.start <= 30 < range.end { test_peers.response_steps(20, status, "") } else { none }
+  })
+
+  expect run.failure is none
+    and run.seen.any(request => request.range.start < 30 < request.range.end)
+}
+
 type Mishap = fine | error | throttle | hang_up | silence | short_body
 type Mishaps = List<Mishap> where it.size <= 9
 
