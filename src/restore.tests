@@ -391,6 +391,29 @@ test "the rules hold when jumps, slow answers and mishaps all come together" (
   expect run.failure is none
 }
 
+// A run of clusters that's read, and a cluster near its end that the store won't serve.
+data RunWithHole { first: RunStart, steps: Few, hole_from_last: HoleOffset }
+type RunStart = Int where 0 <= it < 300
+type HoleOffset = Int where -1 <= it <= 12
+type RunsWithHoles = List<RunWithHole> where 1 <= it.size <= 3
+
+test "a restore fails just when it asks for a cluster that the store won't serve" (
+  runs: RunsWithHoles,
+  rate: Few,
+  connections: Few,
+) {
+  status = each(403, 416, 429, 500, 503)
+  asked = runs.flat_map(run => List.filled_by(run.steps + 1, i => run.first + i))
+  holes = runs.map(run => run.first + run.steps + run.hole_from_last)
+  setup = Setup { rate, limits: Limits { cache_size: 5000, connections } }
+  run = restore_with(setup, clusters(asked), (range, _) => {
+    has_hole = holes.any(hole => range.start <= hole * 10 < range.end)
+    if has_hole { test_peers.response_steps(20, status, "") } else { none }
+  })
+
+  expect (run.failure is not none) == holes.any(hole => asked.has(hole))
+}
+
 test "with turns to spare, a miss is sent at once, however slow the guesses are" (
   reads: Reads,
   connections: Few,

@@ -356,6 +356,11 @@ pub fn Scheduler.note_failure(
     @need == old @need
   }
 
+  // The restore never fails over a request that held a cluster that it didn't ask for.
+  claim if @need != old @need {
+    request.span.first == @asked and request.span.end == @asked + 1
+  }
+
   @end_flight(request, now)
   pause = try match request.kind {
     :demand => @retry_miss(failure)
