@@ -20,10 +20,10 @@
 - Guesses are merged over a gap of up to a quarter of the maximum request size, and the gap is fetched too.
 - A demand miss takes along the guesses that come right after it, in the same request.
 - Guesses leave one connection and one request of the rate limit free. So with `--rate 1` or `--connections 1`, they only travel with a miss.
-- A guess that fails is dropped, and doesn't fail the restore.
-- A miss, or the HEAD request, is tried up to 10 times, with waits that double from 250 ms to 30 s. Each wait is reported on standard error. After an error other than throttling, a miss asks for its one cluster alone.
+- A guess that fails is dropped, and doesn't fail the restore, even if it went with a miss.
+- A miss, or the HEAD request, is tried up to 10 times, with waits that double from 250 ms to 30 s. Each wait is reported on standard error. After an error, or after being throttled three times, a miss asks for its one cluster alone.
 - A 429 or a 503 pauses every request, for as long as Retry-After says (up to a day), or else for at least a second.
-- A 408, 500, 502 or 504, a broken connection and 30 s of silence are retried. Other statuses end the restore, and redirects aren't followed.
+- A 408, 500, 502 or 504, a broken connection and 30 s of silence are retried. Any other status ends the restore, if it answers the HEAD request or a miss that went alone. Redirects aren't followed.
 - The restore fails if the image's size or ETag changes meanwhile, or its Last-Modified if it has no ETag. A change that shows in none of those goes unnoticed.
 - The target is a regular file, and ends up with the image's size. It isn't touched until the store has answered. A restore that fails leaves it incomplete, and can't be resumed.
 - A second restore to a target that's being written is refused.

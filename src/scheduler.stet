@@ -33,6 +33,10 @@ type Need = nothing | missing(Size) | settled(Fetched)
 // fault is in a cluster that was merged with it.
 type Attempts { failed: Size = 0, goes_alone: Bool = false }
 
+// A throttled miss keeps its guesses, since requests are scarce just then. But a store also answers
+// 503 for a cluster that it can't reach, so after this many attempts the miss goes alone.
+const max_merged_attempts = 3
+
 pub data Totals { demand: Size = 0, speculative: Size = 0 }
 
 pub type Scheduler {
@@ -363,7 +367,7 @@ pub fn Scheduler.note_failure(
 
   @end_flight(request, now)
   pause = try match request.kind {
-    :demand => @retry_miss(failure)
+    :demand => @retry_miss(request.span, failure)
     :speculative => if failure.remedy is :retry_after(asked) { asked } else { none }
   }
 
@@ -372,11 +376,17 @@ pub fn Scheduler.note_failure(
 }
 
 // Returns how long the miss has to wait for its next attempt, or none if it has failed for good.
-fn Scheduler.retry_miss(edit self, failure: Failure) -> Duration? {
+fn Scheduler.retry_miss(edit self, span: Span, failure: Failure) -> Duration? {
   proved require every flight in @flights { flight.request.kind is :speculative }
 
   @attempts.failed += 1
-  if failure.remedy is :retry { @attempts.goes_alone = true }
+  if failure.remedy is not :retry_after(_) or @attempts.failed >= max_merged_attempts {
+    @attempts.goes_alone = true
+  }
+
+  // However lasting the failure, it may belong to one of the guesses.
+  if span.size() > 1 { return retries.wait_after(failure, @attempts.failed) }
+
   delay = retries.delay_after(failure, @attempts.failed)
   if delay is none { @need = :settled(:failed(failure)) }
   delay

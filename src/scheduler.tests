@@ -121,6 +121,20 @@ test "no guess goes while a miss waits to be retried" {
   expect summary(run.send()) == "demand 5..6"
 }
 
+test "a throttled miss keeps its guesses for three attempts, and has ten in all" {
+  var run = bench(), sent = List<Text>()
+  run.read([0, 1, 2, 3, 4])
+  run.scheduler.ask(5)
+  while run.scheduler.collect() is none {
+    miss = run.send()
+    sent.push(summary(miss))
+    throttled = Failure { message: "503", remedy: :retry_after(1s) }
+    run.now += run.scheduler.note_failure(miss, throttled, run.now) else 0s
+  }
+
+  expect sent == List<Text>.filled(3, "demand 5..9") + List<Text>.filled(7, "demand 5..6")
+}
+
 test "a throttled guess pauses misses too" {
   var run = bench()
   run.read([0, 1, 2, 3, 4])
