@@ -10,26 +10,33 @@ const alphabet = "abcdefghijklmnopqrstuvwxyz"
 
 shared type FakeStore {
   image: Text = alphabet,
-  version: Int = 1,
-  changes_after: Int? = none,
+  changes_after: Int? = none,            // after this many ranges, the image is in capitals
+  head_headers: List<Text> = ["etag"],   // the headers that give its version for a HEAD
+  range_headers: List<Text> = ["etag"],  // and for a range
   ranges: List<Text> = [],
   arrivals: List<Moment> = [],
+}
+
+fn FakeStore.version_headers(self, names: [Text]) -> List<(Text, Text)> {
+  names.map(name => (copy name, "\"{@image.first_bytes(1)}\""))
 }
 
 FakeStore is Peers {
   fn respond(edit self, request: PeerRequest) -> FakeResponse {
     @arrivals.push(request.at)
     if request.route[1..] != ["disk.img"] { return FakeResponse { status: 404 } }
-    if @changes_after == @ranges.size { @version = 2 }
-    etag = ("etag", "\"{@version}\"")
-    if request.route[0] == "HEAD" { return FakeResponse { headers: [etag], body: @image } }
+    if @changes_after == @ranges.size { @image = @image.upper_ascii() }
+    if request.route[0] == "HEAD" {
+      return FakeResponse { headers: @version_headers(@head_headers), body: @image }
+    }
 
     range = (request.header("range") else panic("it has no range")).trim_prefix("bytes=")
     @ranges.push(range)
     bounds = range.split('-').map(number => number.to_int() else panic("it isn't a number"))
     FakeResponse {
       status: 206,
-      headers: [etag, ("content-range", "bytes {range}/{@image.size}")],
+      headers: @version_headers(@range_headers)
+        + [("content-range", "bytes {range}/{@image.size}")],
       body: @image[bounds[0]..bounds[1] + 1],
       delay_ms: 20,
     }
@@ -170,6 +177,15 @@ test "a missing image leaves no target" {
 }
 
 test "two versions of an image are never mixed" with Peers = FakeStore { changes_after: 1 } {
+  with_tool(() => {
+    run = run_command(command())
+    expect run.exit_code == 1 and run.stderr.contains("the image has changed")
+    expect read_file("out") == "abcd"
+  })
+}
+
+test "nor are they if only the ranges have an ETag"
+    with Peers = FakeStore { changes_after: 1, head_headers: [] } {
   with_tool(() => {
     run = run_command(command())
     expect run.exit_code == 1 and run.stderr.contains("the image has changed")
