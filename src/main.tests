@@ -193,6 +193,27 @@ test "nor are they if only the ranges have an ETag"
   })
 }
 
+type RangeCount = Int where 1 <= it <= 12
+
+test "whichever headers show its version, a restore fails just when the image changes" (
+  changes_after: RangeCount?,
+) {
+  range_headers: List<Text> = each(["etag"], ["last-modified"], ["etag", "last-modified"])
+  head_headers = range_headers.filter(_ => each(true, false))
+  image = alphabet.repeat(4)
+  with Peers = FakeStore { image, changes_after, head_headers, range_headers } {
+    with_tool(() => {
+      run = run_command(command("--rate 100"))
+      if Peers.image == image {
+        expect run.exit_code == 0 and read_file("out") == image
+      } else {
+        expect run.exit_code == 1 and run.stderr.contains("the image has changed")
+        expect read_file("out") is some(written) and image.starts_with(written)
+      }
+    })
+  }
+}
+
 test "a second restore to the same target is refused" {
   with_tool(() => {
     first = start_command(command())
