@@ -24,7 +24,7 @@
 - A miss, or the HEAD request, is tried up to 10 times, with waits that double from 250 ms to 30 s. Each wait is reported on standard error. After an error, or after being throttled three times, a miss asks for its one cluster alone.
 - A 429 or a 503 pauses every request, for as long as Retry-After says (up to a day), or else for at least a second.
 - A 408, 500, 502 or 504, a broken connection and 30 s of silence are retried. Any other status ends the restore, if it answers the HEAD request or a miss that went alone. Redirects aren't followed.
-- The restore fails if the image's size or ETag changes meanwhile, or its Last-Modified if it has no ETag. A change that shows in none of those goes unnoticed.
+- The restore fails if the image's size or ETag changes meanwhile, or its Last-Modified if it has no ETag. If the answer to HEAD leaves one out, the first range that has it sets it. A change that shows in none of those goes unnoticed.
 - The target is a regular file, and ends up with the image's size. It isn't touched until the store has answered. A restore that fails leaves it incomplete, and can't be resumed.
 - A second restore to a target that's being written is refused.
 - A target that's also the block list, standard output or standard error is refused, under any name. So the image can't be sent to /dev/stdout.

@@ -7,7 +7,7 @@ import ./layout { ByteRange, Layout, Shape, Span }
 import ./pacer { Pacer }
 import ./retries
 import ./scheduler { Bytes, Limits, Request, Scheduler, Totals }
-import ./store { Failure, Image, Store }
+import ./store { Failure, Image, KnownVersion, Store, Version }
 
 shared port Schedule = Scheduler {
   ask,
@@ -70,7 +70,8 @@ pub fn Source.restore<E>(
   }
 
   layout = Layout { shape, image_size: @image.size }
-  with Schedule = Scheduler.new(layout, limits, @pacer) {
+  version = Version { header: @image.version }
+  with Schedule = Scheduler.new(layout, limits, @pacer), KnownVersion = version {
     // Guesses that are still under way at the end are canceled.
     tasks.cancel_when(
       () => while next_range() is some(range) { copy_range(layout, range, write) },

@@ -15,6 +15,18 @@ pub type Store { api: web.Client }
 pub data Image { size: Size, version: Header? }
 pub data Header { name: Text, value: Text }
 
+// The version that the answers have shown so far. It starts as the HEAD's, but a store may give a
+// header with its ranges that it leaves out for a HEAD.
+pub shared port KnownVersion = Version { admit }
+pub data Version { header: Header? }
+
+// Returns false if `response` is of another version.
+pub fn Version.admit(edit self, response: web.Response) -> Bool {
+  if @header is some(known) and header_of(response, known.name) != known { return false }
+  @header = version_of(response)
+  true
+}
+
 pub type Remedy = retry | retry_after(Duration) | give_up
 pub data Failure { message: Text, remedy: Remedy }
 
@@ -37,7 +49,7 @@ pub fn Store.describe_image(self) -> Image fails Failure {
   length = response.header("content-length")?.parse_digits(10)
     else fail lasting("the store didn't give the image's size")
   size = Size.of(length) else fail lasting("the image is too large")
-  Image { size, version: header_of(response, "etag") else header_of(response, "last-modified") }
+  Image { size, version: version_of(response) }
 }
 
 // Returns the bytes in `range`. It calls `on_answer` if a good answer begins, before its body
@@ -63,7 +75,8 @@ pub fn Store.fetch(self, image: Image, range: ByteRange, on_answer: fn()) -> Lis
   }
 
   var call = @api.open("/", request) catch sent { fail failure_of(sent) }
-  check_headers(call.response, image, range)
+  check_range(call.response, image, range)
+  if not KnownVersion.admit(call.response) { fail image_changed() }
   on_answer()
 
   var body = List<u8>(), piece = List<u8>()
@@ -76,11 +89,7 @@ pub fn Store.fetch(self, image: Image, range: ByteRange, on_answer: fn()) -> Lis
   body
 }
 
-fn check_headers(response: web.Response, image: Image, range: ByteRange) fails Failure {
-  if image.version is some(version) and header_of(response, version.name) != version {
-    fail lasting("the image has changed since the restore began")
-  }
-
+fn check_range(response: web.Response, image: Image, range: ByteRange) fails Failure {
   // A store may answer a range that covers the whole image as if there were no range.
   if response.status == 200 and range.size() == image.size { return }
   if response.status != 206 { fail lasting("the store doesn't serve byte ranges") }
@@ -89,9 +98,11 @@ fn check_headers(response: web.Response, image: Image, range: ByteRange) fails F
   given =
     response.header("content-range") else fail lasting("the store didn't say which range it sent")
   total = given.strip_prefix(wanted) else fail lasting("the store sent the wrong range")
-  if total != "*" and total != "{image.size}" {
-    fail lasting("the image has changed since the restore began")
-  }
+  if total != "*" and total != "{image.size}" { fail image_changed() }
+}
+
+fn version_of(response: web.Response) -> Header? {
+  header_of(response, "etag") else header_of(response, "last-modified")
 }
 
 fn header_of(response: web.Response, name: Str) -> Header? {
@@ -99,6 +110,8 @@ fn header_of(response: web.Response, name: Str) -> Header? {
 }
 
 fn lasting(message: Str) -> Failure { Failure { message, remedy: :give_up } }
+
+fn image_changed() -> Failure { lasting("the image has changed since the restore began") }
 
 fn failure_of(sent: web.SendResult) -> Failure {
   match sent {

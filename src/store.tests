@@ -32,9 +32,14 @@ fn against(
   (outcome.result, requests)
 }
 
-fn fetch_middle(store: Store) -> Text {
-  store.fetch(image, ByteRange { start: 4, end: 8 }, () => {}).utf8_lossy()
+// Fetches a restore's first range.
+fn fetch_first(store: Store, from: Image, range: ByteRange) -> Text {
+  with KnownVersion = Version { header: from.version } {
+    store.fetch(from, range, () => {}).utf8_lossy()
+  }
 }
+
+fn fetch_middle(store: Store) -> Text { fetch_first(store, image, ByteRange { start: 4, end: 8 }) }
 
 fn fetched(script: List<Step>) -> Text {
   against([script], store => fetch_middle(store)).0 else "no result"
@@ -85,10 +90,23 @@ test "without an ETag, a change shows in Last-Modified" {
   day = each("Mon", "Tue")
   (result, _) = against(
     [[reply(206, "last-modified: {day}\r\ncontent-range: bytes 4-7/10\r\n", "4567")]],
-    store => store.fetch(dated, ByteRange { start: 4, end: 8 }, () => {}).utf8_lossy(),
+    store => fetch_first(store, dated, ByteRange { start: 4, end: 8 }),
   )
   expect result
     == if day == "Mon" { "4567" } else { "give_up: the image has changed since the restore began" }
+}
+
+test "a page that isn't the range doesn't become the image's version" {
+  unversioned = Image { size: 10, version: none }
+  range = ByteRange { start: 4, end: 8 }
+  (result, _) = against(
+    [[reply(200, "etag: \"page\"\r\n", "sign in")], [reply(206, good_headers, "4567")]],
+    store => with KnownVersion = Version { header: none } {
+      expect store.fetch(unversioned, range, () => {}) fails Failure { remedy: :give_up, .. }
+      store.fetch(unversioned, range, () => {}).utf8_lossy()
+    },
+  )
+  expect result == "4567"
 }
 
 test "a store may ignore a range only if it covers the whole image" {
@@ -97,10 +115,8 @@ test "a store may ignore a range only if it covers the whole image" {
   expect fetched([
     test_peers.send(5, "HTTP/1.1 200 OK\r\netag: \"v1\"\r\ncontent-length: 9999999999\r\n\r\n"),
   ]) == "give_up: the store doesn't serve byte ranges"
-  expect against(
-    [whole],
-    store => store.fetch(image, ByteRange { start: 0, end: 10 }, () => {}).utf8_lossy(),
-  ).0 == "0123456789"
+  expect against([whole], store => fetch_first(store, image, ByteRange { start: 0, end: 10 })).0
+    == "0123456789"
 }
 
 test "a body of the wrong size, a hang-up and a silence can be retried" {
@@ -115,7 +131,7 @@ test "a large body that's too long isn't cut to fit" {
   large = Image { size: 1 << 20, version: none }
   (result, _) = against(
     [[reply(200, "", "x".repeat(large.size + 1))]],
-    store => "{store.fetch(large, ByteRange { start: 0, end: large.size }, () => {}).size} bytes",
+    store => "{fetch_first(store, large, ByteRange { start: 0, end: large.size }).size} bytes",
   )
   expect result is some(text) and text.starts_with("retry: ")
 }
