@@ -6,6 +6,10 @@
 - **Does "merged ranges never overlap" forbid ever asking for a cluster twice?** With a bounded cache and a network that fails, it can't. Here no request overlaps one that's under way, or asks for a cluster that's in the cache. A cluster is asked for again only after it was evicted, or its request failed.
 - **Is a block a demand miss if a guess for it is already under way?** Not here, since asking again would overlap that guess. The restore waits for the guess's whole answer, and other guesses may go meanwhile. If the guess fails, the block becomes a miss.
 - **Whose requests count toward the limit?** Only this run's. Other clients, and a run that ended under a second ago, aren't known. A request that times out counts until a second after it's given up on, though the network could deliver it later still.
+- **Should there be a limit on how slowly an answer may come?** Only silence is limited. An answer that drips in holds up the restore for as long as it lasts, with no message, even if it's a guess or a page that explains an error. A least speed would end that, but could refuse a slow link.
+- **Is it enough that a pause starts once the whole of a 429 or 503 has come?** The HTTP client gives an error's headers only after its body. If that lags, other requests go meanwhile, within the rate. Starting sooner would take a client of our own.
+- **Should `--overwrite` keep the old contents until the first block has come?** It discards them once the store has answered the HEAD. So they're lost, with nothing restored, if the store then refuses ranges, or the list is a folder or is wrong in its first line.
+- **Should a store that refuses large ranges end the restore?** Its refusal can't be told from one for a bad cluster among the guesses, so the miss is tried alone. If `--max-request` is above the store's limit, the restore finishes, but at about four clusters a second, with a message for each.
 
 ## Rules that must always hold
 1. If the restore says that it's done, each block that I asked for is in the target, at its own offset, just as the image has it.

@@ -31,6 +31,7 @@ These hold for every range request that the scheduler hands out (src/scheduler.s
 And these hold for the clusters that the restore asks for:
 - One that isn't cached is a miss, unless a request for it is under way. If that's a guess and it fails, the cluster becomes a miss then.
 - A miss never waits for a connection. It's handed out if there's no pause, and the unanswered requests and those answered in the last 1.03 s are fewer than `--rate`. Otherwise the scheduler asks for a wait of at most 1.01 s, or until the pause ends.
+- The scheduler only gives up on a cluster after a request for that cluster alone has failed. So a guess that went along can't be the cause.
 - The bytes that the scheduler gives for a cluster, fresh or from the cache, are those at that cluster's place in an answer from the store.
 - The cached clusters never add up to more than `--cache`.
 
@@ -41,7 +42,8 @@ The proofs stop at the calls to the HTTP client, and at the bytes that the sched
 ## What's only tested
 - That the options reach the scheduler, that it's told the true time, that a waiting connection wakes when it should, and that the HTTP client sends nothing twice. A simulated store checks alignment, size, overlap, priority and rate from its own side, with throttling, errors, slow connections and uneven delays.
 - That an answer's body is put together rightly, that the right bytes of each cluster reach the target, even with a failing network or disk, and that a restore finishes.
-- Which failures are retried, and how long the pauses are.
+- Which failures are retried, how often, and how long the pauses are.
+- That a change to the image is noticed, and that a target that's also the list or the program's output is refused.
 - That the guesses are good, that nearby ones are merged, that they leave a turn for a miss, and that a cluster stays in the cache until that's full.
 
 ## What's checked at run time
