@@ -7,12 +7,15 @@ import server/scenarios {
 with scenarios
 
 const alphabet = "abcdefghijklmnopqrstuvwxyz"
+const old_image = "the old image, which is longer than the new one"
 
 shared type FakeStore {
   image: Text = alphabet,
   changes_after: Int? = none,            // after this many ranges, the image is in capitals
   head_headers: List<Text> = ["etag"],   // the headers that give its version for a HEAD
   range_headers: List<Text> = ["etag"],  // and for a range
+  max_range: Int? = none,                // it refuses a range of more bytes than this
+  refusal: Int = 403,                    // with this status
   ranges: List<Text> = [],
   arrivals: List<Moment> = [],
 }
@@ -33,6 +36,10 @@ FakeStore is Peers {
     range = (request.header("range") else panic("it has no range")).trim_prefix("bytes=")
     @ranges.push(range)
     bounds = range.split('-').map(number => number.to_int() else panic("it isn't a number"))
+    if @max_range is some(most) and bounds[1] + 1 - bounds[0] > most {
+      return FakeResponse { status: @refusal }
+    }
+
     FakeResponse {
       status: 206,
       headers: @version_headers(@range_headers)
@@ -70,6 +77,31 @@ test "a target that holds something is only replaced on request" {
 
     expect run_command(command("--overwrite")).exit_code == 0
     expect read_file("out") == alphabet
+  })
+}
+
+test "a store that refuses every range leaves the old target" {
+  refusal = each(403, 416)
+  with Peers = FakeStore { max_range: 0, refusal } {
+    with_tool(() => {
+      write_file("out", old_image)
+      expect run_command(command("--overwrite")) == CommandResult {
+        exit_code: 1,
+        stderr: "restore: not finished: the store answered with status {refusal}\n",
+      }
+
+      expect read_file("out") == old_image
+    })
+  }
+}
+
+test "so does a wrong first line on standard input" {
+  with_tool(() => {
+    write_file("out", old_image)
+    input = each("7\n0\n", "block\n0\n")
+    run = run_command(command("--overwrite --blocks - --block-size 4"), input)
+    expect run.exit_code == 2 and run.stderr.contains("line 1 ")
+    expect read_file("out") == old_image
   })
 }
 
