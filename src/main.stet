@@ -20,6 +20,22 @@ claim never uses Store.describe_image except [restore.open]
 claim never uses Store.fetch except [restore.send]
 claim never uses restore.send except [restore.send_requests]
 
+// No file is changed until a cluster has come, or the restore has turned out to need none.
+claim never uses files except [
+  files.read,
+  io.open_to_write,
+  io.File.lock,
+  io.File.resize,
+  io.File.write_at,
+  io.File.sync,
+]
+
+claim before io.File.write_at(_, _, _) { restore.read_cluster returned _ }
+
+claim before io.File.resize(_, _) {
+  restore.read_cluster returned _ or restore.Source.restore returned _
+}
+
 // Restores a disk image from a block store that serves byte ranges over HTTP.
 data Options {
   url: cli.Setting,  // the image's address

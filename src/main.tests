@@ -14,7 +14,8 @@ shared type FakeStore {
   changes_after: Int? = none,            // after this many ranges, the image is in capitals
   head_headers: List<Text> = ["etag"],   // the headers that give its version for a HEAD
   range_headers: List<Text> = ["etag"],  // and for a range
-  max_range: Int? = none,                // it refuses a range of more bytes than this
+  max_range: Int? = none,                // it refuses a range of more bytes than this,
+  hole: Int? = none,                     // or one that holds this byte,
   refusal: Int = 403,                    // with this status
   ranges: List<Text> = [],
   arrivals: List<Moment> = [],
@@ -22,6 +23,11 @@ shared type FakeStore {
 
 fn FakeStore.version_headers(self, names: [Text]) -> List<(Text, Text)> {
   names.map(name => (copy name, "\"{@image.first_bytes(1)}\""))
+}
+
+fn FakeStore.refuses(self, first: Int, last: Int) -> Bool {
+  (@max_range is some(most) and last + 1 - first > most)
+    or (@hole is some(at) and first <= at <= last)
 }
 
 FakeStore is Peers {
@@ -36,10 +42,7 @@ FakeStore is Peers {
     range = (request.header("range") else panic("it has no range")).trim_prefix("bytes=")
     @ranges.push(range)
     bounds = range.split('-').map(number => number.to_int() else panic("it isn't a number"))
-    if @max_range is some(most) and bounds[1] + 1 - bounds[0] > most {
-      return FakeResponse { status: @refusal }
-    }
-
+    if @refuses(bounds[0], bounds[1]) { return FakeResponse { status: @refusal } }
     FakeResponse {
       status: 206,
       headers: @version_headers(@range_headers)
@@ -73,7 +76,7 @@ test "a target that holds something is only replaced on request" {
     write_file("out", precious)
     refused = run_command(command())
     expect refused.exit_code == 3 and refused.stderr.contains("--overwrite")
-    expect read_file("out") == precious
+    expect read_file("out") == precious and Peers.ranges.is_empty()
 
     expect run_command(command("--overwrite")).exit_code == 0
     expect read_file("out") == alphabet
@@ -101,6 +104,57 @@ test "so does a wrong first line on standard input" {
     input = each("7\n0\n", "block\n0\n")
     run = run_command(command("--overwrite --blocks - --block-size 4"), input)
     expect run.exit_code == 2 and run.stderr.contains("line 1 ")
+    expect read_file("out") == old_image
+  })
+}
+
+type Offset = Int where 0 <= it < 26
+type BlockSize = Int where 1 <= it <= 30
+
+// A block may be part of a cluster, or cover several, or be cut short by the image's end.
+test "the old target is kept just when the first block can't be had whole" (
+  block_size: BlockSize,
+  listed_offset: Offset?,
+  hole: Offset,
+) {
+  block = (listed_offset else 0) / block_size
+  (start, end) = (block * block_size, min((block + 1) * block_size, alphabet.size))
+  list = if listed_offset is none { "" } else { "--blocks {each("-", "list")}" }
+  lines = "{block}\n0-{(alphabet.size - 1) / block_size}\n"
+  with Peers = FakeStore { hole } {
+    with_tool(() => {
+      write_file("out", old_image)
+      write_file("list", lines)
+      run = run_command(command("--overwrite --block-size {block_size} {list}"), input: lines)
+      expect run.exit_code == 1
+      if start / 4 <= hole / 4 <= (end - 1) / 4 {
+        expect read_file("out") == old_image
+      } else {
+        expect read_file("out")?.slice(start, end) == alphabet[start..end]
+      }
+    })
+  }
+}
+
+test "a restore that's stopped while it waits for its first block leaves the old target" {
+  with_tool(() => {
+    write_file("out", old_image)
+
+    // The block takes three ranges, and the rate holds the last back for over a second.
+    process = start_command(command("--overwrite --block-size 20"))
+    wait(each(10ms, 500ms, 1s))
+    process.signal(each(:kill, :term, :int))
+    expect process.wait_for_exit(1m) is some(code) and code != 0
+    expect read_file("out") == old_image
+  })
+}
+
+test "so does one with an empty list, if the disk has no room for a file of the image's size"
+    with Peers = FakeStore { image: alphabet.repeat(4) } {
+  with_tool(() => {
+    write_file("out", old_image)
+    scenarios.main_host().edit_disk(disk => disk.max_file_size = 100)
+    expect run_command(command("--overwrite --blocks -")).exit_code == 3
     expect read_file("out") == old_image
   })
 }
@@ -194,6 +248,19 @@ test "an empty image needs no ranges" with Peers = FakeStore { image: "" } {
   with_tool(() => {
     expect run_command(command()).exit_code == 0
     expect read_file("out") == "" and Peers.ranges.is_empty()
+
+    write_file("out", old_image)
+    expect run_command(command("--overwrite")).exit_code == 0
+    expect read_file("out") == "" and Peers.ranges.is_empty()
+  })
+}
+
+test "an empty list gives a target of zeros" {
+  with_tool(() => {
+    write_file("out", each("old", old_image))
+    write_file("list", "\n")
+    expect run_command(command("--overwrite --blocks {each("-", "list")}")).exit_code == 0
+    expect read_file("out") == "\0".repeat(alphabet.size) and Peers.ranges.is_empty()
   })
 }
 
