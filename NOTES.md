@@ -8,7 +8,6 @@
 - **Whose requests count toward the limit?** Only this run's. Other clients, and a run that ended under a second ago, aren't known. A request that times out counts until a second after it's given up on, though the network could deliver it later still.
 - **Should there be a limit on how slowly an answer may come?** Only silence is limited. An answer that drips in holds up the restore for as long as it lasts, with no message, even if it's a guess or a page that explains an error. A least speed would end that, but could refuse a slow link.
 - **Is it enough that a pause starts once the whole of a 429 or 503 has come?** The HTTP client gives an error's headers only after its body. If that lags, other requests go meanwhile, within the rate. Starting sooner would take a client of our own.
-- **Should `--overwrite` keep the old contents until the first block has come?** It discards them once the store has answered the HEAD. So they're lost, with nothing restored, if the store then refuses ranges, or the list is a folder or is wrong in its first line.
 - **Should a store that refuses large ranges end the restore?** Its refusal can't be told from one for a bad cluster among the guesses, so the miss is tried alone. If `--max-request` is above the store's limit, the restore finishes, but at about four clusters a second, with a message for each.
 
 ## Rules that must always hold
@@ -18,6 +17,7 @@
 4. A block that the restore is waiting for never queues behind a guess.
 5. The store never gets more requests in one second than its limit, retries included.
 6. The cache never holds more than I allowed.
+7. A restore that fails before it has one block for me leaves my target's contents as they were.
 
 ## Other rules
 - Guesses follow up to 32 interleaved runs of forward reads. Scattered or backward reads get one cluster for each request.
@@ -29,7 +29,8 @@
 - A 429 or a 503 pauses every request, for as long as Retry-After says (up to a day), or else for at least a second.
 - A 408, 500, 502 or 504, a broken connection and 30 s of silence are retried. Any other status ends the restore, if it answers the HEAD request or a miss that went alone. Redirects aren't followed.
 - The restore fails if the image's size or ETag changes meanwhile, or its Last-Modified if it has no ETag. If the answer to HEAD leaves one out, the first range that has it sets it. A change that shows in none of those goes unnoticed.
-- The target is a regular file, and ends up with the image's size. It isn't touched until the store has answered. A restore that fails leaves it incomplete, and can't be resumed.
+- The target is a regular file, and ends up with the image's size. A missing one is created once the store has answered the HEAD. A restore that fails can't be resumed.
+- The first block has to come whole before the target is changed. With no list, that's the image's first `--block-size` bytes. An empty list or an empty image has no block to wait for, so the target is replaced at the end, and a crash or a disk error just then can lose what it held.
 - A second restore to a target that's being written is refused.
 - A target that's also the block list, standard output or standard error is refused, under any name. So the image can't be sent to /dev/stdout.
 - In a block list, blocks count from 0, a run includes both of its ends, and blank lines are skipped. A wrong line ends the restore when it's reached.

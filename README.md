@@ -15,10 +15,12 @@ To restore some blocks, or to choose their order, list them in a file or on stan
 | `--max-request SIZE` | 4M | The most to ask for in one request |
 | `--cache SIZE` | 128M | The most image data to cache. Guesses reach up to a quarter of this ahead |
 | `--connections N` | 4 | The most requests to have under way. Each holds its answer in memory, outside the cache |
-| `--block-size SIZE` | 4K | The size of a block in the list |
-| `--overwrite` | | Discard what the target holds. Without this, a target that isn't empty is refused |
+| `--block-size SIZE` | 4K | The size of a block in the list. The first block is held in memory, outside the cache, until it's whole |
+| `--overwrite` | | Discard what the target holds, once the first block has come. Without this, a target that isn't empty is refused |
 
 It exits with 0 once the target is complete and on the disk, 1 if the store failed, 2 for a mistake in the command line or the block list, and 3 if the target couldn't be written.
+
+A restore that fails or is stopped before its first block has come leaves the target as it was. After that, it leaves the target incomplete.
 
 ## What's proved
 These hold for every range request that the scheduler hands out (src/scheduler.stet):
@@ -37,11 +39,14 @@ And these hold for the clusters that the restore asks for:
 
 The program asks for each range that's handed out once, and tells the scheduler how that request ended, with the bytes that came (src/restore.stet). Each HEAD request has a turn too, and nothing else uses the network.
 
+No file is written to or resized until a cluster that was asked for has come, or the restore has ended well without needing one (src/main.stet).
+
 The proofs stop at the calls to the HTTP client, and at the bytes that the scheduler gives. Those about time suppose that the scheduler is told the true time, by a clock that doesn't go backward.
 
 ## What's only tested
 - That the options reach the scheduler, that it's told the true time, that a waiting connection wakes when it should, and that the HTTP client sends nothing twice. A simulated store checks alignment, size, overlap, priority and rate from its own side, with throttling, errors, slow connections and uneven delays.
 - That an answer's body is put together rightly, that the right bytes of each cluster reach the target, even with a failing network or disk, and that a restore finishes.
+- That the target is left alone until all of the first block has come, if that takes several clusters.
 - Which failures are retried, how often, and how long the pauses are.
 - That a change to the image is noticed, and that a target that's also the list or the program's output is refused.
 - That the guesses are good, that nearby ones are merged, that they leave a turn for a miss, and that a cluster stays in the cache until that's full.

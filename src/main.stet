@@ -125,11 +125,12 @@ fn check_target_has_no_other_use(options: Options) {
 fn run(options: Options, image_store: Store) -> Totals {
   check_target_has_no_other_use(options)
 
-  // The target isn't touched until the list is open, and the store has shown that it has the image.
+  // The target isn't created until the list is open, and the store has shown that it has the image.
   var order = open_order(options)
   source = restore.open(image_store, options.rate)
   image_size = source.image.size
-  output = target.open(options.target.path(), options.overwrite)
+  var output =
+    target.open(options.target.path(), options.overwrite, image_size, options.block_size.bytes)
 
   totals = source.restore(
     Shape { cluster_size: options.cluster_size.bytes, max_request: options.max_request.bytes },
@@ -137,7 +138,7 @@ fn run(options: Options, image_store: Store) -> Totals {
     () => order.next_range(image_size),
     (at, bytes) => output.write(at, bytes),
   )
-  output.finish(image_size)
+  output.finish()
   totals
 }
 

@@ -277,7 +277,7 @@ test "a missing image leaves no target" {
 
 test "two versions of an image are never mixed" with Peers = FakeStore { changes_after: 1 } {
   with_tool(() => {
-    run = run_command(command())
+    run = run_command(command("--block-size 4"))
     expect run.exit_code == 1 and run.stderr.contains("the image has changed")
     expect read_file("out") == "abcd"
   })
@@ -286,7 +286,7 @@ test "two versions of an image are never mixed" with Peers = FakeStore { changes
 test "nor are they if only the ranges have an ETag"
     with Peers = FakeStore { changes_after: 1, head_headers: [] } {
   with_tool(() => {
-    run = run_command(command())
+    run = run_command(command("--block-size 4"))
     expect run.exit_code == 1 and run.stderr.contains("the image has changed")
     expect read_file("out") == "abcd"
   })
@@ -302,7 +302,7 @@ test "whichever headers show its version, a restore fails just when the image ch
   image = alphabet.repeat(4)
   with Peers = FakeStore { image, changes_after, head_headers, range_headers } {
     with_tool(() => {
-      run = run_command(command("--rate 100"))
+      run = run_command(command("--rate 100 --block-size 4"))
       if Peers.image == image {
         expect run.exit_code == 0 and read_file("out") == image
       } else {
