@@ -236,6 +236,52 @@ test "a mistake in the list is reported with its line" {
   })
 }
 
+const malformed = "expected a block number, or FIRST-LAST"
+const backward = "the run ends before it begins"
+const past_end = "the block is past the image's end"
+
+fn wrong_line(number: Int, mistake: Str) -> CommandResult {
+  CommandResult {
+    exit_code: 2,
+    stderr: "restore: not finished: line {number} of the block list: {mistake}\n",
+  }
+}
+
+test "a file's malformed or backward line is reported before any request" {
+  with_tool(() => {
+    (list, expected) = each(
+      ("1\n2\nx\n", wrong_line(3, malformed)),
+      ("0-15\n\n\n9-4\nx\n", wrong_line(4, backward)),
+      ("999999999\r\n1\r\n2\r\n3\r\n4-", wrong_line(5, malformed)),
+    )
+    write_file("out", old_image)
+    write_file("list", list)
+    expect run_command(command("--overwrite --blocks list --block-size 1")) == expected
+    expect read_file("out") == old_image and Peers.arrivals.is_empty()
+  })
+}
+
+test "so is a list that's a folder" {
+  with_tool(() => {
+    write_file("out", old_image)
+    write_file("lists/a.txt", "0\n")
+    run = run_command(command("--overwrite --blocks lists"))
+    expect run.exit_code == 2 and run.stdout == "" and run.stderr.contains("folder")
+    expect read_file("out") == old_image and Peers.arrivals.is_empty()
+  })
+}
+
+test "a file's line past the image's end is reported before any range" {
+  with_tool(() => {
+    write_file("out", old_image)
+    write_file("list", "0\n6\n7\n")
+    expect run_command(command("--overwrite --blocks list --block-size 4"))
+      == wrong_line(3, past_end)
+    expect read_file("out") == old_image
+    expect Peers.arrivals.size == 1 and Peers.ranges.is_empty()
+  })
+}
+
 test "a list that's missing, or is the target, leaves the target alone" {
   with_tool(() => {
     write_file("out", "0\n")
