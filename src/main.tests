@@ -233,6 +233,8 @@ test "a mistake in the list is reported with its line" {
       exit_code: 2,
       stderr: "restore: not finished: line 3 of the block list: the block is past the image's end\n",
     }
+
+    expect read_file("out") == "abcd"  // Standard input isn't checked ahead.
   })
 }
 
@@ -279,6 +281,48 @@ test "a file's line past the image's end is reported before any range" {
       == wrong_line(3, past_end)
     expect read_file("out") == old_image
     expect Peers.arrivals.size == 1 and Peers.ranges.is_empty()
+  })
+}
+
+// The image has blocks 0 to 6.
+table Line         | text: Str                | mistake: Str? {
+  blank            | " "                      | none
+  block            | "6"                      | none
+  run              | "002-3"                  | none
+  word             | "x"                      | malformed
+  open_run         | "4-"                     | malformed
+  huge_then_word   | "99999999999999999999-x" | malformed
+  reversed         | "3-02"                   | backward
+  reversed_outside | "10-9"                   | backward
+  huge_then_small  | "99999999999999999999-5" | backward
+  outside          | "7"                      | past_end
+  partly_outside   | "0-7"                    | past_end
+  huge             | "99999999999999999999"   | past_end
+}
+
+type Lines = List<Line> where it.size <= 5
+
+test "whatever a list file holds, it's restored whole or the old target is kept" (
+  lines: Lines,
+  has_byte_order_mark: Bool,
+) {
+  with_tool(() => {
+    write_file("out", old_image)
+    mark = if has_byte_order_mark { "\u{feff}" } else { "" }
+    write_file("list", mark + lines.map(line => line.text).join(each("\n", "\r\n")))
+    run = run_command(command("--overwrite --blocks list --block-size 4"))
+
+    early = lines.find_where(line => line.mistake == malformed or line.mistake == backward)
+    if (early else lines.find_where(line => line.mistake == past_end)) is some(index) {
+      expect run == wrong_line(index + 1, lines[index].mistake else panic("it's a wrong line"))
+      expect read_file("out") == old_image and Peers.ranges.is_empty()
+      expect Peers.arrivals.size == if early is none { 1 } else { 0 }
+    } else {
+      middle = if lines.has(:run) { "ijklmnop" } else { "........" }
+      end = if lines.has(:block) { "yz" } else { ".." }
+      expect run.exit_code == 0
+      expect read_file("out")?.replace("\0", ".") == "........{middle}........{end}"
+    }
   })
 }
 
