@@ -33,5 +33,6 @@
 - The first block has to come whole before the target is changed. With no list, that's the image's first `--block-size` bytes. An empty list or an empty image has no block to wait for, so the target is replaced at the end, and a crash or a disk error just then can lose what it held.
 - A second restore to a target that's being written is refused.
 - A target that's also the block list, standard output or standard error is refused, under any name. So the image can't be sent to /dev/stdout.
-- In a block list, blocks count from 0, a run includes both of its ends, and blank lines are skipped. A wrong line ends the restore when it's reached.
+- In a block list, blocks count from 0, a run includes both of its ends, and blank lines are skipped.
+- A list that's a folder, or a named file's earliest malformed or backward line, is reported before any request. Otherwise that file's earliest line past the image's end is reported before any range, and before the target is opened. The file is read again as it's restored, so it mustn't change meanwhile.
 - In a size, K, M and G are powers of 1,024.

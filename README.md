@@ -22,6 +22,8 @@ It exits with 0 once the target is complete and on the disk, 1 if the store fail
 
 A restore that fails or is stopped before its first block has come leaves the target as it was. After that, it leaves the target incomplete.
 
+A list in a regular file that `--blocks` names is checked whole before any range is asked for. A list on standard input or from a pipe is restored a line at a time, as it comes, so a wrong line after its first block leaves the target incomplete.
+
 ## What's proved
 These hold for every range request that the scheduler hands out (src/scheduler.stet):
 - It starts and ends on a cluster boundary, or ends at the image's end, and is no larger than `--max-request`.
@@ -46,7 +48,7 @@ The proofs stop at the calls to the HTTP client, and at the bytes that the sched
 ## What's only tested
 - That the options reach the scheduler, that it's told the true time, that a waiting connection wakes when it should, and that the HTTP client sends nothing twice. A simulated store checks alignment, size, overlap, priority and rate from its own side, with throttling, errors, slow connections and uneven delays.
 - That an answer's body is put together rightly, that the right bytes of each cluster reach the target, even with a failing network or disk, and that a restore finishes.
-- That the target is left alone until all of the first block has come, if that takes several clusters.
+- That the target is left alone until all of the first block has come, if that takes several clusters, and that a list in a file is checked first.
 - Which failures are retried, how often, and how long the pauses are.
 - That a change to the image is noticed, and that a target that's also the list or the program's output is refused.
 - That the guesses are good, that nearby ones are merged, that they leave a turn for a miss, and that a cluster stays in the cache until that's full.

@@ -17,3 +17,13 @@ test "a block past the end is refused, however far" {
     each("3", "0-3", "72057594037927936", "9223372036854775807", "99999999999999999999")
   ) fails :past_end
 }
+
+test "a run is backward just when its last number is the smaller" (first: u16, last: u16) {
+  line = "{first.zero_pad(each(1, 7))}-{last.zero_pad(each(1, 6))}"
+  if last < first {
+    expect parse_run(line) fails :backward
+  } else {
+    expect parse_line(line, block_size: 1, image_size: 1 << 16)
+      == ByteRange { start: first, end: Int(last) + 1 }
+  }
+}

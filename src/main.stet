@@ -125,10 +125,12 @@ fn check_target_has_no_other_use(options: Options) {
 fn run(options: Options, image_store: Store) -> Totals {
   check_target_has_no_other_use(options)
 
-  // The target isn't created until the list is open, and the store has shown that it has the image.
+  // The target isn't created until the list is checked, and the store has shown that it has the
+  // image.
   var order = open_order(options)
   source = restore.open(image_store, options.rate)
   image_size = source.image.size
+  if edit order is :listed(list) { list.check_within(image_size) }
   var output =
     target.open(options.target.path(), options.overwrite, image_size, options.block_size.bytes)
 

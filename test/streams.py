@@ -12,11 +12,13 @@ IMAGE = bytes(range(256)) * 4
 
 class Store(http.server.BaseHTTPRequestHandler):
     has_failed = False
+    heads = 0
 
     def log_message(self, *_):
         pass
 
     def do_HEAD(self):
+        Store.heads += 1
         self.send_response(200)
         self.send_header("Content-Length", len(IMAGE))
         self.end_headers()
@@ -88,6 +90,26 @@ def check_every_redirection(url):
     assert not wrong, wrong
 
 
+def check_kinds_of_list(url):
+    """Only a regular file that --blocks names is checked ahead. A folder is always refused."""
+    pathlib.Path("list").write_bytes(b"0\nx\n")
+    os.mkfifo("pipe")
+    os.mkdir("folder")
+    for arguments, message, left in [
+        ("list", "line 2", b"old image"),
+        ("- < list", "line 2", IMAGE[:256]),
+        ("pipe & cat list > pipe; wait $!", "line 2", IMAGE[:256]),
+        ("folder", "folder", b"old image"),
+        ("- < folder", "folder", b"old image"),
+    ]:
+        pathlib.Path("out").write_bytes(b"old image")
+        Store.heads = 0
+        run = restore(url, f"out --overwrite --blocks {arguments}")
+        assert run.returncode == 2 and message in run.stderr, run
+        assert pathlib.Path("out").read_bytes() == left, arguments
+        assert Store.heads == (0 if left == b"old image" else 1), arguments
+
+
 def main():
     server = http.server.ThreadingHTTPServer(("127.0.0.1", 0), Store)
     threading.Thread(target=server.serve_forever, daemon=True).start()
@@ -95,6 +117,7 @@ def main():
     check_every_redirection(url)
     check_output_as_target(url)
     check_list_as_target(url)
+    check_kinds_of_list(url)
 
 
 main()
