@@ -25,6 +25,10 @@ fn FakeStore.version_headers(self, names: [Text]) -> List<(Text, Text)> {
   names.map(name => (copy name, "\"{@image.first_bytes(1)}\""))
 }
 
+fn bounds_of(range: Str) -> List<Int> {
+  range.split('-').map(number => number.to_int() else panic("it isn't a number"))
+}
+
 fn FakeStore.refuses(self, first: Int, last: Int) -> Bool {
   (@max_range is some(most) and last + 1 - first > most)
     or (@hole is some(at) and first <= at <= last)
@@ -41,7 +45,7 @@ FakeStore is Peers {
 
     range = (request.header("range") else panic("it has no range")).trim_prefix("bytes=")
     @ranges.push(range)
-    bounds = range.split('-').map(number => number.to_int() else panic("it isn't a number"))
+    bounds = bounds_of(range)
     if @refuses(bounds[0], bounds[1]) { return FakeResponse { status: @refusal } }
     FakeResponse {
       status: 206,
@@ -212,6 +216,32 @@ test "guesses only go by themselves if --connections leaves one for a miss"
     connections = each(1, 2)
     run = run_command(command("--rate 100 --connections {connections}"))
     expect run.exit_code == 0 and run.stdout.contains(" 0 speculative") == (connections == 1)
+  })
+}
+
+// These stand for an image of 16M in clusters of 64K, with the default sizes of request and cache.
+const long_image = alphabet.repeat(40).first_bytes(1024)
+const long_options = "--rate 20 --max-request 256 --cache 8192 --block-size 4"
+
+test "a store that refuses large ranges is sent smaller ones, and the user is told" {
+  refusal = each(400, 413, 416)
+  with Peers = FakeStore { image: long_image, max_range: 64, refusal } {
+    with_tool(() => {
+      run = run_command(command(long_options))
+      expect run.exit_code == 0 and read_file("out") == long_image
+      expect Peers.ranges.size <= 60
+      expect run.stderr.contains("--max-request")
+    })
+  }
+}
+
+test "a cluster that's refused in another way doesn't make the ranges smaller"
+    with Peers = FakeStore { image: long_image, hole: 12, refusal: 404 } {
+  with_tool(() => {
+    run = run_command(command("{long_options} --blocks -"), input: "0-2\n64-255\n")
+    expect run.exit_code == 0 and not run.stderr.contains("--max-request")
+    expect read_file("out") == "{long_image[..12]}{"\0".repeat(244)}{long_image[256..]}"
+    expect Peers.ranges.map(range => bounds_of(range)).any(bounds => bounds[1] - bounds[0] >= 128)
   })
 }
 
