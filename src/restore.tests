@@ -1,5 +1,5 @@
 // These tests restore from a scripted store on a simulated network. In every run, the store checks
-// the rules about ranges, overlap, priority and its rate.
+// the rules about ranges, overlap, priority, refused sizes and its rate.
 import client
 import fake_net
 import test_peers { Step, with_peers }
@@ -38,6 +38,7 @@ data Seen {
   ended_ms: Int?,  // when the store had dealt with it, or the program hung up
   range: ByteRange,
   is_served: Bool,  // whether it got a good answer
+  status: Int?,
 }
 
 // A time during which the restore could do nothing without the byte at `offset`.
@@ -63,6 +64,13 @@ fn answer(range: ByteRange, after_ms: Int, body_ms: Int) -> List<Step> {
 
   [test_peers.send(after_ms, head_for(range)), Step { after_ms: body_ms, action: :send(body) }]
 }
+
+fn status_in(steps: [Step]) -> Int? {
+  :send(bytes) = (try steps.first()).action else return none
+  (try bytes.words().get(1)).to_int()
+}
+
+fn Seen.cluster_count(self) -> Int { @range.size().ceil_div(10) }
 
 fn Seen.has_ended_by(self, at_ms: Int) -> Bool { @ended_ms is some(ended_ms) and ended_ms <= at_ms }
 
@@ -96,6 +104,18 @@ fn check_overlap(seen: [Seen], cache_size: Int) {
 
     if later.is_served {
       for at in later.range.start..later.range.end by 10 { fetched.add(at) }
+    }
+  }
+}
+
+// Once a refusal has reached the program, it sends no range of more than half that size.
+fn check_sizes(seen: [Seen]) {
+  for refused in seen {
+    if refused.status is not some(400 | 413 | 416) or refused.cluster_count() == 1 { continue }
+    for later in seen {
+      if refused.has_ended_by(later.sent_ms - 2 * max_lag_ms) {
+        expect 2 * later.cluster_count() <= refused.cluster_count()
+      }
     }
   }
 }
@@ -173,6 +193,7 @@ fn restore_with(
         ended_ms: test_peers.due_times(event.at_ms, steps).last(),
         range,
         is_served: mishap is none,
+        status: status_in(steps),
       })
 
       steps
@@ -182,6 +203,7 @@ fn restore_with(
 
   run = outcome.result else panic("the restore never ended")
   check_overlap(seen, setup.limits.cache_size)
+  check_sizes(seen)
   for wait in run.waits { check_priority(seen, wait) }
   Run { ..run, seen }
 }
@@ -389,6 +411,32 @@ test "the rules hold when jumps, slow answers and mishaps all come together" (
   })
 
   expect run.failure is none
+}
+
+type ClusterCount = Int where 1 <= it <= 15
+
+test "whatever size the store accepts, the restore soon keeps to it, within the store's rules" (
+  accepted: ClusterCount,
+  reads: Reads,
+  rate: Few,
+  connections: Few,
+  delays: [Delay; 3],
+) {
+  status = each(400, 413, 416)
+  setup = Setup {
+    rate,
+    limits: Limits { cache_size: 5000, connections },
+    delays_ms: delays.map(delay => Int(delay)),
+  }
+
+  run = restore_with(setup, after_a_run(reads), (range, seen) => {
+    if range.size() <= accepted * 10 { return none }
+    test_peers.response_steps(setup.delays_ms[seen.size % 3], status, "")
+  })
+
+  // 16 clusters can be halved four times, and each time every connection may have a range refused.
+  expect run.failure is none
+  expect run.seen.count(request => not request.is_served) <= 4 * connections
 }
 
 // A run of clusters that's read, and a cluster near its end that the store won't serve.

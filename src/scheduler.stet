@@ -195,6 +195,7 @@ fn is_held(cache: Lru<Int, Bytes>, flights: [Flight], cluster: Int) -> Bool {
 pub fn Scheduler.next(edit self, now: MonotonicTime) -> Next {
   // The range is aligned and isn't too large, and it shares no byte with one that's under way.
   claim if result is :send(request) { @layout.allows(request.range) }
+  claim if result is :send(request) { request.span.size() <= @layout.shape.max_clusters() }
   claim if result is :send(request) {
     every flight in old @flights { are_apart(flight.request.range, request.range) }
   }
@@ -364,6 +365,14 @@ pub fn Scheduler.note_failure(
   claim if @need != old @need {
     request.span.first == @asked and request.span.end == @asked + 1
   }
+
+  // A range that's refused as too large limits all later ones to half its size. Nothing else does.
+  claim @layout.shape.max_clusters()
+    == if failure.status is some(400 | 413 | 416) and request.span.size() > 1 {
+      min((old @layout).shape.max_clusters(), request.span.size() / 2)
+    } else {
+      (old @layout).shape.max_clusters()
+    }
 
   @end_flight(request, now)
   pause = try match request.kind {

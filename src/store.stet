@@ -28,7 +28,9 @@ pub fn Version.admit(edit self, response: web.Response) -> Bool {
 }
 
 pub type Remedy = retry | retry_after(Duration) | give_up
-pub data Failure { message: Text, remedy: Remedy }
+
+// `status` is the one that the store refused the request with, if it did.
+pub data Failure { message: Text, remedy: Remedy, status: u16? = none }
 
 pub fn at(url: Url) -> Store {
   headers: List<(Text, Text)> = [("accept-encoding", "identity")]
@@ -118,10 +120,12 @@ fn failure_of(sent: web.SendResult) -> Failure {
     :response(response) => Failure {
       message: "the store answered with status {response.status}",
       remedy: remedy_for(response.status, response.retry_after(Clock.now())),
+      status: response.status,
     }
-    :too_large(status, _) | :truncated(status, _) => Failure {
-      message: sent.describe(),
-      remedy: if 200 <= status < 300 { :retry } else { remedy_for(status, none) },
+    :too_large(status, _) | :truncated(status, _) => if 200 <= status < 300 {
+      Failure { message: sent.describe(), remedy: :retry }
+    } else {
+      Failure { message: sent.describe(), remedy: remedy_for(status, none), status }
     }
     :not_sent(cause) if cause.is_lasting() => lasting(sent.describe())
     :invalid(_) => lasting(sent.describe())
