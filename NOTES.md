@@ -8,7 +8,6 @@
 - **Whose requests count toward the limit?** Only this run's. Other clients, and a run that ended under a second ago, aren't known. A request that times out counts until a second after it's given up on, though the network could deliver it later still.
 - **Should there be a limit on how slowly an answer may come?** Only silence is limited. An answer that drips in holds up the restore for as long as it lasts, with no message, even if it's a guess or a page that explains an error. A least speed would end that, but could refuse a slow link.
 - **Is it enough that a pause starts once the whole of a 429 or 503 has come?** The HTTP client gives an error's headers only after its body. If that lags, other requests go meanwhile, within the rate. Starting sooner would take a client of our own.
-- **Should a store that refuses large ranges end the restore?** Its refusal can't be told from one for a bad cluster among the guesses, so the miss is tried alone. If `--max-request` is above the store's limit, the restore finishes, but at about four clusters a second, with a message for each.
 
 ## Rules that must always hold
 1. If the restore says that it's done, each block that I asked for is in the target, at its own offset, just as the image has it.
@@ -18,6 +17,8 @@
 5. The store never gets more requests in one second than its limit, retries included.
 6. The cache never holds more than I allowed.
 7. A restore that fails before it has one block for me leaves my target's contents as they were.
+8. Once the store has refused a range as too large, it's sent no new one of more than half that size.
+9. However the size changes, every range is aligned, none overlaps another, and the rate limit is kept.
 
 ## Other rules
 - Guesses follow up to 32 interleaved runs of forward reads. Scattered or backward reads get one cluster for each request.
@@ -28,6 +29,7 @@
 - A miss, or the HEAD request, is tried up to 10 times, with waits that double from 250 ms to 30 s. Each wait is reported on standard error. After an error, or after being throttled three times, a miss asks for its one cluster alone.
 - A 429 or a 503 pauses every request, for as long as Retry-After says (up to a day), or else for at least a second.
 - A 408, 500, 502 or 504, a broken connection and 30 s of silence are retried. Any other status ends the restore, if it answers the HEAD request or a miss that went alone. Redirects aren't followed.
+- A 400, 413 or 416 for a range of more than one cluster, whether a miss or a guess, means that it was too large. The maximum request size becomes half as many clusters, rounded down, if that's lower, and guesses then go as if `--max-request` had given that size. One line on standard error gives the status and the new size. The refused request is otherwise treated like any that fails.
 - The restore fails if the image's size or ETag changes meanwhile, or its Last-Modified if it has no ETag. If the answer to HEAD leaves one out, the first range that has it sets it. A change that shows in none of those goes unnoticed.
 - The target is a regular file, and ends up with the image's size. A missing one is created once the store has answered the HEAD. A restore that fails can't be resumed.
 - The first block has to come whole before the target is changed. With no list, that's the image's first `--block-size` bytes. An empty list or an empty image has no block to wait for, so the target is replaced at the end, and a crash or a disk error just then can lose what it held.

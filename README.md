@@ -24,9 +24,12 @@ A restore that fails or is stopped before its first block has come leaves the ta
 
 A list in a regular file that `--blocks` names is checked whole before any range is asked for. A list on standard input or from a pipe is restored a line at a time, as it comes, so a wrong line after its first block leaves the target incomplete.
 
+If the store answers 400, 413 or 416 to a range of several clusters, the restore lowers `--max-request` to half of that range for the rest of the run, and says so. With a store that refuses large ranges in another way, you have to set `--max-request` yourself.
+
 ## What's proved
 These hold for every range request that the scheduler hands out (src/scheduler.stet):
 - It starts and ends on a cluster boundary, or ends at the image's end, and is no larger than `--max-request`.
+- Once the scheduler has been told of a 400, 413 or 416 for a range of several clusters, it has at most half as many clusters as that one. Nothing else lowers the size, and nothing raises it.
 - It shares no byte with a request that's under way, and asks for no cluster that's in the cache.
 - It isn't a guess if a demand miss is waiting to be sent, or has been sent and not yet answered.
 - It, the unanswered requests and those answered in the last second add up to no more than `--rate`. The store sees a request before it answers, so delays in the network can't bunch them over its limit.
@@ -39,17 +42,18 @@ And these hold for the clusters that the restore asks for:
 - The bytes that the scheduler gives for a cluster, fresh or from the cache, are those at that cluster's place in an answer from the store.
 - The cached clusters never add up to more than `--cache`.
 
-The program asks for each range that's handed out once, and tells the scheduler how that request ended, with the bytes that came (src/restore.stet). Each HEAD request has a turn too, and nothing else uses the network.
+The program asks for each range that's handed out once, and tells the scheduler how that request ended, with the bytes or the failure that came (src/restore.stet). Each HEAD request has a turn too, and nothing else uses the network.
 
 No file is written to or resized until a cluster that was asked for has come, or the restore has ended well without needing one (src/main.stet).
 
 The proofs stop at the calls to the HTTP client, and at the bytes that the scheduler gives. Those about time suppose that the scheduler is told the true time, by a clock that doesn't go backward.
 
 ## What's only tested
-- That the options reach the scheduler, that it's told the true time, that a waiting connection wakes when it should, and that the HTTP client sends nothing twice. A simulated store checks alignment, size, overlap, priority and rate from its own side, with throttling, errors, slow connections and uneven delays.
+- That the options reach the scheduler, that it's told the true time, that a waiting connection wakes when it should, and that the HTTP client sends nothing twice. A simulated store checks alignment, size, overlap, priority, refused sizes and rate from its own side, with throttling, errors, slow connections and uneven delays.
 - That an answer's body is put together rightly, that the right bytes of each cluster reach the target, even with a failing network or disk, and that a restore finishes.
 - That the target is left alone until all of the first block has come, if that takes several clusters, and that a list in a file is checked first.
 - Which failures are retried, how often, and how long the pauses are.
+- That a refusal's status is read rightly, and that each lower size is reported.
 - That a change to the image is noticed, and that a target that's also the list or the program's output is refused.
 - That the guesses are good, that nearby ones are merged, that they leave a turn for a miss, and that a cluster stays in the cache until that's full.
 

@@ -2,6 +2,15 @@
 
 pub type ByteCount = Size where it >= 1
 
+// A size as it's typed on the command line.
+pub fn size_text(bytes: ByteCount) -> Text {
+  for (shift, unit) in [(30, "G"), (20, "M"), (10, "K")] {
+    if bytes % (1 << shift) == 0 { return "{bytes >> shift}{unit}" }
+  }
+
+  "{bytes}"
+}
+
 // What the store accepts.
 pub data Shape { cluster_size: ByteCount, max_request: ByteCount } where cluster_size <= max_request
 

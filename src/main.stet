@@ -7,7 +7,7 @@ import io
 import settings
 import system
 import ./blocks { BadList, BlockList }
-import ./layout { ByteCount, ByteRange, Shape }
+import ./layout { ByteCount, ByteRange, Shape, size_text }
 import ./pacer
 import ./restore
 import ./scheduler { Limits, Totals }
@@ -68,13 +68,7 @@ type Connections = Int where 1 <= it <= 1000
 data SizeOption { bytes: ByteCount }
 
 SizeOption is Shown {
-  fn text(self) -> Text {
-    for (shift, unit) in [(30, "G"), (20, "M"), (10, "K")] {
-      if @bytes % (1 << shift) == 0 { return "{@bytes >> shift}{unit}" }
-    }
-
-    "{@bytes}"
-  }
+  fn text(self) -> Text { size_text(@bytes) }
 }
 
 SizeOption is FromText {

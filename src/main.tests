@@ -235,6 +235,22 @@ test "a store that refuses large ranges is sent smaller ones, and the user is to
   }
 }
 
+test "each new size is reported once, with the status"
+    with Peers = FakeStore { image: long_image, max_range: 4, refusal: 413 } {
+  with_tool(() => {
+    run = run_command(command("{long_options} --connections 1"))
+    expect run.exit_code == 0 and read_file("out") == long_image
+
+    // The ranges that are refused have five clusters, and then two.
+    expect run.stderr.lines() == [
+      "restore: lowering --max-request to 8: the store answered with status 413",
+      "restore: waiting 250ms: the store answered with status 413",
+      "restore: lowering --max-request to 4: the store answered with status 413",
+      "restore: waiting 250ms: the store answered with status 413",
+    ]
+  })
+}
+
 test "a cluster that's refused in another way doesn't make the ranges smaller"
     with Peers = FakeStore { image: long_image, hole: 12, refusal: 404 } {
   with_tool(() => {

@@ -3,7 +3,7 @@
 // Reads that move forward through the image make a stream, and several streams may interleave. Each
 // stream expects the clusters in a window ahead of it, which grows for as long as the stream goes
 // on. A lone read expects nothing, so a restore that jumps about wastes no requests.
-import ./layout { Layout, Span }
+import ./layout { Layout, Shape, Span }
 import ./merging
 
 const max_streams = 32
@@ -26,6 +26,8 @@ pub type Readahead {
 }
 
 pub fn Readahead.new(layout: Layout, budget: Size) -> Readahead { Readahead { layout, budget } }
+
+pub fn Readahead.set_shape(edit self, shape: Shape) { @layout.shape = shape }
 
 fn Stream.step_to(edit self, cluster: Size) {
   require cluster > @last

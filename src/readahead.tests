@@ -1,5 +1,3 @@
-import ./layout { Shape }
-
 // A request holds 8 clusters, so a step of up to 3 is near. The windows share 16 clusters.
 fn after_reading(clusters: [Size]) -> Readahead {
   layout = Layout { shape: Shape { cluster_size: 1, max_request: 8 }, image_size: 1000 }

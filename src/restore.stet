@@ -3,7 +3,7 @@
 import system
 import tasks
 import web
-import ./layout { ByteRange, Layout, Shape, Span }
+import ./layout { ByteCount, ByteRange, Layout, Shape, Span, size_text }
 import ./pacer { Pacer }
 import ./retries
 import ./scheduler { Bytes, Limits, Request, Scheduler, Totals }
@@ -137,7 +137,9 @@ fn send(store: Store, image: Image, request: Request) {
     ended == request and last Store.fetch returned fetched and body.value == fetched
   }
 
-  claim before Schedule.note_failure(ended, _, _) { ended == request and Store.fetch failed _ }
+  claim before Schedule.note_failure(ended, told, _) {
+    ended == request and any Store.fetch(_) failed cause { cause == told }
+  }
 
   // The turn is held until the store has really begun to answer, or the request has ended.
   claim before Schedule.note_answer(answered, _) {
@@ -148,10 +150,9 @@ fn send(store: Store, image: Image, request: Request) {
     Schedule.note_answer(request, Clock.monotonic())
     changed.wake_all()
   }) catch failure {
-    if Schedule.note_failure(request, failure, Clock.monotonic()) is some(pause) {
-      log_pause(failure, pause)
-    }
-
+    setback = Schedule.note_failure(request, failure, Clock.monotonic())
+    if setback.max_request is some(size) { log_lower_size(failure, size) }
+    if setback.pause is some(pause) { log_pause(failure, pause) }
     return changed.wake_all()
   }
 
@@ -161,6 +162,12 @@ fn send(store: Store, image: Image, request: Request) {
 
 fn log_pause(failure: Failure, pause: Duration) {
   Log.line("restore: waiting {pause}: {system.unquoted_line(failure.message)}")
+}
+
+fn log_lower_size(failure: Failure, size: ByteCount) {
+  Log.line(
+    "restore: lowering --max-request to {size_text(size)}: {system.unquoted_line(failure.message)}"
+  )
 }
 
 fn interrupted() -> Failure {

@@ -1,7 +1,7 @@
 // Decides which request goes to the store next, and keeps the clusters that come back. It uses no
 // ports: it's told what has happened and when, and the restore module does the waiting and sending.
 import lru { Lru }
-import ./layout { ByteRange, Layout, Span }
+import ./layout { ByteCount, ByteRange, Layout, Span }
 import ./merging
 import ./pacer { Pacer }
 import ./readahead { Readahead }
@@ -18,6 +18,10 @@ pub type Next = send(Request) | wait(Duration)
 
 pub type Bytes = Frozen<List<u8>>
 pub type Fetched = ok(Bytes) | failed(Failure)
+
+// What a failure has changed: how long all requests are now paused, and the maximum request size if
+// that's been lowered.
+pub data Setback { pause: Duration?, max_request: ByteCount? }
 
 // A request that's under way.
 type Flight { request: Request, is_answered: Bool = false }
@@ -53,8 +57,14 @@ pub type Scheduler {
   answers: ProofOnly<List<Answer>> = proof_only([]),
 }
   claim every method {
-    @layout == old @layout and @limits == old @limits and @pacer.rate == old @pacer.rate
+    @layout.image_size == old @layout.image_size
+      and @layout.shape.cluster_size == old @layout.shape.cluster_size
+      and @limits == old @limits
+      and @pacer.rate == old @pacer.rate
   }
+  // Only a failure can change the maximum request size, which never goes up.
+  claim every method { @layout.shape.max_request <= old @layout.shape.max_request }
+  claim every method except [note_failure, lower_max_request] { @layout == old @layout }
   claim @readahead.layout == @layout
   claim every flight in @flights {
     @layout.is_range_of(flight.request.span, flight.request.range)
@@ -336,26 +346,26 @@ pub fn Scheduler.note_success(edit self, request: Request, body: Bytes, now: Mon
   }
 }
 
-// Returns how long all requests will now be paused, if they will be. A guess that fails is dropped,
-// so if the restore is waiting for one of its clusters, that becomes a miss.
+// A guess that fails is dropped, so if the restore is waiting for one of its clusters, that becomes
+// a miss.
 pub fn Scheduler.note_failure(
   edit self,
   request: Request,
   failure: Failure,
   now: MonotonicTime,
-) -> Duration? {
+) -> Setback {
   claim @flights == others(old @flights, request)
   claim @pacer.answer_times == (old self).answer_times_with(request, now)
 
   claim @pacer.paused_until
-    == if result is some(pause) {
+    == if result.pause is some(pause) {
       max(old @pacer.paused_until, now + pause)
     } else {
       old @pacer.paused_until
     }
 
   // Only a miss that won't be tried again fails the restore.
-  claim if request.kind is :demand and result is none {
+  claim if request.kind is :demand and result.pause is none {
     @need == :settled(:failed(failure))
   } else {
     @need == old @need
@@ -374,14 +384,27 @@ pub fn Scheduler.note_failure(
       (old @layout).shape.max_clusters()
     }
 
+  claim result.max_request == if @layout == old @layout { none } else { @layout.shape.max_request }
+
   @end_flight(request, now)
-  pause = try match request.kind {
+  max_request = if failure.means_too_large() { @lower_max_request(request.span) } else { none }
+  pause = match request.kind {
     :demand => @retry_miss(request.span, failure)
     :speculative => if failure.remedy is :retry_after(asked) { asked } else { none }
   }
 
-  @pacer.pause(now + pause)
-  pause
+  if pause is some(length) { @pacer.pause(now + length) }
+  Setback { pause, max_request }
+}
+
+// Returns the new size, if it's lower. It may not be, if several large ranges were under way.
+fn Scheduler.lower_max_request(edit self, refused: Span) -> ByteCount? {
+  clusters = refused.size() / 2
+  if clusters == 0 or clusters >= @layout.shape.max_clusters() { return none }
+
+  @layout.shape.max_request = clusters * @layout.shape.cluster_size
+  @readahead.set_shape(@layout.shape)
+  @layout.shape.max_request
 }
 
 // Returns how long the miss has to wait for its next attempt, or none if it has failed for good.

@@ -114,7 +114,7 @@ test "no guess goes while a miss waits to be retried" {
   var run = bench()
   run.read([0, 1, 2, 3, 4])
   run.scheduler.ask(5)
-  expect run.scheduler.note_failure(run.send(), server_error, run.now) == 250ms
+  expect run.scheduler.note_failure(run.send(), server_error, run.now).pause == 250ms
   expect run.scheduler.next(run.now) == :wait(250ms)
 
   run.now += 250ms
@@ -129,7 +129,7 @@ test "a throttled miss keeps its guesses for three attempts, and has ten in all"
     miss = run.send()
     sent.push(summary(miss))
     throttled = Failure { message: "503", remedy: :retry_after(1s) }
-    run.now += run.scheduler.note_failure(miss, throttled, run.now) else 0s
+    run.now += run.scheduler.note_failure(miss, throttled, run.now).pause else 0s
   }
 
   expect sent == List<Text>.filled(3, "demand 5..9") + List<Text>.filled(7, "demand 5..6")
@@ -145,6 +145,46 @@ test "a throttled guess pauses misses too" {
   )
   run.scheduler.ask(70)
   expect run.scheduler.next(run.now) == :wait(3s)
+}
+
+fn refusal(status: u16) -> Failure { Failure { message: "{status}", remedy: :give_up, status } }
+
+test "each refusal halves the size of the range that was refused, down to one cluster" {
+  var run = bench()
+  run.read([0, 1, 2, 3, 4])
+  for (expected, lowered) in [("speculative 5..9", 4), ("speculative 9..11", 2)] {
+    guess = run.send()
+    expect summary(guess) == expected
+    expect run.scheduler.note_failure(guess, refusal(413), run.now)
+      == Setback { pause: none, max_request: lowered }
+  }
+
+  single = run.send()
+  expect summary(single) == "speculative 11..12"
+  expect run.scheduler.note_failure(single, refusal(413), run.now).max_request is none
+}
+
+test "ranges that were under way together lower the size once" {
+  var run = bench()
+  run.read([0, 1, 2, 3, 4])
+  guesses = [run.send(), run.send()]
+  expect guesses.map(guess => run.scheduler.note_failure(guess, refusal(400), run.now).max_request)
+    == [4, none]
+}
+
+test "a miss that's too large is tried alone, and ends the restore if that's refused too" {
+  var run = bench()
+  run.read([0, 1, 2, 3, 4])
+  run.scheduler.ask(5)
+  expect run.scheduler.note_failure(run.send(), refusal(416), run.now)
+    == Setback { pause: 250ms, max_request: 4 }
+
+  run.now += 250ms
+  alone = run.send()
+  expect summary(alone) == "demand 5..6"
+  expect run.scheduler.note_failure(alone, refusal(416), run.now)
+    == Setback { pause: none, max_request: none }
+  expect run.scheduler.collect() == :failed(refusal(416))
 }
 
 type Step = Int where -3 <= it <= 6

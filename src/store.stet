@@ -32,6 +32,9 @@ pub type Remedy = retry | retry_after(Duration) | give_up
 // `status` is the one that the store refused the request with, if it did.
 pub data Failure { message: Text, remedy: Remedy, status: u16? = none }
 
+// A refusal can't show its cause, so these statuses are taken to be about the range's size.
+pub fn Failure.means_too_large(self) -> Bool { @status is some(400 | 413 | 416) }
+
 pub fn at(url: Url) -> Store {
   headers: List<(Text, Text)> = [("accept-encoding", "identity")]
   Store { api: web.Client { site: web.site(url), timeout, headers } }

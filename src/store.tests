@@ -164,6 +164,21 @@ test "a status says whether and when to try again" {
   }
 }
 
+test "a refusal shows its status, even if its page is cut short or too long" {
+  cut = test_peers.send(5, "HTTP/1.1 413 X\r\ncontent-length: 9\r\n\r\ntoo")
+  script: List<Step> = each(
+    [cut],
+    [cut, Step { action: :close }],
+    [reply(413, "", "x".repeat(2 << 20))],
+    [reply(413, "note: {"x".repeat(1 << 20)}\r\n", "")],
+  )
+  (result, _) = against([script], store => fetch_middle(store) catch failure {
+    "{failure.means_too_large()} {failure.message.contains("413")}"
+  })
+
+  expect result == "true true"
+}
+
 test "a request isn't sent again unseen when its kept connection closes" {
   good = [reply(206, good_headers, "4567")]
   (result, requests) = against(
