@@ -1,13 +1,7 @@
 # Notes
 
 ## Open questions
-- **How does the restore ask for blocks?** SPEC.md doesn't say. Here it asks for every block from first to last, or for those in a list that the user gives. The list is read one line at a time, and the guesses never look ahead in it.
-- **How does the tool learn the store's cluster size and limits?** HTTP has no way to ask, so the user gives them. The image's size comes from a HEAD request, because a first range couldn't be clipped to an end that isn't known yet. A store that refuses HEAD can't be used.
-- **Does "merged ranges never overlap" forbid ever asking for a cluster twice?** With a bounded cache and a network that fails, it can't. Here no request overlaps one that's under way, or asks for a cluster that's in the cache. A cluster is asked for again only after it was evicted, or its request failed.
-- **Is a block a demand miss if a guess for it is already under way?** Not here, since asking again would overlap that guess. The restore waits for the guess's whole answer, and other guesses may go meanwhile. If the guess fails, the block becomes a miss.
-- **Whose requests count toward the limit?** Only this run's. Other clients, and a run that ended under a second ago, aren't known. A request that times out counts until a second after it's given up on, though the network could deliver it later still.
-- **Should there be a limit on how slowly an answer may come?** Only silence is limited. An answer that drips in holds up the restore for as long as it lasts, with no message, even if it's a guess or a page that explains an error. A least speed would end that, but could refuse a slow link.
-- **Is it enough that a pause starts once the whole of a 429 or 503 has come?** The HTTP client gives an error's headers only after its body. If that lags, other requests go meanwhile, within the rate. Starting sooner would take a client of our own.
+None.
 
 ## Rules that must always hold
 1. If the restore says that it's done, each block that I asked for is in the target, at its own offset, just as the image has it.
@@ -21,6 +15,13 @@
 9. However the size changes, every range is aligned, none overlaps another, and the rate limit is kept.
 
 ## Other rules
+- The restore asks for every block from first to last, or for those in a list that the user gives. It takes the list one line at a time, and the guesses never look ahead in it.
+- The user gives the store's cluster size and limits. The image's size comes from a HEAD request, so a store that refuses HEAD can't be used.
+- That ranges never overlap means that no request overlaps one that's under way, or asks for a cluster that's in the cache. A cluster is asked for again only after it was evicted, or its request failed.
+- A block isn't a demand miss if a guess for it is under way. The restore waits for the guess's whole answer, and other guesses may go meanwhile. If the guess fails, the block becomes a miss.
+- Only this run's requests count toward the limit, and not those of other clients or of a run that has just ended. A request that times out counts until a second after it's given up on, though the network could deliver it later still.
+- Only silence is timed. An answer that drips in holds up the restore for as long as it lasts, with no message, even if it's a guess or a page that explains an error.
+- A pause starts once the whole of a 429 or 503 has come, and a lower size once the whole of its refusal has. If the body lags, other requests go meanwhile, within the rate.
 - Guesses follow up to 32 interleaved runs of forward reads. Scattered or backward reads get one cluster for each request.
 - Guesses are merged over a gap of up to a quarter of the maximum request size, and the gap is fetched too.
 - A demand miss takes along the guesses that come right after it, in the same request.

@@ -26,10 +26,14 @@ A list in a regular file that `--blocks` names is checked whole before any range
 
 If the store answers 400, 413 or 416 to a range of several clusters, the restore lowers `--max-request` to half of that range for the rest of the run, and says so. With a store that refuses large ranges in another way, you have to set `--max-request` yourself.
 
+## Limits
+- Only silence is timed, so an answer may drip in for any length of time.
+- A pause starts once the whole of a 429 or 503 has come. Likewise, the size is lowered once the whole of a 400, 413 or 416 has come.
+
 ## What's proved
 These hold for every range request that the scheduler hands out (src/scheduler.stet):
 - It starts and ends on a cluster boundary, or ends at the image's end, and is no larger than `--max-request`.
-- Once the scheduler has been told of a 400, 413 or 416 for a range of several clusters, it has at most half as many clusters as that one. Nothing else lowers the size, and nothing raises it.
+- It has at most half as many clusters as any range of several that the scheduler was told got a 400, 413 or 416. Nothing else lowers the size, and nothing raises it.
 - It shares no byte with a request that's under way, and asks for no cluster that's in the cache.
 - It isn't a guess if a demand miss is waiting to be sent, or has been sent and not yet answered.
 - It, the unanswered requests and those answered in the last second add up to no more than `--rate`. The store sees a request before it answers, so delays in the network can't bunch them over its limit.
@@ -44,7 +48,7 @@ And these hold for the clusters that the restore asks for:
 
 The program asks for each range that's handed out once, and tells the scheduler how that request ended, with the bytes or the failure that came (src/restore.stet). Each HEAD request has a turn too, and nothing else uses the network.
 
-No file is written to or resized until a cluster that was asked for has come, or the restore has ended well without needing one (src/main.stet).
+The target isn't written to or resized until a cluster that was asked for has come, or the restore has ended well without needing one (src/main.stet).
 
 The proofs stop at the calls to the HTTP client, and at the bytes that the scheduler gives. Those about time suppose that the scheduler is told the true time, by a clock that doesn't go backward.
 
