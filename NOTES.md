@@ -1,7 +1,8 @@
 # Notes
 
 ## Open questions
-None.
+1. Is it all right that package.stet now says `may edit anything`? Stet's limits can't name a file beside an argument, and a narrower line would deny the record for any target outside the working folder.
+2. Should a restore that's complete fail if it can't remove its record, as in a read-only folder? It says so and exits with 0, since the target has changed by then, and the record is still true.
 
 ## Rules that must always hold
 1. If the restore says that it's done, each block that I asked for is in the target, at its own offset, just as the image has it.
@@ -13,13 +14,16 @@ None.
 7. A restore that fails before it has one block for me leaves my target's contents as they were.
 8. Once the store has refused a range as too large, it's sent no new one of more than half that size.
 9. However the size changes, every range is aligned, none overlaps another, and the rate limit is kept.
+10. The record never counts a byte that isn't safely on the disk in my target, wherever a run is cut off, and even if the disk fails.
+11. If a resumed restore says that it's done, every block that I asked for is in the target, and all of them come from one version of the image.
+12. A refusal to resume leaves my target and its record as they were.
 
 ## Other rules
 - The restore asks for every block from first to last, or for those in a list that the user gives. It takes the list one line at a time, and the guesses never look ahead in it.
 - The user gives the store's cluster size and limits. The image's size comes from a HEAD request, so a store that refuses HEAD can't be used.
 - That ranges never overlap means that no request overlaps one that's under way, or asks for a cluster that's in the cache. A cluster is asked for again only after it was evicted, or its request failed.
 - A block isn't a demand miss if a guess for it is under way. The restore waits for the guess's whole answer, and other guesses may go meanwhile. If the guess fails, the block becomes a miss.
-- Only this run's requests count toward the limit, and not those of other clients or of a run that has just ended. A request that times out counts until a second after it's given up on, though the network could deliver it later still.
+- Only this run's requests count toward the limit, and not those of other clients or of a run that has just ended. So `--resume` waits a second before its first request, even if it starts afresh. A request that times out counts until a second after it's given up on, though the network could deliver it later still.
 - Only silence is timed. An answer that drips in holds up the restore for as long as it lasts, with no message, even if it's a guess or a page that explains an error.
 - A pause starts once the whole of a 429 or 503 has come, and a lower size once the whole of its refusal has. If the body lags, other requests go meanwhile, within the rate.
 - Guesses follow up to 32 interleaved runs of forward reads. Scattered or backward reads get one cluster for each request.
@@ -32,10 +36,27 @@ None.
 - A 408, 500, 502 or 504, a broken connection and 30 s of silence are retried. Any other status ends the restore, if it answers the HEAD request or a miss that went alone. Redirects aren't followed.
 - A 400, 413 or 416 for a range of more than one cluster, whether a miss or a guess, means that it was too large. The maximum request size becomes half as many clusters, rounded down, if that's lower, and guesses then go as if `--max-request` had given that size. One line on standard error gives the status and the new size. The refused request is otherwise treated like any that fails.
 - The restore fails if the image's size or ETag changes meanwhile, or its Last-Modified if it has no ETag. If the answer to HEAD leaves one out, the first range that has it sets it. A change that shows in none of those goes unnoticed.
-- The target is a regular file, and ends up with the image's size. A missing one is created once the store has answered the HEAD. A restore that fails can't be resumed.
-- The first block has to come whole before the target is changed. With no list, that's the image's first `--block-size` bytes. An empty list or an empty image has no block to wait for, so the target is replaced at the end, and a crash or a disk error just then can lose what it held.
+- The target is a regular file, and ends up with the image's size. A missing one is created once the store has answered the HEAD.
+- The first block has to come whole before the target is changed. With no list, that's the image's first `--block-size` bytes. In a resumed run, it's the first block that isn't all recorded. An empty list or an empty image has no block to wait for, so the target is replaced at the end, and a crash or a disk error just then can lose what it held.
 - A second restore to a target that's being written is refused.
 - A target that's also the block list, standard output or standard error is refused, under any name. So the image can't be sent to /dev/stdout.
 - In a block list, blocks count from 0, a run includes both of its ends, and blank lines are skipped.
 - A list that's a folder, or a named file's earliest malformed or backward line, is reported before any request. Otherwise that file's earliest line past the image's end is reported before any range, and before the target is opened. The file is read again as it's restored, so it mustn't change meanwhile.
 - In a size, K, M and G are powers of 1,024.
+
+### The record
+- It's named as the target, with `.resume` added. It holds the URL without its query, the image's size and version, and which bytes are restored.
+- If that name holds anything but an undamaged record, even a link to one, the run exits with 3 and names it. That comes before the list is read or any request is sent.
+- It's saved before the target's first write, every three seconds while there are new blocks, and when a run fails. A run that can't sync its blocks then exits with 3, whatever else went wrong.
+- A run that starts afresh discards an earlier record just before the target's old contents, and exits with 3 if it can't. If it then fails with the target unchanged, it puts the record back. A crash just then leaves the old contents with no record.
+- Success removes it, unless both `--resume` and `--blocks` were given.
+- If it can't be saved, or removed after a success, the run says so once and goes on.
+- After a failed sync, the target and the record are cut back to before the lowest byte that was being synced, since writing that byte again may not save it. Recorded blocks past that point have to be restored again. If the shorter record can't be saved, the record is removed.
+
+### Resuming
+- With no record, or a missing or empty target, `--resume` starts afresh. Otherwise it keeps the target, even with `--overwrite`, and says how many bytes are already restored.
+- Bytes that earlier runs recorded are skipped as if they weren't asked for, though guesses may cover them. Every option may differ between runs.
+- A resumed run with no list first drops what lies past the last recorded byte, all of which it restores again.
+- It's refused for the first of these that applies: the URL is spelled differently before its `?` (exit 2), the target is too short for what's recorded (3), the earlier runs saw no ETag or Last-Modified (1), or the image's size or version has changed (1). Only the last needs a request.
+- If the answer to HEAD leaves out the recorded version's header, the first range is held to it. So a run that needs no range doesn't notice a change then.
+- A message names `--resume` if it refuses a target that isn't empty and has a record, or if the run wrote blocks and can be resumed. One can't be if it has no record or no version, or if the image changed.
