@@ -1,0 +1,50 @@
+// A set of an image's bytes. Its size depends on how scattered they are, and not on how many.
+import ./layout { ByteRange }
+
+pub type ByteSet { pub readonly ranges: List<ByteRange> = [] }
+  claim are_in_order(@ranges)
+
+// Whether the ranges go up, with a gap between each and the next.
+spec fn are_in_order(ranges: [ByteRange]) -> Bool {
+  every j in 0..ranges.size {
+    every i in 0..j { ranges[i].end < ranges[j].start }
+  }
+}
+
+pub spec fn covers(ranges: [ByteRange], byte: Int) -> Bool {
+  any range in ranges { range.start <= byte < range.end }
+}
+
+pub spec fn ByteSet.has(self, byte: Int) -> Bool { covers(@ranges, byte) }
+
+// The ranges may overlap, and come in any order.
+pub fn ByteSet.of(take ranges: List<ByteRange>) -> ByteSet {
+  ranges.sort_by(range => range.start)
+  var merged = List<ByteRange>()
+  for range in ranges {
+    if merged.last() is some(last) and range.start <= last.end {
+      merged[merged.size - 1] = ByteRange { start: last.start, end: max(last.end, range.end) }
+    } else {
+      merged.push(range)
+    }
+  }
+
+  ByteSet { ranges: merged }
+}
+
+pub fn ByteSet.size(self) -> Int { @ranges.sum(range => range.size()) }
+
+// How long a file has to be to hold these bytes.
+pub fn ByteSet.end(self) -> Size { @ranges.last()?.end else 0 }
+
+// Returns the first run of bytes from `start` up to `end` that aren't in the set.
+pub fn ByteSet.first_gap(self, start: Size, end: Size) -> ByteRange? {
+  var next = @ranges.partition_point(range => range.end <= start), from = start
+  if @ranges.get(next) is some(range) and range.start <= start {
+    from = range.end
+    next += 1
+  }
+
+  until = if @ranges.get(next) is some(range) { min(range.start, end) } else { end }
+  if from < until { ByteRange { start: from, end: until } } else { none }
+}
