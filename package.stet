@@ -3,5 +3,6 @@ stet 55 sha384:26ddffcae810c9e652173bd82c143449b901fbec22662ef3d37be99e9c436ea6b
 // All that this program may access. If its code needs more, stet check says what to add.
 limits src/main.stet
   may connect to $1
-  may read $--blocks, /dev/stdin, /dev/stdout, /dev/stderr
-  may edit $2
+  // It edits just $2 and $2.resume, but no narrower line can name a file beside an argument.
+  may edit anything
+  only src/main, src/blocks, src/record, src/target may use files

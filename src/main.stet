@@ -9,6 +9,7 @@ import system
 import ./blocks { BadList, BlockList }
 import ./layout { ByteCount, ByteRange, Shape, size_text }
 import ./pacer
+import ./record { NotARecord }
 import ./restore
 import ./scheduler { Limits, Totals }
 import ./store { Store }
@@ -117,6 +118,7 @@ fn check_target_has_no_other_use(options: Options) {
 }
 
 fn run(options: Options, image_store: Store) -> Totals {
+  _ = record.beside(options.target.path()).load()
   check_target_has_no_other_use(options)
 
   // The target isn't created until the list is checked, and the store has shown that it has the
@@ -154,6 +156,8 @@ fn main() -> u8 {
         store.Failure(failure) => report_unfinished(1, failure.message)
         BadList(list) => report_unfinished(2, list.message)
         Clash(clash) => report_unfinished(2, "{clash.role} is the target")
+        NotARecord(file) =>
+          report_unfinished(3, "{file.name} isn't a restore's record, or is damaged")
         io.Error { reason: :exists, .. } =>
           report_unfinished(3, "the target isn't empty, and --overwrite wasn't given")
         io.Error(reason) => report_unfinished(3, "{reason}")

@@ -538,3 +538,24 @@ test "a wrong command line is refused before any request" {
     expect read_file("out") is none
   })
 }
+
+test "whatever else has the record's name is left alone, and named before any request" {
+  with_tool(() => {
+    (name, contents, options) = each(
+      ("out.resume", "my own notes\n", ""),
+      ("out.resume", "", "--overwrite"),
+      ("out.resume/a.txt", "mine\n", "--overwrite"),
+      ("out.resume", "0-5\n", "--blocks out.resume"),
+      ("out.resume", "restore record\nmine", "--blocks missing"),
+    )
+    target: Text? = each(none, old_image)
+    if target is some(text) { write_file("out", text) }
+    write_file(name, contents)
+    expect run_command(command(options)) == CommandResult {
+      exit_code: 3,
+      stderr: "restore: not finished: out.resume isn't a restore's record, or is damaged\n",
+    }
+
+    expect read_file("out") == target and read_file(name) == contents and Peers.arrivals.is_empty()
+  })
+}

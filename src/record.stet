@@ -1,0 +1,59 @@
+// The record of which bytes a target holds, and from which image. It's a file beside the target.
+import bytes { Bytes }
+import crc
+import file_details
+import io
+import ./byte_set { ByteSet }
+import ./layout { ByteRange }
+import ./store { Header }
+
+// `address` is the image's URL without its query, which may be a secret.
+pub data Record { address: Text, image_size: Size, version: Header?, restored: ByteSet }
+
+// The file holds the signature, these fields, and a checksum of both.
+data Saved { address: Text, image_size: Size, version: Header?, ranges: List<ByteRange> }
+Saved is Bytes { is_saved = true }
+
+const signature = "restore record\n"
+
+fn encode(record: Record) -> List<u8> {
+  Record { address, image_size, version, restored } = record
+  var contents = copy signature.bytes
+  bytes.encode_to(Saved { address, image_size, version, ranges: restored.ranges }, edit contents)
+  contents.put_be32(crc.crc32(0, contents))
+  contents
+}
+
+fn decode(contents: [u8]) -> Record? {
+  checked = try contents.slice(0, contents.size - 4)
+  if contents.be32(checked.size) != crc.crc32(0, checked) { return none }
+
+  Saved { address, image_size, version, ranges } =
+    try bytes.try_decode<Saved>(try checked.strip_prefix(signature))
+  restored = ByteSet.of(ranges)
+  if restored.end() > image_size { return none }
+  Record { address, image_size, version, restored }
+}
+
+// Something else has the record's name. It may be the user's, so it's never replaced.
+pub data NotARecord { name: Text }
+
+pub type RecordFile { path: Path }
+
+pub fn beside(target: Path) -> RecordFile { RecordFile { path: "{target}.resume" } }
+
+// Returns none if nothing has the record's name.
+pub fn RecordFile.load(self) -> Record? {
+  // A target's name may be too long to add to. There can be no record then.
+  found = try (file_details.metadata(@path, follow: false) catch io.Error { reason: :invalid, .. } {
+    none
+  })
+
+  wrong = NotARecord { name: @path.display() }
+  if found.kind is not :file { fail wrong }
+
+  // Another kind of file may be too large to read whole.
+  file = io.open(@path)
+  if file.read_exact(0, signature.size)?.starts_with(signature) != true { fail wrong }
+  decode(file.read_all()) else fail wrong
+}

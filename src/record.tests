@@ -1,0 +1,40 @@
+import system { FakeDisk }
+
+with Fs, Disk, FileInfo, FileControl = FakeDisk.new()
+
+const sample = Record {
+  address: "http://store/image",
+  image_size: 100,
+  version: Header { name: "etag", value: `"v1"` },
+  restored: ByteSet.of([ByteRange { start: 0, end: 10 }, ByteRange { start: 90, end: 100 }]),
+}
+
+test "a record is read from beside its target" {
+  expect beside("images/out").load() is none
+  Fs.files["images/out.resume"] = encode(sample)
+  expect beside("images/out").load() == sample
+}
+
+test "one that's damaged, cut short or added to isn't a record" {
+  whole = encode(sample)
+  for at in 0..whole.size {
+    expect decode(whole[..at]) is none
+    for bit in 0..8 {
+      var damaged = copy whole
+      damaged[at] ^= 1 << bit
+      expect decode(damaged) is none
+    }
+  }
+
+  expect decode(concat([whole, "\n"])) is none
+}
+
+test "nor is one that counts bytes past its image's end" {
+  expect decode(encode(Record { ..sample, image_size: 99 })) is none
+}
+
+test "nor is a link, even to a record or to nothing" {
+  Fs.files["other.resume"] = encode(sample)
+  file_details.make_symlink(if each(true, false) { "other.resume" } else { "gone" }, "out.resume")
+  expect beside("out").load() fails NotARecord { name: "out.resume" }
+}
