@@ -7,13 +7,16 @@ import io
 import settings
 import system
 import ./blocks { BadList, BlockList }
+import ./byte_set { ByteSet }
 import ./layout { ByteCount, ByteRange, Shape, size_text }
 import ./pacer
-import ./record { NotARecord }
-import ./restore
+import ./progress { Progress, Tracker }
+import ./record { NotARecord, Record }
+import ./recorder
+import ./restore { Source }
 import ./scheduler { Limits, Totals }
-import ./store { Store }
-import ./target
+import ./store { KnownVersion, Store, Version }
+import ./target { Target }
 
 // Every request to the store goes through the code that takes a turn for it.
 claim never uses network except [Store.describe_image, Store.fetch]
@@ -29,6 +32,8 @@ claim never uses files except [
   io.File.resize,
   io.File.write_at,
   io.File.sync,
+  io.save,
+  io.remove,
 ]
 
 claim before io.File.write_at(_, _, _) { restore.read_cluster returned _ }
@@ -62,6 +67,9 @@ Options is cli.Cli {
   cache as "--cache SIZE",
   block_size as "--block-size SIZE"
 }
+
+// The URL without its query, which may be a secret, and may change from one run to the next.
+fn Options.address(self) -> Text { Str(@url.setting()).cut('?').0 }
 
 // Each one has a task, whether or not it's used.
 type Connections = Int where 1 <= it <= 1000
@@ -117,6 +125,23 @@ fn check_target_has_no_other_use(options: Options) {
   if io.is_same_file("/dev/stderr", path) { fail Clash.errors }
 }
 
+fn fill_target(
+  options: Options,
+  take source: Source,
+  edit order: Order,
+  edit output: Target,
+) -> Totals {
+  image_size = source.image.size
+  totals = source.restore(
+    Shape { cluster_size: options.cluster_size.bytes, max_request: options.max_request.bytes },
+    Limits { cache_size: options.cache.bytes, connections: options.connections },
+    () => order.next_range(image_size),
+    (at, bytes) => output.write(at, bytes),
+  )
+  output.finish()
+  totals
+}
+
 fn run(options: Options, image_store: Store) -> Totals {
   _ = record.beside(options.target.path()).load()
   check_target_has_no_other_use(options)
@@ -127,17 +152,17 @@ fn run(options: Options, image_store: Store) -> Totals {
   source = restore.open(image_store, options.rate)
   image_size = source.image.size
   if edit order is :listed(list) { list.check_within(image_size) }
-  var output =
-    target.open(options.target.path(), options.overwrite, image_size, options.block_size.bytes)
+  files = recorder.open(options.target.path())
+  var output = target.open(files, options.overwrite, image_size, options.block_size.bytes)
 
-  totals = source.restore(
-    Shape { cluster_size: options.cluster_size.bytes, max_request: options.max_request.bytes },
-    Limits { cache_size: options.cache.bytes, connections: options.connections },
-    () => order.next_range(image_size),
-    (at, bytes) => output.write(at, bytes),
-  )
-  output.finish()
-  totals
+  version = source.image.version
+  start = Record { address: options.address(), image_size, version, restored: ByteSet.of([]) }
+  with KnownVersion = Version { header: version }, Progress = Tracker.new(start) {
+    fill_target(options, source, edit order, edit output) catch e {
+      output.stop()
+      fail e
+    }
+  }
 }
 
 fn report_unfinished(exit_code: u8, message: Str) -> u8 {

@@ -1,4 +1,5 @@
 // These tests run the real main on a simulated machine, against a fake store.
+import file_details
 import server/scenarios {
   CommandResult, FakeResponse, PeerRequest, Peers, peer_address, read_file, run_command,
   start_command, wait, write_file,
@@ -557,5 +558,100 @@ test "whatever else has the record's name is left alone, and named before any re
     }
 
     expect read_file("out") == target and read_file(name) == contents and Peers.arrivals.is_empty()
+  })
+}
+
+// What the record counts, as in "0-12 20-24", or none if there's no record.
+fn recorded() -> Text? {
+  found = try scenarios.main_host().run_function(() => record.beside("out").load())
+  found.restored.ranges.map(range => "{range.start}-{range.end}").join(" ")
+}
+
+fn both_files() -> (List<u8>?, List<u8>?) {
+  (scenarios.read_file_bytes("out"), scenarios.read_file_bytes("out.resume"))
+}
+
+fn with_url(ending: Str, options: Str = "") -> Text {
+  command("--block-size 4 {options}").replace("/disk.img", ending)
+}
+
+// Leaves the first 16 bytes in the target, and then lets the store serve the rest.
+fn stop_partway(options: Str = "") -> CommandResult {
+  Peers.hole = 16
+  run = run_command(with_url("/disk.img?sig=secret", options))
+  expect run.exit_code == 1 and recorded() == "0-16"
+  Peers.hole = none
+  Peers.ranges.clear()
+  Peers.arrivals.clear()
+  run
+}
+
+test "a restore that fails has recorded what it wrote, and not the URL's query" {
+  with_tool(() => {
+    _ = stop_partway()
+    scenarios.power_loss()
+    expect read_file("out") == alphabet[..16] and recorded() == "0-16"
+    expect scenarios.count_writes_containing("secret") == 0
+  })
+}
+
+test "so has one that ends at a wrong line" {
+  with_tool(() => {
+    expect run_command(command("--blocks - --block-size 3"), input: "8\n1\n2\nx\n").exit_code == 2
+    expect recorded() == "3-9 24-26"
+  })
+}
+
+test "an earlier record goes with the old contents, and success leaves none" {
+  with_tool(() => {
+    _ = stop_partway()
+    expect run_command(command("--overwrite --blocks - --block-size 4"), input: "5\nx").exit_code
+      == 2
+    expect recorded() == "20-24"
+    expect run_command(command("--overwrite")).exit_code == 0 and recorded() is none
+  })
+}
+
+test "a run that fails before it changes the target leaves the record as it was" {
+  with_tool(() => {
+    _ = stop_partway()
+    before = both_files()
+    Peers.max_range = 0
+    expect run_command(command("--overwrite")).exit_code == 1 and both_files() == before
+
+    // The disk has room for a record, but not for the image.
+    Peers.max_range = none
+    Peers.image = long_image
+    scenarios.main_host().edit_disk(disk => disk.max_file_size = 500)
+    expect run_command(command("--overwrite --blocks -")).exit_code == 3 and both_files() == before
+
+    scenarios.remove_file("out")
+    scenarios.remove_file("out.resume")
+    expect run_command(command("--blocks - --block-size 4"), input: "200").exit_code == 3
+    expect read_file("out") == "" and recorded() is none
+  })
+}
+
+fn make_folder_read_only() {
+  scenarios.main_host().run_function(() => file_details.chmod(".", 0o555))
+}
+
+test "if no record can be saved, the restore says so once and goes on" {
+  with_tool(() => {
+    write_file("out", "")
+    make_folder_read_only()
+    run = run_command(command("--rate 1 --max-request 4"))
+    expect run.exit_code == 0 and read_file("out") == alphabet
+    expect run.stderr.lines().count(line => line.contains("the record can't be")) == 1
+  })
+}
+
+test "but an earlier record that can't be discarded stops it, with the target unchanged" {
+  with_tool(() => {
+    _ = stop_partway()
+    before = both_files()
+    make_folder_read_only()
+    run = run_command(command("--overwrite {each("", "--blocks -")}"))
+    expect run.exit_code == 3 and run.stderr.contains("out.resume") and both_files() == before
   })
 }

@@ -57,3 +57,8 @@ pub fn RecordFile.load(self) -> Record? {
   if file.read_exact(0, signature.size)?.starts_with(signature) != true { fail wrong }
   decode(file.read_all()) else fail wrong
 }
+
+// After a crash, the file holds this record whole, or what it held before.
+pub fn RecordFile.save(self, record: Record) { io.save(@path, encode(record)) }
+
+pub fn RecordFile.remove(self) { io.remove(@path) }

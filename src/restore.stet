@@ -7,7 +7,7 @@ import ./layout { ByteCount, ByteRange, Layout, Shape, Span, size_text }
 import ./pacer { Pacer }
 import ./retries
 import ./scheduler { Bytes, Limits, Request, Scheduler, Totals }
-import ./store { Failure, Image, KnownVersion, Store, Version }
+import ./store { Failure, Image, Store }
 
 shared port Schedule = Scheduler {
   ask,
@@ -70,8 +70,7 @@ pub fn Source.restore<E>(
   }
 
   layout = Layout { shape, image_size: @image.size }
-  version = Version { header: @image.version }
-  with Schedule = Scheduler.new(layout, limits, @pacer), KnownVersion = version {
+  with Schedule = Scheduler.new(layout, limits, @pacer) {
     // Guesses that are still under way at the end are canceled.
     tasks.cancel_when(
       () => while next_range() is some(range) { copy_range(layout, range, write) },

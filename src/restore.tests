@@ -3,8 +3,9 @@
 import client
 import fake_net
 import test_peers { Step, with_peers }
+import ./store { KnownVersion, Version }
 
-with fake_net, Http = client.new_pool(quiet: true)
+with fake_net, Http = client.new_pool(quiet: true), KnownVersion = Version { header: none }
 
 // A request holds 16 clusters. The image has 401, and the last is short.
 const shape = Shape { cluster_size: 10, max_request: 165 }

@@ -17,8 +17,10 @@ pub data Header { name: Text, value: Text }
 
 // The version that the answers have shown so far. It starts as the HEAD's, but a store may give a
 // header with its ranges that it leaves out for a HEAD.
-pub shared port KnownVersion = Version { admit }
+pub shared port KnownVersion = Version { admit, current }
 pub data Version { header: Header? }
+
+pub fn Version.current(self) -> Header? { @header }
 
 // Returns false if `response` is of another version.
 pub fn Version.admit(edit self, response: web.Response) -> Bool {

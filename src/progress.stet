@@ -1,0 +1,37 @@
+// How far a restore has got. A byte that's written to the target only counts as restored once a
+// sync that began after its write has succeeded.
+import ./byte_set { ByteSet }
+import ./layout { ByteRange }
+import ./record { Record }
+import ./store { Header }
+
+pub shared port Progress = Tracker { note_written, begin_sync, end_sync, record, should_warn }
+
+pub type Tracker {
+  synced: Record,
+  syncing: List<ByteRange> = [],  // written before the latest sync began
+  written: List<ByteRange> = [],  // written since
+  has_warned: Bool = false,
+}
+
+pub fn Tracker.new(take start: Record) -> Tracker { Tracker { synced: start } }
+
+pub fn Tracker.note_written(edit self, range: ByteRange) {
+  if @written.last() is some(last) and last.end == range.start {
+    @written[@written.size - 1] = ByteRange { start: last.start, end: range.end }
+  } else {
+    @written.push(range)
+  }
+}
+
+pub fn Tracker.begin_sync(edit self) { @syncing.append(replace(edit @written, [])) }
+
+pub fn Tracker.end_sync(edit self) {
+  @synced.restored = ByteSet.of(@synced.restored.ranges + @syncing)
+  @syncing.clear()
+}
+
+pub fn Tracker.record(self, version: Header?) -> Record { Record { ..@synced, version } }
+
+// Trouble with the record is only reported once.
+pub fn Tracker.should_warn(edit self) -> Bool { not replace(edit @has_warned, true) }

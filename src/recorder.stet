@@ -1,0 +1,58 @@
+// Writes to the target, and keeps its record in step with what's safely on the disk. A restore
+// goes on without a record that it can't save, since the one that's there is still true.
+import io
+import ./layout { ByteRange }
+import ./progress { Progress }
+import ./record { Record, RecordFile }
+import ./store { KnownVersion }
+
+pub type Recorder {
+  pub readonly target: io.File,
+  record_file: RecordFile,
+  pub readonly earlier: Record?,  // the record as this run found it
+}
+
+// Creates the target if it's missing.
+pub fn open(path: Path) -> Recorder {
+  target = io.open_to_write(path)
+  target.lock(wait: 0s)  // Two restores at once would leave a mix of their images.
+
+  // Until the lock was held, another restore could change the record.
+  record_file = record.beside(path)
+  Recorder { target, earlier: record_file.load(), record_file }
+}
+
+// This has to come before any change to the old contents, which that record counts.
+pub fn Recorder.discard_earlier(self) {
+  if @earlier is not none { @record_file.remove() }
+}
+
+pub fn Recorder.put_back_earlier(self) {
+  if @earlier is some(earlier) { @record_file.save(earlier) } else { @record_file.remove() }
+}
+
+pub fn Recorder.write(self, at: Size, bytes: [u8]) {
+  @target.write_at(at, bytes)
+  Progress.note_written(ByteRange { start: at, end: at + bytes.size })
+}
+
+pub fn Recorder.sync(self) {
+  Progress.begin_sync()
+  @target.sync()
+  Progress.end_sync()
+}
+
+// Records all that has been written so far.
+pub fn Recorder.checkpoint(self) {
+  @sync()
+  @record_file.save(Progress.record(KnownVersion.current())) catch e { warn("saved", e) }
+}
+
+// Removes the record of a restore that's complete.
+pub fn Recorder.remove_record(self) {
+  @record_file.remove() catch e { warn("removed", e) }
+}
+
+fn warn(action: Literal, error: io.Error) {
+  if Progress.should_warn() { Log.line("restore: the record can't be {action}: {error}") }
+}
