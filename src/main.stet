@@ -6,6 +6,7 @@ import client
 import io
 import settings
 import system
+import tasks
 import ./blocks { BadList, BlockList }
 import ./byte_set { ByteSet }
 import ./layout { ByteCount, ByteRange, Shape, size_text }
@@ -125,21 +126,19 @@ fn check_target_has_no_other_use(options: Options) {
   if io.is_same_file("/dev/stderr", path) { fail Clash.errors }
 }
 
-fn fill_target(
+fn copy_blocks(
   options: Options,
   take source: Source,
   edit order: Order,
   edit output: Target,
 ) -> Totals {
   image_size = source.image.size
-  totals = source.restore(
+  source.restore(
     Shape { cluster_size: options.cluster_size.bytes, max_request: options.max_request.bytes },
     Limits { cache_size: options.cache.bytes, connections: options.connections },
     () => order.next_range(image_size),
     (at, bytes) => output.write(at, bytes),
   )
-  output.finish()
-  totals
 }
 
 fn run(options: Options, image_store: Store) -> Totals {
@@ -158,7 +157,14 @@ fn run(options: Options, image_store: Store) -> Totals {
   version = source.image.version
   start = Record { address: options.address(), image_size, version, restored: ByteSet.of([]) }
   with KnownVersion = Version { header: version }, Progress = Tracker.new(start) {
-    fill_target(options, source, edit order, edit output) catch e {
+    {
+      totals = tasks.cancel_when(
+        () => copy_blocks(options, source, edit order, edit output),
+        () => files.make_checkpoints(),
+      )
+      output.finish()
+      totals
+    } catch e {
       output.stop()
       fail e
     }

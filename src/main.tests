@@ -18,6 +18,7 @@ shared type FakeStore {
   max_range: Int? = none,                // it refuses a range of more bytes than this,
   hole: Int? = none,                     // or one that holds this byte,
   refusal: Int = 403,                    // with this status
+  throttles_after: Int? = none,          // after this many ranges, it asks for a minute's pause
   ranges: List<Text> = [],
   arrivals: List<Moment> = [],
 }
@@ -46,6 +47,10 @@ FakeStore is Peers {
 
     range = (request.header("range") else panic("it has no range")).trim_prefix("bytes=")
     @ranges.push(range)
+    if @throttles_after is some(most) and @ranges.size > most {
+      return FakeResponse { status: 429, headers: [("retry-after", "60")] }
+    }
+
     bounds = bounds_of(range)
     if @refuses(bounds[0], bounds[1]) { return FakeResponse { status: @refusal } }
     FakeResponse {
@@ -653,5 +658,46 @@ test "but an earlier record that can't be discarded stops it, with the target un
     make_folder_read_only()
     run = run_command(command("--overwrite {each("", "--blocks -")}"))
     expect run.exit_code == 3 and run.stderr.contains("out.resume") and both_files() == before
+  })
+}
+
+test "a signal or a power cut loses only the last five seconds' blocks, even during a pause"
+    with Peers = FakeStore { throttles_after: 2 } {
+  with_tool(() => {
+    process = start_command(command("--block-size 4"))
+    scenarios.wait_for(1m, () => read_file("out") == alphabet[..16])
+    wait(5s)
+    if each(true, false) {
+      scenarios.power_loss()
+    } else {
+      process.signal(each(:kill, :term, :int))
+    }
+
+    expect process.wait_for_exit(1s) != 0
+    expect read_file("out") == alphabet[..16] and recorded() == "0-16"
+  })
+}
+
+test "the record keeps up while the restore waits for its list" {
+  with_tool(() => {
+    process = start_command(command("--blocks - --block-size 4"))
+    for (line, expected) in [("5\n", "20-24"), ("0\n", "0-4 20-24"), ("4\n", "0-4 16-24")] {
+      process.type_text(line)
+      wait(5s)
+      expect recorded() == expected
+    }
+
+    process.close_input()
+    expect process.wait_for_exit(1m) == 0 and recorded() is none
+  })
+}
+
+test "a sync that fails during a pause ends the restore, and its bytes aren't counted"
+    with Peers = FakeStore { throttles_after: 1 } {
+  with_tool(() => {
+    process = start_command(command("--block-size 4"))
+    scenarios.wait_for(1m, () => read_file("out") == "abcd")
+    scenarios.main_host().edit_disk(disk => disk.failing_syncs = 1)
+    expect process.wait_for_exit(5s) == 3 and recorded() == ""
   })
 }

@@ -1,16 +1,27 @@
 // How far a restore has got. A byte that's written to the target only counts as restored once a
 // sync that began after its write has succeeded.
+import io
 import ./byte_set { ByteSet }
 import ./layout { ByteRange }
 import ./record { Record }
 import ./store { Header }
 
-pub shared port Progress = Tracker { note_written, begin_sync, end_sync, record, should_warn }
+pub shared port Progress = Tracker {
+  note_written,
+  has_unsynced,
+  note_failure,
+  failed_sync,
+  begin_sync,
+  end_sync,
+  record,
+  should_warn,
+}
 
 pub type Tracker {
   synced: Record,
   syncing: List<ByteRange> = [],  // written before the latest sync began
   written: List<ByteRange> = [],  // written since
+  failure: io.Error? = none,      // After a sync has failed, a later one can't make up for it.
   has_warned: Bool = false,
 }
 
@@ -24,12 +35,18 @@ pub fn Tracker.note_written(edit self, range: ByteRange) {
   }
 }
 
+pub fn Tracker.has_unsynced(self) -> Bool { not @written.is_empty() }
+
 pub fn Tracker.begin_sync(edit self) { @syncing.append(replace(edit @written, [])) }
 
 pub fn Tracker.end_sync(edit self) {
   @synced.restored = ByteSet.of(@synced.restored.ranges + @syncing)
   @syncing.clear()
 }
+
+pub fn Tracker.note_failure(edit self, take error: io.Error) { @failure = error }
+
+pub fn Tracker.failed_sync(self) -> io.Error? { @failure }
 
 pub fn Tracker.record(self, version: Header?) -> Record { Record { ..@synced, version } }
 

@@ -1,10 +1,14 @@
 // Writes to the target, and keeps its record in step with what's safely on the disk. A restore
 // goes on without a record that it can't save, since the one that's there is still true.
 import io
+import tasks
 import ./layout { ByteRange }
 import ./progress { Progress }
 import ./record { Record, RecordFile }
 import ./store { KnownVersion }
+
+// With the time that a checkpoint takes, a crash loses about five seconds' blocks at most.
+const checkpoint_interval = 3s
 
 pub type Recorder {
   pub readonly target: io.File,
@@ -37,8 +41,14 @@ pub fn Recorder.write(self, at: Size, bytes: [u8]) {
 }
 
 pub fn Recorder.sync(self) {
+  if Progress.failed_sync() is some(error) { fail error }
+
   Progress.begin_sync()
-  @target.sync()
+  @target.sync() catch error {
+    Progress.note_failure(error)
+    fail error
+  }
+
   Progress.end_sync()
 }
 
@@ -46,6 +56,16 @@ pub fn Recorder.sync(self) {
 pub fn Recorder.checkpoint(self) {
   @sync()
   @record_file.save(Progress.record(KnownVersion.current())) catch e { warn("saved", e) }
+}
+
+// Runs until it's canceled or a sync fails, which the next `sync` then reports.
+pub fn Recorder.make_checkpoints(self) {
+  while tasks.sleep(checkpoint_interval) is :woke {
+    if not Progress.has_unsynced() { continue }
+
+    // A canceled sync would go on running, and the next could be answered with its result.
+    tasks.uncanceled(forever, () => @checkpoint()) catch _ { return }
+  }
 }
 
 // Removes the record of a restore that's complete.
