@@ -12,11 +12,11 @@ import ./byte_set { ByteSet }
 import ./layout { ByteCount, ByteRange, Shape, size_text }
 import ./pacer
 import ./progress { Progress, Tracker }
-import ./record { NotARecord, Record }
+import ./record { NotARecord, Record, Refusal }
 import ./recorder
 import ./restore { Source }
 import ./scheduler { Limits, Totals }
-import ./store { KnownVersion, Store, Version }
+import ./store { Image, KnownVersion, Store, Version }
 import ./target { Target }
 
 // Every request to the store goes through the code that takes a turn for it.
@@ -55,7 +55,8 @@ data Options {
   // restore just these blocks, in this order, with N or FIRST-LAST on each line
   blocks: cli.FileOrDash?,
   block_size: SizeOption = SizeOption { bytes: 4 << 10 },  // the size of a block in that list
-  overwrite: Bool,                                         // discard what the target already holds
+  overwrite: Bool,  // discard what the target already holds
+  resume: Bool,  // go on with a restore that stopped, by the record in TARGET.resume
 }
   where cluster_size.bytes <= max_request.bytes, "--max-request is less than one cluster",
     cluster_size.bytes <= cache.bytes, "--cache is less than one cluster"
@@ -126,43 +127,78 @@ fn check_target_has_no_other_use(options: Options) {
   if io.is_same_file("/dev/stderr", path) { fail Clash.errors }
 }
 
+// Writes the bytes that `order` asks for, except those that `start` has.
 fn copy_blocks(
   options: Options,
   take source: Source,
+  start: Record,
   edit order: Order,
   edit output: Target,
 ) -> Totals {
-  image_size = source.image.size
+  var at: Size = 0, end: Size = 0  // what's left of the range that was asked for last
   source.restore(
     Shape { cluster_size: options.cluster_size.bytes, max_request: options.max_request.bytes },
     Limits { cache_size: options.cache.bytes, connections: options.connections },
-    () => order.next_range(image_size),
-    (at, bytes) => output.write(at, bytes),
+    () => loop {
+      if start.restored.first_gap(at, end) is some(gap) {
+        at = gap.end
+        return gap
+      }
+
+      _ = tasks.yield_now()  // A long run of skipped lines would otherwise hold up a checkpoint.
+      range = try order.next_range(start.image_size)
+      (at, end) = (range.start, range.end)
+    },
+    (offset, bytes) => output.write(offset, bytes),
   )
 }
 
+// Returns the record that this run starts with. `earlier` is the one that it resumes, if any.
+fn first_record(address: Str, image: Image, earlier: read Record?) -> Record {
+  some(record) = earlier else return Record {
+    address,
+    image_size: image.size,
+    version: image.version,
+    restored: ByteSet.of([]),
+  }
+
+  known = record.version else fail Refusal.unversioned
+  Record { ..record, version: image.version_after(record.image_size, known) }
+}
+
 fn run(options: Options, image_store: Store) -> Totals {
-  _ = record.beside(options.target.path()).load()
+  path = options.target.path()
+  has_record = record.beside(path).load() is not none
   check_target_has_no_other_use(options)
+  var order = open_order(options)
+
+  resumed = if options.resume and has_record { recorder.open_to_resume(path) } else { none }
+  if resumed is some(files) and files.earlier is some(earlier) {
+    if earlier.refusal(options.address(), files.target.size()) is some(refusal) { fail refusal }
+    Log.line("restore: resuming, with {earlier.restored.size()} bytes already restored")
+  }
 
   // The target isn't created until the list is checked, and the store has shown that it has the
   // image.
-  var order = open_order(options)
-  source = restore.open(image_store, options.rate)
-  image_size = source.image.size
-  if edit order is :listed(list) { list.check_within(image_size) }
-  files = recorder.open(options.target.path())
-  var output = target.open(files, options.overwrite, image_size, options.block_size.bytes)
+  source = restore.open(image_store, options.rate, follows_a_run: options.resume)
+  start = first_record(options.address(), source.image, resumed?.earlier)
+  if edit order is :listed(list) { list.check_within(start.image_size) }
 
-  version = source.image.version
-  start = Record { address: options.address(), image_size, version, restored: ByteSet.of([]) }
-  with KnownVersion = Version { header: version }, Progress = Tracker.new(start) {
+  is_resumed = resumed is not none
+  files = take resumed else recorder.open(path)
+  var output = if is_resumed {
+    target.resume(files, start, options.block_size.bytes, is_whole_image: options.blocks is none)
+  } else {
+    target.open(files, options.overwrite, start.image_size, options.block_size.bytes)
+  }
+
+  with KnownVersion = Version { header: start.version }, Progress = Tracker.new(start) {
     {
       totals = tasks.cancel_when(
-        () => copy_blocks(options, source, edit order, edit output),
+        () => copy_blocks(options, source, start, edit order, edit output),
         () => files.make_checkpoints(),
       )
-      output.finish()
+      output.finish(keeps_record: options.resume and options.blocks is not none)
       totals
     } catch e {
       output.stop()
@@ -187,6 +223,7 @@ fn main() -> u8 {
         store.Failure(failure) => report_unfinished(1, failure.message)
         BadList(list) => report_unfinished(2, list.message)
         Clash(clash) => report_unfinished(2, "{clash.role} is the target")
+        Refusal(refusal) => report_unfinished(refusal.exit_code, "can't resume: {refusal.reason}")
         NotARecord(file) =>
           report_unfinished(3, "{file.name} isn't a restore's record, or is damaged")
         io.Error { reason: :exists, .. } =>

@@ -701,3 +701,144 @@ test "a sync that fails during a pause ends the restore, and its bytes aren't co
     expect process.wait_for_exit(5s) == 3 and recorded() == ""
   })
 }
+
+fn resuming(bytes: Int) -> Text { "restore: resuming, with {bytes} bytes already restored\n" }
+
+test "--resume restores only the rest, even with a new query, other sizes or --overwrite" {
+  with_tool(() => {
+    _ = stop_partway()
+    (options, first_range) =
+      each(("", "16-19"), ("--overwrite", "16-19"), ("--cluster-size 6 --block-size 7", "12-17"))
+    run = run_command(with_url("/disk.img?sig=new", "--resume {options}"))
+    expect run.exit_code == 0 and run.stderr == resuming(16)
+    expect Peers.ranges[0] == first_range and Peers.ranges.all(range => bounds_of(range)[1] >= 16)
+    expect read_file("out") == alphabet and recorded() is none
+  })
+}
+
+test "with no record, or a missing or empty target, it starts afresh" {
+  with_tool(() => {
+    _ = stop_partway()
+    if each(true, false) { scenarios.remove_file("out") } else { write_file("out", "") }
+
+    // The record is for another version, which no longer matters.
+    Peers.image = alphabet.upper_ascii()
+    run = run_command(command("--resume --blocks - --block-size 4"), input: "6")
+    expect run.exit_code == 0 and run.stderr == "" and recorded() == "24-26"
+
+    scenarios.remove_file("out.resume")
+    expect run_command(command("--resume")).exit_code == 3
+    expect run_command(command("--resume --overwrite")).exit_code == 0
+    expect read_file("out") == alphabet.upper_ascii()
+  })
+}
+
+test "urgent blocks can be restored first, and the rest later" {
+  with_tool(() => {
+    listed = command("--resume --blocks - --block-size 2")
+    expect run_command(listed, input: "6-12\n1\n").exit_code == 0 and recorded() == "2-4 12-26"
+
+    Peers.ranges.clear()
+    expect run_command(listed, input: "10\n1\n").exit_code == 0 and Peers.ranges.is_empty()
+    expect read_file("out")?.replace("\0", ".") == "..cd........mnopqrstuvwxyz"
+
+    run = run_command(command("--resume"))
+    expect run.exit_code == 0 and run.stderr == resuming(16)
+    expect read_file("out") == alphabet and recorded() is none
+  })
+}
+
+test "a script that resumes at once keeps to the store's limit, even with nothing to resume" {
+  with Peers = FakeStore { hole: each(0, 4) } {
+    with_tool(() => {
+      for _ in 0..3 {
+        expect run_command(command("--resume --block-size 4")).exit_code == 1
+      }
+
+      arrivals = Peers.arrivals
+      expect arrivals.all(from => arrivals.count(at => from <= at <= from + 1s) <= 2)
+    })
+  }
+}
+
+test "a resumed run changes nothing until it has the whole of a block" {
+  with_tool(() => {
+    expect run_command(command("--resume --blocks - --block-size 4"), input: "1\n").exit_code == 0
+    before = both_files()
+    Peers.hole = 8
+    expect run_command(command("--resume --block-size 12")).exit_code == 1
+    expect both_files() == before
+    expect run_command(command("--resume --block-size 8")).exit_code == 1 and recorded() == "0-8"
+  })
+}
+
+test "a refusal that needs no request is the first that applies, and changes nothing" {
+  (is_other_url, is_cut, is_unversioned) = (each(true, false), each(true, false), each(true, false))
+  if not (is_other_url or is_cut or is_unversioned) { return }
+
+  headers: List<Text> = if is_unversioned { [] } else { ["etag"] }
+  with Peers = FakeStore { head_headers: headers, range_headers: headers } {
+    with_tool(() => {
+      _ = stop_partway()
+      if is_cut { write_file("out", alphabet[..15]) }
+      before = both_files()
+      ending = if is_other_url { "/other?sig=secret" } else { "/disk.img" }
+      run = run_command(with_url(ending, "--resume {each("", "--overwrite")}"))
+      (exit_code, why) = if is_other_url {
+        (2, "URL")
+      } else if is_cut {
+        (3, "too short")
+      } else {
+        (1, "ETag")
+      }
+
+      expect run.exit_code == exit_code and run.stderr.contains(why)
+      expect both_files() == before and Peers.arrivals.is_empty()
+    })
+  }
+}
+
+test "whichever headers show its version, a resume is refused just when the image has changed" {
+  range_headers: List<Text> = each(["etag"], ["last-modified"], ["etag", "last-modified"])
+  with Peers = FakeStore {
+    head_headers: range_headers.filter(_ => each(true, false)),
+    range_headers,
+  } {
+    with_tool(() => {
+      _ = stop_partway()
+      before = both_files()
+      Peers.head_headers = range_headers.filter(_ => each(true, false))
+      Peers.image = each(alphabet, alphabet.upper_ascii(), alphabet + "!", alphabet[..25])
+      run = run_command(command("--resume --overwrite --block-size 4"))
+      if Peers.image == alphabet {
+        expect run.exit_code == 0 and read_file("out") == alphabet
+      } else {
+        expect run.exit_code == 1 and run.stderr.contains("the image has changed")
+        expect both_files() == before
+      }
+    })
+  }
+}
+
+test "a HEAD that has gained an ETag is still held to the Last-Modified that's recorded"
+    with Peers = FakeStore { head_headers: ["last-modified"], range_headers: ["last-modified"] } {
+  with_tool(() => {
+    _ = stop_partway()
+    Peers.head_headers = ["etag", "last-modified"]
+    Peers.range_headers = ["etag", "last-modified"]
+    Peers.image = each(alphabet, alphabet.upper_ascii())
+    run = run_command(command("--resume --blocks - --block-size 4"), input: "0\n")
+    expect run.exit_code == (if Peers.image == alphabet { 0 } else { 1 })
+      and Peers.ranges.is_empty()
+  })
+}
+
+test "a restore that's under way can't be resumed by another" {
+  with_tool(() => {
+    first = start_command(command("--block-size 4"))
+    wait(500ms)
+    second = run_command(command("--resume"))
+    expect second.exit_code == 3 and second.stderr.contains("busy")
+    expect first.wait_for_exit(1m) == 0 and read_file("out") == alphabet
+  })
+}

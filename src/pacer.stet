@@ -9,7 +9,7 @@ import rate_limit { Window, WindowLimit, micros_of }
 pub type Rate = Int where 1 <= it <= 0x7fff_ffff
 
 // A little over a second, for a store whose clock is coarse or runs slow.
-const period = 1010ms
+pub const period = 1010ms
 
 pub type Pacer {
   pub readonly rate: Rate,

@@ -10,6 +10,20 @@ import ./store { Header }
 // `address` is the image's URL without its query, which may be a secret.
 pub data Record { address: Text, image_size: Size, version: Header?, restored: ByteSet }
 
+// Why a restore can't be resumed, as far as that's known before any request.
+pub table Refusal | exit_code: u8 | reason: Str {
+  other_url       | 2             | "the target's record is for another URL"
+  too_short       | 3             | "the target is too short to hold what its record counts"
+  unversioned     | 1             | "the store gave no ETag or Last-Modified, so a change to the image can't be seen"
+}
+
+pub fn Record.refusal(self, address: Str, target_size: Size) -> Refusal? {
+  if address != @address { return :other_url }
+  if target_size < @restored.end() { return :too_short }
+  if @version is none { return :unversioned }
+  none
+}
+
 // The file holds the signature, these fields, and a checksum of both.
 data Saved { address: Text, image_size: Size, version: Header?, ranges: List<ByteRange> }
 Saved is Bytes { is_saved = true }

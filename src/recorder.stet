@@ -17,8 +17,19 @@ pub type Recorder {
 }
 
 // Creates the target if it's missing.
-pub fn open(path: Path) -> Recorder {
-  target = io.open_to_write(path)
+pub fn open(path: Path) -> Recorder { lock(io.open_to_write(path), path) }
+
+// Returns none unless the target holds something, and has a record.
+pub fn open_to_resume(path: Path) -> Recorder? {
+  target = io.open_to_write(path, create: false) catch io.Error { reason: :missing, .. } {
+    return none
+  }
+
+  recorder = lock(target, path)
+  if recorder.earlier is not none and recorder.target.size() > 0 { recorder } else { none }
+}
+
+fn lock(take target: io.File, path: Path) -> Recorder {
   target.lock(wait: 0s)  // Two restores at once would leave a mix of their images.
 
   // Until the lock was held, another restore could change the record.

@@ -4,7 +4,7 @@ import system
 import tasks
 import web
 import ./layout { ByteCount, ByteRange, Layout, Shape, Span, size_text }
-import ./pacer { Pacer }
+import ./pacer { Pacer, period }
 import ./retries
 import ./scheduler { Bytes, Limits, Request, Scheduler, Totals }
 import ./store { Failure, Image, Store }
@@ -26,7 +26,8 @@ const changed = tasks.Notify.new()
 pub type Source { store: Store, pub readonly image: Image, pacer: Pacer }
   claim @pacer.unanswered == 0
 
-pub fn open(take store: Store, rate: pacer.Rate) -> Source {
+// With `follows_a_run`, it first waits until that run's requests no longer count toward the limit.
+pub fn open(take store: Store, rate: pacer.Rate, follows_a_run: Bool = false) -> Source {
   // Each attempt has a turn of its own, which still counts when the ranges begin.
   claim before Store.describe_image(_) { last Pacer.try_start returned :allowed }
   claim if succeeds {
@@ -34,6 +35,7 @@ pub fn open(take store: Store, rate: pacer.Rate) -> Source {
   }
 
   var pacer = Pacer.new(rate), attempts = 0
+  if follows_a_run { pacer.pause(Clock.monotonic() + period) }
   loop {
     while pacer.try_start(Clock.monotonic()) is :wait(delay) {
       if tasks.sleep(delay) is not :woke { fail interrupted() }

@@ -12,7 +12,8 @@ const default_pause = 1s
 pub type Store { api: web.Client }
 
 // `version` is the header by which a change to the image can be noticed, if the store sends one.
-pub data Image { size: Size, version: Header? }
+// `modified` is its Last-Modified, even if that isn't the version.
+pub data Image { size: Size, version: Header?, modified: Header? = none }
 pub data Header { name: Text, value: Text }
 
 // The version that the answers have shown so far. It starts as the HEAD's, but a store may give a
@@ -27,6 +28,18 @@ pub fn Version.admit(edit self, response: web.Response) -> Bool {
   if @header is some(known) and header_of(response, known.name) != known { return false }
   @header = version_of(response)
   true
+}
+
+// Returns the version that a resumed restore holds its ranges to, given what the earlier runs saw.
+pub fn Image.version_after(self, size: Size, known: Header) -> Header fails Failure {
+  if @size != size { fail image_changed() }
+
+  latest = @version else return known
+  if latest == known or @modified == known { return latest }
+  if latest.name == known.name or @modified?.name == known.name { fail image_changed() }
+
+  // The HEAD has left out the header that's known, so only a range can show a change.
+  known
 }
 
 pub type Remedy = retry | retry_after(Duration) | give_up
@@ -56,7 +69,7 @@ pub fn Store.describe_image(self) -> Image fails Failure {
   length = response.header("content-length")?.parse_digits(10)
     else fail lasting("the store didn't give the image's size")
   size = Size.of(length) else fail lasting("the image is too large")
-  Image { size, version: version_of(response) }
+  Image { size, version: version_of(response), modified: header_of(response, "last-modified") }
 }
 
 // Returns the bytes in `range`. It calls `on_answer` if a good answer begins, before its body

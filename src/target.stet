@@ -2,16 +2,22 @@
 // an image may be too large to keep twice. It and its record are left as they are until there's a
 // whole block for it.
 import io
+import ./byte_set { ByteSet }
 import ./layout { ByteCount }
+import ./record { Record }
 import ./recorder { Recorder }
+
+data Piece { at: Size, bytes: List<u8> }
 
 pub type Target {
   recorder: read Recorder,
   image_size: Size,
   block_size: ByteCount,
-  has_old_contents: Bool,
-  old_size: Size?,              // none once its old contents have been cut
-  first_block: List<u8>? = [],  // as much of it as has come, or none once the changes have begun
+  is_resumed: Bool = false,
+  kept: ByteSet = ByteSet.of([]),  // what earlier runs restored, if it's resumed
+  has_old_contents: Bool,          // whether what lies past that is still to be cut off
+  old_size: Size?,                 // none once its old contents have been cut
+  first_block: List<Piece>? = [],  // as much of it as has come, or none once the changes have begun
   has_written: Bool = false,
 }
   claim every method { old @has_old_contents or not @has_old_contents }
@@ -30,22 +36,44 @@ pub fn open(
   Target { recorder, image_size, block_size, has_old_contents, old_size }
 }
 
+// `is_whole_image` says that this run asks for every byte, so it loses nothing by cutting off what
+// isn't recorded.
+pub fn resume(
+  recorder: Recorder,
+  earlier: Record,
+  block_size: ByteCount,
+  is_whole_image: Bool,
+) -> Target {
+  old_size = recorder.target.size()
+  Target {
+    recorder,
+    image_size: earlier.image_size,
+    block_size,
+    is_resumed: true,
+    kept: earlier.restored,
+    has_old_contents: is_whole_image and old_size > earlier.restored.end(),
+    old_size,
+  }
+}
+
 // A block may come in several pieces, which have to be in order.
 pub fn Target.write(edit self, at: Size, bytes: [u8]) {
   claim before io.File.resize(_, _) { old @has_old_contents }
 
-  var block = @first_block.take() else return @recorder.write(at, bytes)
-  start = at - block.size
-  block.extend(bytes)
-  if block.size < min(@block_size, @image_size - start) {
-    @first_block = block
+  var pieces = @first_block.take() else return @recorder.write(at, bytes)
+  pieces.push(Piece { at, bytes })
+  block_end = min((at / @block_size + 1) * @block_size, @image_size)
+  if @kept.first_gap(at + bytes.size, block_end) is not none {
+    @first_block = pieces
     return
   }
 
-  @recorder.discard_earlier()
+  if not @is_resumed { @recorder.discard_earlier() }
   @start_recording()
-  @recorder.write(start, block)
-  @has_written = true
+  for piece in pieces {
+    @recorder.write(piece.at, piece.bytes)
+    @has_written = true
+  }
 }
 
 // A record is saved before the first write, so that the restore can be resumed from any point.
@@ -53,7 +81,7 @@ fn Target.start_recording(edit self) {
   // Writing over the old bytes isn't enough. If an earlier restore's sync failed, the space that it
   // added can stay lost, even after a good sync, until it's truncated away.
   if @has_old_contents {
-    @recorder.target.resize(0)
+    @recorder.target.resize(@kept.end())
     @has_old_contents = false
     @old_size = none
   }
@@ -61,11 +89,11 @@ fn Target.start_recording(edit self) {
   @recorder.checkpoint()
 }
 
-pub fn Target.finish(edit self) {
+pub fn Target.finish(edit self, keeps_record: Bool) {
   claim before io.File.resize(_, size) { size == old @image_size or old @has_old_contents }
 
   if @first_block.take() is not none {
-    @recorder.discard_earlier()
+    if not @is_resumed { @recorder.discard_earlier() }
 
     // After an empty list the old contents are still there, and stay if the disk refuses this size.
     if @has_old_contents { @recorder.target.resize(@image_size) }
@@ -73,6 +101,8 @@ pub fn Target.finish(edit self) {
   }
 
   @recorder.target.resize(@image_size)
+  if keeps_record { return @recorder.checkpoint() }
+
   @recorder.sync()
   @recorder.remove_record()
 }
