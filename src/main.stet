@@ -17,7 +17,7 @@ import ./recorder
 import ./restore { Source }
 import ./scheduler { Limits, Totals }
 import ./store { Image, KnownVersion, Store, Version }
-import ./target { Target }
+import ./target { NotEmpty, Target }
 
 // Every request to the store goes through the code that takes a turn for it.
 claim never uses network except [Store.describe_image, Store.fetch]
@@ -166,7 +166,8 @@ fn first_record(address: Str, image: Image, earlier: read Record?) -> Record {
   Record { ..record, version: image.version_after(record.image_size, known) }
 }
 
-fn run(options: Options, image_store: Store) -> Totals {
+// Sets `can_resume` if it fails after it has written blocks, and --resume could go on from there.
+fn run(options: Options, image_store: Store, edit can_resume: Bool) -> Totals {
   path = options.target.path()
   has_record = record.beside(path).load() is not none
   check_target_has_no_other_use(options)
@@ -192,7 +193,7 @@ fn run(options: Options, image_store: Store) -> Totals {
     target.open(files, options.overwrite, start.image_size, options.block_size.bytes)
   }
 
-  with KnownVersion = Version { header: start.version }, Progress = Tracker.new(start) {
+  with KnownVersion = Version { header: start.version }, Progress = Tracker.new(start, is_resumed) {
     {
       totals = tasks.cancel_when(
         () => copy_blocks(options, source, start, edit order, edit output),
@@ -201,14 +202,13 @@ fn run(options: Options, image_store: Store) -> Totals {
       output.finish(keeps_record: options.resume and options.blocks is not none)
       totals
     } catch e {
-      output.stop()
+      sync_failure = output.stop()
+      has_changed = e is store.Failure(failure) and failure.means_changed()
+      can_resume = output.has_written and Progress.is_resumable() and not has_changed
+      if sync_failure is some(error) { fail error }
       fail e
     }
   }
-}
-
-fn report_unfinished(exit_code: u8, message: Str) -> u8 {
-  io.report(exit_code, "restore: not finished: {system.unquoted_line(message)}")
 }
 
 fn main() -> u8 {
@@ -218,18 +218,25 @@ fn main() -> u8 {
   image_store = store.at(url) catch e { return cli.report(cli.invalid("restore", "{e}")) }
 
   with Http = client.new_pool(quiet: true) {
-    totals = run(options, image_store) catch e {
-      return match e {
-        store.Failure(failure) => report_unfinished(1, failure.message)
-        BadList(list) => report_unfinished(2, list.message)
-        Clash(clash) => report_unfinished(2, "{clash.role} is the target")
-        Refusal(refusal) => report_unfinished(refusal.exit_code, "can't resume: {refusal.reason}")
-        NotARecord(file) =>
-          report_unfinished(3, "{file.name} isn't a restore's record, or is damaged")
-        io.Error { reason: :exists, .. } =>
-          report_unfinished(3, "the target isn't empty, and --overwrite wasn't given")
-        io.Error(reason) => report_unfinished(3, "{reason}")
+    var can_resume = false
+    totals = run(options, image_store, edit can_resume) catch e {
+      (exit_code, message): (u8, Text) = match e {
+        store.Failure(failure) => (1, failure.message)
+        BadList(list) => (2, list.message)
+        Clash(clash) => (2, "{clash.role} is the target")
+        Refusal(refusal) => (refusal.exit_code, "can't resume: {refusal.reason}")
+        NotARecord(file) => (3, "{file.name} isn't a restore's record, or is damaged")
+        NotEmpty { has_record: true } =>
+          (3, "the target isn't empty, and neither --resume nor --overwrite was given")
+        NotEmpty(_) => (3, "the target isn't empty, and --overwrite wasn't given")
+        io.Error(reason) => (3, "{reason}")
       }
+
+      advice = if can_resume { ". To go on from there, use --resume" } else { "" }
+      return io.report(
+        exit_code,
+        "restore: not finished: {system.unquoted_line(message)}{system.unquoted_line(advice)}",
+      )
     }
 
     Console.print(

@@ -283,7 +283,8 @@ test "a mistake in the list is reported with its line" {
   with_tool(() => {
     expect run_command(command("--blocks - --block-size 4"), input: "0\n\n7\n") == CommandResult {
       exit_code: 2,
-      stderr: "restore: not finished: line 3 of the block list: the block is past the image's end\n",
+      stderr: "restore: not finished: line 3 of the block list: the block is past the image's end"
+        + ". To go on from there, use --resume\n",
     }
 
     expect read_file("out") == "abcd"  // Standard input isn't checked ahead.
@@ -841,4 +842,42 @@ test "a restore that's under way can't be resumed by another" {
     expect second.exit_code == 3 and second.stderr.contains("busy")
     expect first.wait_for_exit(1m) == 0 and read_file("out") == alphabet
   })
+}
+
+test "a target that isn't empty is refused with a word about --resume, if it has a record" {
+  with_tool(() => {
+    _ = stop_partway()
+    has_record = each(true, false)
+    if not has_record { scenarios.remove_file("out.resume") }
+    before = both_files()
+    run = run_command(command())
+    expect run.exit_code == 3 and run.stderr.contains("--resume") == has_record
+    expect both_files() == before
+  })
+}
+
+type Stop = refused | disk_full | nothing_written | changed | unversioned | unrecorded
+
+test "a failure names --resume just when the run wrote blocks and can be resumed" {
+  stop = each(Stop.all)
+  with Peers = FakeStore { image: long_image, hole: 600 } {
+    with_tool(() => {
+      write_file("out", "")
+      match stop {
+        :refused => {}
+        :disk_full => scenarios.main_host().edit_disk(disk => disk.max_file_size = 500)
+        :nothing_written => Peers.hole = 0
+        :changed => Peers.changes_after = 1
+        :unversioned => {
+          Peers.head_headers = []
+          Peers.range_headers = []
+        }
+        :unrecorded => make_folder_read_only()
+      }
+
+      run = run_command(command(long_options))
+      expect run.exit_code == if stop is :disk_full { 3 } else { 1 }
+      expect run.stderr.contains("--resume") == (stop is :refused | :disk_full)
+    })
+  }
 }

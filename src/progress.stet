@@ -14,6 +14,8 @@ pub shared port Progress = Tracker {
   begin_sync,
   end_sync,
   record,
+  note_resumable,
+  is_resumable,
   should_warn,
 }
 
@@ -22,10 +24,13 @@ pub type Tracker {
   syncing: List<ByteRange> = [],  // written before the latest sync began
   written: List<ByteRange> = [],  // written since
   failure: io.Error? = none,      // After a sync has failed, a later one can't make up for it.
+  can_resume: Bool,               // whether the disk has a record of this restore, with a version
   has_warned: Bool = false,
 }
 
-pub fn Tracker.new(take start: Record) -> Tracker { Tracker { synced: start } }
+pub fn Tracker.new(take start: Record, is_resumed: Bool) -> Tracker {
+  Tracker { synced: start, can_resume: is_resumed }
+}
 
 pub fn Tracker.note_written(edit self, range: ByteRange) {
   if @written.last() is some(last) and last.end == range.start {
@@ -49,6 +54,10 @@ pub fn Tracker.note_failure(edit self, take error: io.Error) { @failure = error 
 pub fn Tracker.failed_sync(self) -> io.Error? { @failure }
 
 pub fn Tracker.record(self, version: Header?) -> Record { Record { ..@synced, version } }
+
+pub fn Tracker.note_resumable(edit self, can_resume: Bool) { @can_resume = can_resume }
+
+pub fn Tracker.is_resumable(self) -> Bool { @can_resume }
 
 // Trouble with the record is only reported once.
 pub fn Tracker.should_warn(edit self) -> Bool { not replace(edit @has_warned, true) }

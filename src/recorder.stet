@@ -66,7 +66,9 @@ pub fn Recorder.sync(self) {
 // Records all that has been written so far.
 pub fn Recorder.checkpoint(self) {
   @sync()
-  @record_file.save(Progress.record(KnownVersion.current())) catch e { warn("saved", e) }
+  latest = Progress.record(KnownVersion.current())
+  @record_file.save(latest) catch e { return warn("saved", e) }
+  Progress.note_resumable(latest.version is not none)
 }
 
 // Runs until it's canceled or a sync fails, which the next `sync` then reports.

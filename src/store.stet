@@ -50,6 +50,8 @@ pub data Failure { message: Text, remedy: Remedy, status: u16? = none }
 // A refusal can't show its cause, so these statuses are taken to be about the range's size.
 pub fn Failure.means_too_large(self) -> Bool { @status is some(400 | 413 | 416) }
 
+pub fn Failure.means_changed(self) -> Bool { self == image_changed() }
+
 pub fn at(url: Url) -> Store {
   headers: List<(Text, Text)> = [("accept-encoding", "identity")]
   Store { api: web.Client { site: web.site(url), timeout, headers } }

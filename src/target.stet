@@ -7,6 +7,8 @@ import ./layout { ByteCount }
 import ./record { Record }
 import ./recorder { Recorder }
 
+pub data NotEmpty { has_record: Bool }
+
 data Piece { at: Size, bytes: List<u8> }
 
 pub type Target {
@@ -18,7 +20,7 @@ pub type Target {
   has_old_contents: Bool,          // whether what lies past that is still to be cut off
   old_size: Size?,                 // none once its old contents have been cut
   first_block: List<Piece>? = [],  // as much of it as has come, or none once the changes have begun
-  has_written: Bool = false,
+  pub readonly has_written: Bool = false,
 }
   claim every method { old @has_old_contents or not @has_old_contents }
 
@@ -32,7 +34,10 @@ pub fn open(
 
   old_size = recorder.target.size()
   has_old_contents = old_size > 0
-  if has_old_contents and not overwrite { fail recorder.target.error(:exists) }
+  if has_old_contents and not overwrite {
+    fail NotEmpty { has_record: recorder.earlier is not none }
+  }
+
   Target { recorder, image_size, block_size, has_old_contents, old_size }
 }
 
@@ -107,11 +112,14 @@ pub fn Target.finish(edit self, keeps_record: Bool) {
   @recorder.remove_record()
 }
 
-// Ends a restore that has failed. If the target is as it was, then so is its record.
-pub fn Target.stop(self) {
+// Ends a restore that has failed. If the target is as it was, then so is its record. Returns
+// the disk's failure if what was written can't be synced, and so isn't recorded.
+pub fn Target.stop(self) -> io.Error? {
   if @has_written {
-    @recorder.checkpoint()
+    @recorder.checkpoint() catch error { return error }
   } else if @first_block is none and @old_size == @recorder.target.size() {
     @recorder.put_back_earlier() catch _ {}  // The first failure is the one to report.
   }
+
+  none
 }
