@@ -37,6 +37,14 @@ pub fn ByteSet.size(self) -> Int { @ranges.sum(range => range.size()) }
 // How long a file has to be to hold these bytes.
 pub fn ByteSet.end(self) -> Size { @ranges.last()?.end else 0 }
 
+pub fn ByteSet.below(self, limit: Size) -> ByteSet {
+  ByteSet.of(@ranges.filter_map(range => if range.start < limit {
+    ByteRange { start: range.start, end: min(range.end, limit) }
+  } else {
+    none
+  }))
+}
+
 // Returns the first run of bytes from `start` up to `end` that aren't in the set.
 pub fn ByteSet.first_gap(self, start: Size, end: Size) -> ByteRange? {
   var next = @ranges.partition_point(range => range.end <= start), from = start

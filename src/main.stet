@@ -35,6 +35,7 @@ claim never uses files except [
   io.File.sync,
   io.save,
   io.remove,
+  system.Disk.truncate_and_reopen,
 ]
 
 claim before io.File.write_at(_, _, _) { restore.read_cluster returned _ }

@@ -881,3 +881,43 @@ test "a failure names --resume just when the run wrote blocks and can be resumed
     })
   }
 }
+
+// A failed sync loses whole pages of 4K, and writing one again doesn't save it.
+const paged_image = alphabet.repeat(700).first_bytes(4 * 4096)
+const paged_options = "--cluster-size 4K --max-request 4K --rate 20 --resume"
+
+test "a resumed restore doesn't build on what a failed sync has lost"
+    with Peers = FakeStore { image: paged_image } {
+  with_tool(() => {
+    (synced, lost) = each((0, 1), (3, 1), (1, 0))
+    process = start_command(command("{paged_options} --blocks -"))
+    process.type_text("{synced}\n")
+    wait(6s)
+    scenarios.main_host().edit_disk(disk => disk.failing_syncs = 1)
+    process.type_text("{lost}\n")
+    expect process.wait_for_exit(1m) == 3
+    expect recorded() == if synced < lost { "0-4096" } else { "" }
+
+    rest = run_command(command("{paged_options} {each("", "--blocks -")}"), input: "0-3\n")
+    expect rest.exit_code == 0
+    scenarios.power_loss()
+    expect read_file("out") == paged_image
+  })
+}
+
+test "nor does one of the whole image, if the run whose sync failed was killed just then"
+    with Peers = FakeStore { image: paged_image } {
+  with_tool(() => {
+    expect run_command(command("{paged_options} --blocks -"), input: "0\n").exit_code == 0
+    scenarios.main_host().edit_disk(disk => disk.failing_syncs = 1)
+    scenarios.main_host().run_function(() => {
+      file = io.open_to_write("out", create: false)
+      file.write_at(4096, paged_image[4096..8192])
+      expect file.sync() fails io.Error { .. }
+    })
+
+    expect run_command(command(paged_options)).exit_code == 0
+    scenarios.power_loss()
+    expect read_file("out") == paged_image
+  })
+}

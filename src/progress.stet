@@ -49,7 +49,16 @@ pub fn Tracker.end_sync(edit self) {
   @syncing.clear()
 }
 
-pub fn Tracker.note_failure(edit self, take error: io.Error) { @failure = error }
+// Gives up every byte from the lowest that the failed sync may have lost. Returns whether any of
+// them was counted.
+pub fn Tracker.note_failure(edit self, take error: io.Error) -> Bool {
+  @failure = error
+  lowest = (@syncing + @written).map(range => range.start).min() else return false
+  if lowest >= @synced.restored.end() { return false }
+
+  @synced.restored = @synced.restored.below(lowest)
+  true
+}
 
 pub fn Tracker.failed_sync(self) -> io.Error? { @failure }
 

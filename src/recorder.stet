@@ -1,6 +1,7 @@
 // Writes to the target, and keeps its record in step with what's safely on the disk. A restore
 // goes on without a record that it can't save, since the one that's there is still true.
 import io
+import system { Disk }
 import tasks
 import ./layout { ByteRange }
 import ./progress { Progress }
@@ -56,11 +57,27 @@ pub fn Recorder.sync(self) {
 
   Progress.begin_sync()
   @target.sync() catch error {
-    Progress.note_failure(error)
+    @cut_back(error)
     fail error
   }
 
   Progress.end_sync()
+}
+
+// Space that the target gained before a failed sync can stay lost, even if a later run writes and
+// syncs it again, until it's truncated away. This closes the target.
+fn Recorder.cut_back(self, error: io.Error) {
+  has_shrunk = Progress.note_failure(error)
+  rest = Progress.record(KnownVersion.current())
+  if has_shrunk {
+    @record_file.save(rest) catch _ {
+      Progress.note_resumable(false)
+      @remove_record()
+    }
+  }
+
+  // If the record is stuck as it was, a resume is refused, since the target is then too short.
+  _ = Disk.truncate_and_reopen(@target.handle, rest.restored.end())
 }
 
 // Records all that has been written so far.
@@ -81,7 +98,6 @@ pub fn Recorder.make_checkpoints(self) {
   }
 }
 
-// Removes the record of a restore that's complete.
 pub fn Recorder.remove_record(self) {
   @record_file.remove() catch e { warn("removed", e) }
 }

@@ -117,9 +117,13 @@ pub fn Target.finish(edit self, keeps_record: Bool) {
 pub fn Target.stop(self) -> io.Error? {
   if @has_written {
     @recorder.checkpoint() catch error { return error }
-  } else if @first_block is none and @old_size == @recorder.target.size() {
-    @recorder.put_back_earlier() catch _ {}  // The first failure is the one to report.
+  } else if @first_block is none {
+    @put_back_record_if_unchanged() catch _ {}  // The first failure is the one to report.
   }
 
   none
+}
+
+fn Target.put_back_record_if_unchanged(self) {
+  if @old_size == @recorder.target.size() { @recorder.put_back_earlier() }
 }
