@@ -897,6 +897,8 @@ test "a resumed restore doesn't build on what a failed sync has lost"
     process.type_text("{lost}\n")
     expect process.wait_for_exit(1m) == 3
     expect recorded() == if synced < lost { "0-4096" } else { "" }
+    expect process.stderr().contains("all from byte 0 on has to be restored again")
+      == (synced > lost)
 
     rest = run_command(command("{paged_options} {each("", "--blocks -")}"), input: "0-3\n")
     expect rest.exit_code == 0

@@ -70,6 +70,9 @@ fn Recorder.cut_back(self, error: io.Error) {
   has_shrunk = Progress.note_failure(error)
   rest = Progress.record(KnownVersion.current())
   if has_shrunk {
+    Log.line(
+      "restore: a sync failed, so all from byte {rest.restored.end()} on has to be restored again"
+    )
     @record_file.save(rest) catch _ {
       Progress.note_resumable(false)
       @remove_record()
