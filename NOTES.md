@@ -3,6 +3,7 @@
 ## Open questions
 1. Is it all right that package.stet now says `may edit anything`? Stet's limits can't name a file beside an argument, and a narrower line would deny the record for any target outside the working folder.
 2. Should a restore that's complete fail if it can't remove its record, as in a read-only folder? It says so and exits with 0, since the target has changed by then, and the record is still true.
+3. May a failed sync cost blocks that an earlier run recorded? It does if they lie past the blocks that were being synced, since only cutting the target makes that space safe again. The run says so. I put rules 10 and 11 above keeping them.
 
 ## Rules that must always hold
 1. If the restore says that it's done, each block that I asked for is in the target, at its own offset, just as the image has it.
@@ -51,7 +52,7 @@
 - A run that starts afresh discards an earlier record just before the target's old contents, and exits with 3 if it can't. If it then fails with the target unchanged, it puts the record back. A crash just then leaves the old contents with no record.
 - Success removes it, unless both `--resume` and `--blocks` were given.
 - If it can't be saved, or removed after a success, the run says so once and goes on.
-- After a failed sync, the target and the record are cut back to before the lowest byte that was being synced, since writing that byte again may not save it. Recorded blocks past that point have to be restored again. If the shorter record can't be saved, the record is removed.
+- After a failed sync, the target and the record are cut back to before the lowest byte that was being synced, since writing that byte again may not save it. If that drops recorded blocks, one line says from which byte they have to be restored again, and the record is removed until the cut is made. So a kill or a second failure just then leaves no record.
 
 ### Resuming
 - With no record, or a missing or empty target, `--resume` starts afresh. Otherwise it keeps the target, even with `--overwrite`, and says how many bytes are already restored.

@@ -73,22 +73,26 @@ fn Recorder.cut_back(self, error: io.Error) {
     Log.line(
       "restore: a sync failed, so all from byte {rest.restored.end()} on has to be restored again"
     )
-    @record_file.save(rest) catch _ {
-      Progress.note_resumable(false)
-      @remove_record()
-    }
+
+    // A save takes longer, and a kill meanwhile would leave a record that a resume could build on.
+    Progress.note_resumable(false)
+    @remove_record()
   }
 
   // If the record is stuck as it was, a resume is refused, since the target is then too short.
-  _ = Disk.truncate_and_reopen(@target.handle, rest.restored.end())
+  :ok(_locked) = Disk.truncate_and_reopen(@target.handle, rest.restored.end()) else return
+  if has_shrunk { @save(rest) }
+}
+
+fn Recorder.save(self, latest: Record) {
+  @record_file.save(latest) catch e { return warn("saved", e) }
+  Progress.note_resumable(latest.version is not none)
 }
 
 // Records all that has been written so far.
 pub fn Recorder.checkpoint(self) {
   @sync()
-  latest = Progress.record(KnownVersion.current())
-  @record_file.save(latest) catch e { return warn("saved", e) }
-  Progress.note_resumable(latest.version is not none)
+  @save(Progress.record(KnownVersion.current()))
 }
 
 // Runs until it's canceled or a sync fails, which the next `sync` then reports.
