@@ -4,6 +4,7 @@
 1. Is it all right that package.stet now says `may edit anything`? Stet's limits can't name a file beside an argument, and a narrower line would deny the record for any target outside the working folder.
 2. Should a restore that's complete fail if it can't remove its record, as in a read-only folder? It says so and exits with 0, since the target has changed by then, and the record is still true.
 3. May a failed sync cost blocks that an earlier run recorded? It does if they lie past the blocks that were being synced, since only cutting the target makes that space safe again. The run says so. I put rules 10 and 11 above keeping them.
+4. If the record can't be removed just then, rules 10 and 11 clash. The target is cut anyway, so the record counts too much, but a resume is refused as too short. Left uncut, a resume could say that it's done with blocks lost. Is that the right choice?
 
 ## Rules that must always hold
 1. If the restore says that it's done, each block that I asked for is in the target, at its own offset, just as the image has it.

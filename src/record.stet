@@ -76,3 +76,7 @@ pub fn RecordFile.load(self) -> Record? {
 pub fn RecordFile.save(self, record: Record) { io.save(@path, encode(record)) }
 
 pub fn RecordFile.remove(self) { io.remove(@path) }
+
+pub fn RecordFile.may_exist(self) -> Bool {
+  io.exists(@path) catch _ { true }
+}

@@ -76,10 +76,15 @@ fn Recorder.cut_back(self, error: io.Error) {
 
     // A save takes longer, and a kill meanwhile would leave a record that a resume could build on.
     Progress.note_resumable(false)
-    @remove_record()
+    @record_file.remove() catch e {
+      warn("removed", e)
+
+      // If it's gone, a power cut may bring it back, so the target has to keep what it counts. If
+      // it's stuck, the cut is what stops a resume, which then finds the target too short.
+      if not @record_file.may_exist() { return }
+    }
   }
 
-  // If the record is stuck as it was, a resume is refused, since the target is then too short.
   :ok(_locked) = Disk.truncate_and_reopen(@target.handle, rest.restored.end()) else return
   if has_shrunk { @save(rest) }
 }
