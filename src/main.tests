@@ -923,3 +923,185 @@ test "nor does one of the whole image, if the run whose sync failed was killed j
     expect read_file("out") == paged_image
   })
 }
+
+// Checks each byte that the record counts against the image that it names: the store's, or the one
+// in capitals.
+fn check_record_is_true() {
+  found = scenarios.main_host().run_function(() => record.beside("out").load()) else return
+  image = if found.version?.value == `"A"` { Peers.image.upper_ascii() } else { Peers.image }
+  for range in found.restored.ranges {
+    expect read_file("out")?.slice(range.start, range.end) == image[range.start..range.end]
+  }
+}
+
+// With these options, a restore lasts long enough to make a checkpoint on the way.
+const slow_options = "--rate 1 --cluster-size 8 --max-request 8 --block-size 4"
+
+test "whatever fails as an old target is replaced, its record is true, and the rest can be resumed"
+    with Peers = FakeStore { image: alphabet.upper_ascii() } {
+  set_time_limit(120s)
+  with_tool(() => {
+    _ = stop_partway()
+    Peers.image = alphabet
+    run = simulate(() => run_command(command("{slow_options} --overwrite")))
+    if each(true, false) { scenarios.power_loss() }
+    check_record_is_true()
+
+    // There's nothing to resume if it hadn't changed the target, had finished, or has no record.
+    left = read_file("out")
+    if left == alphabet[..16].upper_ascii() or (left == alphabet and recorded() is none) { return }
+    if run.stderr.contains("the record can't be saved") and recorded() is none { return }
+
+    expect run_command(command("--resume")).exit_code == 0
+    scenarios.power_loss()
+    expect read_file("out") == alphabet and recorded() is none
+  })
+}
+
+test "whatever fails in a resumed run, its record is true, and it can be resumed again" {
+  set_time_limit(120s)
+  with_tool(() => {
+    write_file("list", "6\n0\n4\n2\n")
+    expect run_command(command("--resume --blocks - --block-size 4"), input: "1\n5\n").exit_code
+      == 0
+    listed = command("{slow_options} --resume --blocks list")
+    run = simulate(() => run_command(listed))
+    if each(true, false) { scenarios.power_loss() }
+
+    // If a sync fails and then the record can't be removed, the target is cut to stop a resume.
+    has_lost_blocks = run.stderr.contains("has to be restored again")
+    is_cut = (read_file("out") else "").size < 24
+    has_record_trouble = run.stderr.contains("the record can't be")
+    is_stuck =
+      has_lost_blocks and has_record_trouble and is_cut and recorded()?.contains("20-2") == true
+    if not is_stuck { check_record_is_true() }
+
+    // Any other fault just then may leave no record.
+    if is_stuck or (has_lost_blocks and recorded() is none) {
+      is_empty = read_file("out") == ""
+      expect run_command(listed).exit_code == if is_empty { 0 } else { 3 }
+      return
+    }
+
+    if run.exit_code != 0 { expect run_command(listed).exit_code == 0 }
+    scenarios.power_loss()
+    check_record_is_true()
+
+    // A failed sync may cost the first run's blocks, if it says so. They're then there or not.
+    (lost, ranges): (List<Int>, Str) = if run.stderr.contains("all from byte 0 on") {
+      ([1, 5], "0-4 8-12 16-20 24-26")
+    } else if run.stderr.contains("has to be restored again") {
+      ([5], "0-12 16-20 24-26")
+    } else {
+      ([], "0-12 16-26")
+    }
+
+    left = read_file("out") else panic("the run has kept it")
+    expect left.size == alphabet.size
+    for at, byte in "abcdefghijkl\0\0\0\0qrstuvwxyz".bytes {
+      expect left[at] == byte or (lost.has(at / 4) and left[at] == 0)
+    }
+
+    // If it's killed just after it has said so, or can't remove the record, they may still count.
+    may_be_uncut = run.exit_code != 3 or has_record_trouble
+    if run.exit_code != 0 or not has_record_trouble {
+      expect recorded() == ranges or (may_be_uncut and recorded() == "0-12 16-26")
+    }
+  })
+}
+
+test "a record that a power cut brings back after two failed syncs is still true" {
+  with_tool(() => {
+    process = start_command(command("--resume --blocks - --block-size 4"))
+    process.type_text("5\n")
+    wait(6s)
+    scenarios.main_host().edit_disk(disk => disk.failing_syncs = 2)
+    process.type_text("0\n")
+    expect process.wait_for_exit(1m) == 3 and recorded() is none
+    scenarios.power_loss()
+    expect recorded() == "20-24"
+    check_record_is_true()
+  })
+}
+
+test "one that's stuck after a failed sync can't be resumed" {
+  with_tool(() => {
+    process = start_command(command("--resume --blocks - --block-size 4"))
+    process.type_text("5\n")
+    wait(6s)
+    make_folder_read_only()
+    scenarios.main_host().edit_disk(disk => disk.failing_syncs = 1)
+    process.type_text("0\n")
+    expect process.wait_for_exit(1m) == 3 and not process.stderr().contains("--resume")
+
+    // It's cut to nothing here, so the next run has to discard the record, and can't.
+    expect read_file("out") == "" and run_command(command("--resume")).exit_code == 3
+  })
+}
+
+test "in a folder that has become read-only, a resumed run says so once and finishes" {
+  with_tool(() => {
+    _ = stop_partway()
+    make_folder_read_only()
+    run = run_command(command("--resume"))
+    expect run.exit_code == 0 and read_file("out") == alphabet and recorded() == "0-16"
+    expect run.stderr.lines().count(line => line.contains("the record can't be")) == 1
+  })
+}
+
+type SmallSize = Int where 1 <= it <= 9
+
+// One run, with its own options. The store refuses the cluster that holds `hole`.
+data Attempt { block_size: SmallSize, cluster_size: SmallSize, asks: Asks, hole: Offset? }
+type Asks = List<(Offset, Offset)> where it.size <= 3
+type Attempts = List<Attempt> where it.size <= 4
+
+// A plain model of that run. It marks the bytes that it restores, and returns whether it ends well.
+fn Attempt.model(self, edit is_restored: List<Bool>) -> Bool {
+  var wanted = List<Int>()
+  for (a, b) in @asks {
+    for at in 0..alphabet.size {
+      is_asked = min(a, b) / @block_size <= at / @block_size <= max(a, b) / @block_size
+      if is_asked and not is_restored[at] { wanted.push(at) }
+    }
+  }
+
+  stop = wanted.find_where(at => @hole is some(hole) and at / @cluster_size == hole / @cluster_size)
+  if stop is some(index)
+      and wanted[index] / @block_size == wanted[0] / @block_size
+      and not wanted[..index].any(at => at / @block_size != wanted[0] / @block_size) {
+    return false
+  }
+
+  for at in wanted[..stop else wanted.size] { is_restored[at] = true }
+  stop is none
+}
+
+test "however many runs there are, each with its own options, they add up to the image" (
+  attempts: Attempts,
+) {
+  with_tool(() => {
+    var is_restored = List.filled(alphabet.size, false)
+    for attempt in attempts {
+      Attempt { block_size, cluster_size, asks, hole } = attempt
+      Peers.hole = hole
+      run = run_command(
+        command("--resume --blocks - --block-size {block_size} --cluster-size {cluster_size}"),
+        input: asks.map(((a, b)) => "{min(a, b) / block_size}-{max(a, b) / block_size}").join("\n"),
+      )
+      expect run.exit_code == if attempt.model(edit is_restored) { 0 } else { 1 }
+
+      left = read_file("out") else panic("the run has created it")
+      for at, is_there in is_restored {
+        expect (left.get(at) else 0) == if is_there { alphabet[at] } else { 0 }
+      }
+    }
+
+    Peers.hole = none
+    is_afresh = recorded() is none
+    run = run_command(command("--resume"))
+    expect run.stderr
+      == if is_afresh { "" } else { resuming(is_restored.count(is_there => is_there)) }
+    expect run.exit_code == 0 and read_file("out") == alphabet
+  })
+}
