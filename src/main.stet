@@ -25,7 +25,8 @@ claim never uses Store.describe_image except [restore.open]
 claim never uses Store.fetch except [restore.send]
 claim never uses restore.send except [restore.send_requests]
 
-// No file is changed until a cluster has come, or the restore has turned out to need none.
+// The target isn't changed until a cluster has come, or the restore has turned out to need none, or
+// a sync has failed.
 claim never uses files except [
   files.read,
   io.open_to_write,
@@ -43,6 +44,15 @@ claim before io.File.write_at(_, _, _) { restore.read_cluster returned _ }
 claim before io.File.resize(_, _) {
   restore.read_cluster returned _ or restore.Source.restore returned _
 }
+
+claim before system.Disk.truncate_and_reopen(_, _) { io.File.sync failed _ }
+
+// Only the record is saved or removed, and only the recorder says what's been written and synced.
+claim never uses io.save except [record.RecordFile.save]
+claim never uses io.remove except [record.RecordFile.remove]
+claim never uses Progress.note_written except [recorder.Recorder.write]
+claim never uses Progress.begin_sync except [recorder.Recorder.sync]
+claim never uses Progress.end_sync except [recorder.Recorder.sync]
 
 // Restores a disk image from a block store that serves byte ranges over HTTP.
 data Options {

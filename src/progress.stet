@@ -1,7 +1,7 @@
 // How far a restore has got. A byte that's written to the target only counts as restored once a
 // sync that began after its write has succeeded.
 import io
-import ./byte_set { ByteSet }
+import ./byte_set { ByteSet, covers }
 import ./layout { ByteRange }
 import ./record { Record }
 import ./store { Header }
@@ -27,12 +27,20 @@ pub type Tracker {
   can_resume: Bool,               // whether the disk has a record of this restore, with a version
   has_warned: Bool = false,
 }
+  // Only the end of a sync adds to what's counted, and only a write to what a sync may add.
+  claim every method except [end_sync, note_failure] { @synced == old @synced }
+  claim every method except [begin_sync, end_sync] { @syncing == old @syncing }
+  claim every method except [note_written, begin_sync] { @written == old @written }
 
 pub fn Tracker.new(take start: Record, is_resumed: Bool) -> Tracker {
   Tracker { synced: start, can_resume: is_resumed }
 }
 
 pub fn Tracker.note_written(edit self, range: ByteRange) {
+  claim every byte: Int {
+    covers(@written, byte) == (covers(old @written, byte) or range.start <= byte < range.end)
+  }
+
   if @written.last() is some(last) and last.end == range.start {
     @written[@written.size - 1] = ByteRange { start: last.start, end: range.end }
   } else {
@@ -42,9 +50,19 @@ pub fn Tracker.note_written(edit self, range: ByteRange) {
 
 pub fn Tracker.has_unsynced(self) -> Bool { not @written.is_empty() }
 
-pub fn Tracker.begin_sync(edit self) { @syncing.append(replace(edit @written, [])) }
+pub fn Tracker.begin_sync(edit self) {
+  claim @syncing == old @syncing + old @written and @written.is_empty()
+
+  @syncing.append(replace(edit @written, []))
+}
 
 pub fn Tracker.end_sync(edit self) {
+  claim every byte: Int {
+    @synced.restored.has(byte) == ((old @synced).restored.has(byte) or covers(old @syncing, byte))
+  }
+
+  claim @syncing.is_empty()
+
   @synced.restored = ByteSet.of(@synced.restored.ranges + @syncing)
   @syncing.clear()
 }
@@ -52,6 +70,10 @@ pub fn Tracker.end_sync(edit self) {
 // Gives up every byte from the lowest that the failed sync may have lost. Returns whether any of
 // them was counted.
 pub fn Tracker.note_failure(edit self, take error: io.Error) -> Bool {
+  claim every byte: Int {
+    if @synced.restored.has(byte) { (old @synced).restored.has(byte) }
+  }
+
   @failure = error
   lowest = (@syncing + @written).map(range => range.start).min() else return false
   if lowest >= @synced.restored.end() { return false }
@@ -62,7 +84,11 @@ pub fn Tracker.note_failure(edit self, take error: io.Error) -> Bool {
 
 pub fn Tracker.failed_sync(self) -> io.Error? { @failure }
 
-pub fn Tracker.record(self, version: Header?) -> Record { Record { ..@synced, version } }
+pub fn Tracker.record(self, version: Header?) -> Record {
+  claim result.restored == @synced.restored
+
+  Record { ..@synced, version }
+}
 
 pub fn Tracker.note_resumable(edit self, can_resume: Bool) { @can_resume = can_resume }
 

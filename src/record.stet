@@ -18,6 +18,12 @@ pub table Refusal | exit_code: u8 | reason: Str {
 }
 
 pub fn Record.refusal(self, address: Str, target_size: Size) -> Refusal? {
+  claim if result is none {
+    address == @address and @version is not none and every byte: Int {
+      if @restored.has(byte) { byte < target_size }
+    }
+  }
+
   if address != @address { return :other_url }
   if target_size < @restored.end() { return :too_short }
   if @version is none { return :unversioned }
@@ -73,9 +79,17 @@ pub fn RecordFile.load(self) -> Record? {
 }
 
 // After a crash, the file holds this record whole, or what it held before.
-pub fn RecordFile.save(self, record: Record) { io.save(@path, encode(record)) }
+pub fn RecordFile.save(self, record: Record) {
+  claim before io.save(path, _, is_durable) { path == @path and is_durable }
 
-pub fn RecordFile.remove(self) { io.remove(@path) }
+  io.save(@path, encode(record))
+}
+
+pub fn RecordFile.remove(self) {
+  claim before io.remove(path, is_durable) { path == @path and is_durable }
+
+  io.remove(@path)
+}
 
 pub fn RecordFile.may_exist(self) -> Bool {
   io.exists(@path) catch _ { true }

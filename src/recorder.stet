@@ -48,11 +48,24 @@ pub fn Recorder.put_back_earlier(self) {
 }
 
 pub fn Recorder.write(self, at: Size, bytes: [u8]) {
+  claim before Progress.note_written(range) {
+    last io.File.write_at(_, offset, written) returned _
+      and range.start == offset
+      and range.end == offset + written.size
+  }
+
   @target.write_at(at, bytes)
   Progress.note_written(ByteRange { start: at, end: at + bytes.size })
 }
 
 pub fn Recorder.sync(self) {
+  // What's written while a sync is under way waits for the next. None counts after one has failed.
+  claim before Progress.begin_sync() {
+    io.File.sync never called and last Progress.failed_sync returned none
+  }
+
+  claim before Progress.end_sync() { last io.File.sync returned _ }
+
   if Progress.failed_sync() is some(error) { fail error }
 
   Progress.begin_sync()
@@ -96,6 +109,10 @@ fn Recorder.save(self, latest: Record) {
 
 // Records all that has been written so far.
 pub fn Recorder.checkpoint(self) {
+  claim before RecordFile.save(_, saved) {
+    last Progress.record returned counted and counted == saved
+  }
+
   @sync()
   @save(Progress.record(KnownVersion.current()))
 }

@@ -65,6 +65,11 @@ pub fn resume(
 pub fn Target.write(edit self, at: Size, bytes: [u8]) {
   claim before io.File.resize(_, _) { old @has_old_contents }
 
+  // A cut keeps what earlier runs restored, or else comes after their record has been discarded.
+  claim before io.File.resize(_, size) {
+    size == (old @kept).end() and (old @is_resumed or Recorder.discard_earlier returned _)
+  }
+
   var pieces = @first_block.take() else return @recorder.write(at, bytes)
   pieces.push(Piece { at, bytes })
   block_end = min((at / @block_size + 1) * @block_size, @image_size)
