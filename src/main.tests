@@ -550,6 +550,7 @@ test "whatever else has the record's name is left alone, and named before any re
   with_tool(() => {
     (name, contents, options) = each(
       ("out.resume", "my own notes\n", ""),
+      ("out.resume", "my own notes\n", "--resume"),
       ("out.resume", "", "--overwrite"),
       ("out.resume/a.txt", "mine\n", "--overwrite"),
       ("out.resume", "0-5\n", "--blocks out.resume"),
@@ -831,6 +832,16 @@ test "a HEAD that has gained an ETag is still held to the Last-Modified that's r
     run = run_command(command("--resume --blocks - --block-size 4"), input: "0\n")
     expect run.exit_code == (if Peers.image == alphabet { 0 } else { 1 })
       and Peers.ranges.is_empty()
+  })
+}
+
+test "a list file is still checked before any request" {
+  with_tool(() => {
+    if each(true, false) { _ = stop_partway() } else { write_file("out", old_image) }
+    write_file("list", "0-15\n9-4\n")
+    before = both_files()
+    expect run_command(command("--resume --overwrite --blocks list")) == wrong_line(2, backward)
+    expect both_files() == before and Peers.arrivals.is_empty()
   })
 }
 
