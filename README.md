@@ -17,16 +17,36 @@ To restore some blocks, or to choose their order, list them in a file or on stan
 | `--connections N` | 4 | The most requests to have under way. Each holds its answer in memory, outside the cache |
 | `--block-size SIZE` | 4K | The size of a block in the list. The first block is held in memory, outside the cache, until it's whole |
 | `--overwrite` | | Discard what the target holds, once the first block has come. Without this, a target that isn't empty is refused |
+| `--resume` | | Go on with a restore that stopped. If there's one to go on with, it keeps the target, even with `--overwrite` |
 
-It exits with 0 once the target is complete and on the disk, 1 if the store failed, 2 for a mistake in the command line or the block list, and 3 if the target couldn't be written.
+It exits with 0 once the target is complete and on the disk, 1 if the store failed, 2 for a mistake in the command line or the block list, and 3 if the target couldn't be written, or something else has its record's name.
 
-A restore that fails or is stopped before its first block has come leaves the target as it was. After that, it leaves the target incomplete.
+A restore that fails or is stopped before its first block has come leaves the target as it was. After that, it leaves the target incomplete, and you can resume it.
 
 A list in a regular file that `--blocks` names is checked whole before any range is asked for. A list on standard input or from a pipe is restored a line at a time, as it comes, so a wrong line after its first block leaves the target incomplete.
 
 If the store answers 400, 413 or 416 to a range of several clusters, the restore lowers `--max-request` to half of that range for the rest of the run, and says so. With a store that refuses large ranges in another way, you have to set `--max-request` yourself.
 
+## Resuming
+Every restore keeps a record of which bytes it has restored, and from which image. It's named as the target with `.resume` added, and never holds the URL's query. A run that exits with 1 or 2 has recorded all that it wrote, and a signal or a power cut loses about the last five seconds' blocks. To go on, add `--resume`. The URL's query and any option may differ.
+
+    out/restore "$NEW_IMAGE_URL" disk.img --cluster-size 64K --rate 20 --resume
+
+Success removes the record, unless both `--resume` and `--blocks` were given. So you can restore urgent blocks with both, and the rest later with `--resume` alone.
+
+With no record, or a missing or empty target, `--resume` starts afresh. Otherwise it refuses, and changes nothing, if:
+- the URL differs other than in its query (exit 2),
+- the target is too short for what's recorded (exit 3),
+- the store gave neither an ETag nor a Last-Modified (exit 1), or
+- the image's size or version has changed (exit 1).
+
+If no record can be saved, as in a read-only folder, the restore says so once and goes on.
+
 ## Limits
+- Other changes to the target between runs can't be seen. If you edit or replace it, remove its record too.
+- If the disk is slower than the store, a signal or a power cut also loses the blocks that the disk hadn't caught up with.
+- After a failed sync, the target and its record are cut back to before the bytes that were being synced, since writing those again may not save them. That can cost blocks that were recorded, and the run then says so. If the run is killed or the disk fails again before that cut, only resuming a restore of the whole image, with no list in any run, is safe. Otherwise start again with `--overwrite`.
+- The record is held in memory, outside the cache, at up to about 100 bytes for each separate run of blocks.
 - Only silence is timed, so an answer may drip in for any length of time.
 - A pause starts once the whole of a 429 or 503 has come. Likewise, the size is lowered once the whole of a 400, 413 or 416 has come.
 
@@ -48,7 +68,13 @@ And these hold for the clusters that the restore asks for:
 
 The program asks for each range that's handed out once, and tells the scheduler how that request ended, with the bytes or the failure that came (src/restore.stet). Each HEAD request has a turn too, and nothing else uses the network.
 
-The target isn't written to or resized until a cluster that was asked for has come, or the restore has ended well without needing one (src/main.stet).
+The target isn't written to or resized until a cluster that was asked for has come, or the restore has ended well without needing one, except that it's cut after a failed sync (src/main.stet).
+
+These hold for the record (src/progress.stet, src/recorder.stet, src/record.stet and src/byte_set.stet):
+- A byte is only added to it once its write has succeeded, and then a sync that began after that write. A checkpoint saves just those bytes and the ones that the run started with.
+- The search for what's left to restore passes over just the bytes that are recorded.
+- The checks before any request only pass if the record has the same address and has a version, and the target is long enough for every recorded byte.
+- The cut before a run's first write is at the end of what it resumes, and a run that starts afresh has discarded the earlier record by then.
 
 The proofs stop at the calls to the HTTP client, and at the bytes that the scheduler gives. Those about time suppose that the scheduler is told the true time, by a clock that doesn't go backward.
 
@@ -59,7 +85,10 @@ The proofs stop at the calls to the HTTP client, and at the bytes that the sched
 - Which failures are retried, how often, and how long the pauses are.
 - That a refusal's status is read rightly, and that each lower size is reported.
 - That a change to the image is noticed, and that a target that's also the list or the program's output is refused.
+- That the record is true after a kill, a power cut or a failing disk at any point, that it keeps up during a pause, and that a damaged one is refused.
+- That any series of resumed runs adds up to the image, that a change of version between runs is noticed, and that a refusal changes nothing.
+- That no file but the target and its record is changed. The limits in package.stet can't say that, so they allow any file.
 - That the guesses are good, that nearby ones are merged, that they leave a turn for a miss, and that a cluster stays in the cache until that's full.
 
 ## What's checked at run time
-Each answer's range, length and image version are checked, and so is that the restore waits for one cluster at a time. An answer's bytes have no checksum to be checked against.
+Each answer's range, length and image version are checked, and so is that the restore waits for one cluster at a time. The record has a checksum. An answer's bytes have no checksum to be checked against.
