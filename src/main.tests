@@ -1116,3 +1116,12 @@ test "however many runs there are, each with its own options, they add up to the
     expect run.exit_code == 0 and read_file("out") == alphabet
   })
 }
+
+test "a target whose name is too long to add to is restored without a record" {
+  with_tool(() => {
+    name = "n".repeat(250)
+    run = run_command(command("--resume").replace(" out ", " {name} "))
+    expect run.exit_code == 0 and read_file(name) == alphabet
+    expect run.stderr.lines().count(line => line.contains("the record can't be")) == 1
+  })
+}
