@@ -85,7 +85,7 @@ The proofs stop at the calls to the HTTP client, and at the bytes that the sched
 - Which failures are retried, how often, and how long the pauses are.
 - That a refusal's status is read rightly, and that each lower size is reported.
 - That a change to the image is noticed, and that a target that's also the list or the program's output is refused.
-- That the record is true after a kill, a power cut or a failing disk at any point, that it keeps up during a pause, and that a damaged one is refused.
+- That the record is true after a kill, a power cut or a failing disk at any point, that it keeps up during a pause, that it reads back as it was saved, and that a damaged one is refused.
 - That any series of resumed runs adds up to the image, that a change of version between runs is noticed, and that a refusal changes nothing.
 - That no file but the target and its record is changed. The limits in package.stet can't say that, so they allow any file.
 - That the guesses are good, that nearby ones are merged, that they leave a turn for a miss, and that a cluster stays in the cache until that's full.

@@ -40,6 +40,8 @@ fn lock(take target: io.File, path: Path) -> Recorder {
 
 // This has to come before any change to the old contents, which that record counts.
 pub fn Recorder.discard_earlier(self) {
+  claim if succeeds and @earlier is not none { io.remove returned _ }
+
   if @earlier is not none { @record_file.remove() }
 }
 

@@ -49,6 +49,8 @@ pub fn resume(
   block_size: ByteCount,
   is_whole_image: Bool,
 ) -> Target {
+  claim if succeeds { result.kept == earlier.restored }
+
   old_size = recorder.target.size()
   Target {
     recorder,
