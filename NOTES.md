@@ -1,10 +1,7 @@
 # Notes
 
 ## Open questions
-1. Is it all right that package.stet now says `may edit anything`? Stet's limits can't name a file beside an argument, and a narrower line would deny the record for any target outside the working folder.
-2. Should a restore that's complete fail if it can't remove its record, as in a read-only folder? It says so and exits with 0, since the target has changed by then, and the record is still true.
-3. May a failed sync cost blocks that an earlier run recorded? It does if they lie past the blocks that were being synced, since only cutting the target makes that space safe again. The run says so. I put rules 10 and 11 above keeping them.
-4. If the record can't be removed just then, rules 10 and 11 clash. The target is cut anyway, so the record counts too much, but a resume is refused as too short. Left uncut, a resume could say that it's done with blocks lost. Is that the right choice?
+None.
 
 ## Rules that must always hold
 1. If the restore says that it's done, each block that I asked for is in the target, at its own offset, just as the image has it.
@@ -16,7 +13,7 @@
 7. A restore that fails before it has one block for me leaves my target's contents as they were.
 8. Once the store has refused a range as too large, it's sent no new one of more than half that size.
 9. However the size changes, every range is aligned, none overlaps another, and the rate limit is kept.
-10. The record never counts a byte that isn't safely on the disk in my target, wherever a run is cut off, and even if the disk fails.
+10. The record never counts a byte that isn't safely on the disk in my target, wherever a run is cut off, and even if the disk fails. The one exception is a record that can't be removed after a failed sync, as below.
 11. If a resumed restore says that it's done, every block that I asked for is in the target, and all of them come from one version of the image.
 12. A refusal to resume leaves my target and its record as they were.
 
@@ -52,8 +49,9 @@
 - It's saved before the target's first write, every three seconds while there are new blocks, and when a run fails. A run that can't sync its blocks then exits with 3, whatever else went wrong.
 - A run that starts afresh discards an earlier record just before the target's old contents, and exits with 3 if it can't. If it then fails with the target unchanged, it puts the record back. A crash just then leaves the old contents with no record.
 - Success removes it, unless both `--resume` and `--blocks` were given.
-- If it can't be saved, or removed after a success, the run says so once and goes on.
-- After a failed sync, the target and the record are cut back to before the lowest byte that was being synced, since writing that byte again may not save it. If that drops recorded blocks, one line says from which byte they have to be restored again, and the record is removed until the cut is made. So a kill or a second failure just then leaves no record.
+- If it can't be saved, or removed after a success, the run says so once and goes on. So a complete restore still exits with 0.
+- After a failed sync, the target and the record are cut back to before the lowest byte that was being synced, since writing that byte again may not save it. If that drops recorded blocks, one line says from which byte they have to be restored again, and the record is removed until the cut is made. So a kill or a second failure just then leaves no record. The blocks that are dropped may be an earlier run's.
+- If the record can't be removed just then, the target is cut anyway. The record then counts too much, but a resume is refused as too short, which keeps rule 11.
 
 ### Resuming
 - With no record, or a missing or empty target, `--resume` starts afresh. Otherwise it keeps the target, even with `--overwrite`, and says how many bytes are already restored.
