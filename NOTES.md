@@ -1,7 +1,7 @@
 # Notes
 
 ## Open questions
-None.
+1. May the probe reach past the end of an image that's smaller than one cluster? Rule 2 clips the last cluster to the image's end, but that isn't known until the probe is answered. So it asks for a whole cluster, and relies on the store to clip it, as HTTP requires. A store that answers 416 instead ends the restore with that status.
 
 ## Rules that must always hold
 1. If the restore says that it's done, each block that I asked for is in the target, at its own offset, just as the image has it.
@@ -16,10 +16,12 @@ None.
 10. The record never counts a byte that isn't safely on the disk in my target, wherever a run is cut off, and even if the disk fails. The one exception is a record that can't be removed after a failed sync, as below.
 11. If a resumed restore says that it's done, every block that I asked for is in the target, and all of them come from one version of the image.
 12. A refusal to resume leaves my target and its record as they were.
+13. I get the same target whether the store answers HEAD or refuses it.
+14. The size and every block come from one version of the image, as far as the store's answers show.
 
 ## Other rules
 - The restore asks for every block from first to last, or for those in a list that the user gives. It takes the list one line at a time, and the guesses never look ahead in it.
-- The user gives the store's cluster size and limits. The image's size comes from a HEAD request, so a store that refuses HEAD can't be used.
+- The user gives the store's cluster size and limits. The image's size comes from a HEAD request, or from a probe if the store refuses that.
 - That ranges never overlap means that no request overlaps one that's under way, or asks for a cluster that's in the cache. A cluster is asked for again only after it was evicted, or its request failed.
 - A block isn't a demand miss if a guess for it is under way. The restore waits for the guess's whole answer, and other guesses may go meanwhile. If the guess fails, the block becomes a miss.
 - Only this run's requests count toward the limit, and not those of other clients or of a run that has just ended. So `--resume` waits a second before its first request, even if it starts afresh. A request that times out counts until a second after it's given up on, though the network could deliver it later still.
@@ -30,18 +32,25 @@ None.
 - A demand miss takes along the guesses that come right after it, in the same request.
 - Guesses leave one connection and one request of the rate limit free. So with `--rate 1` or `--connections 1`, they only travel with a miss.
 - A guess that fails is dropped, and doesn't fail the restore, even if it went with a miss.
-- A miss, or the HEAD request, is tried up to 10 times, with waits that double from 250 ms to 30 s. Each wait is reported on standard error. After an error, or after being throttled three times, a miss asks for its one cluster alone.
+- A miss, the HEAD request or the probe is tried up to 10 times, with waits that double from 250 ms to 30 s. Each wait is reported on standard error. After an error, or after being throttled three times, a miss asks for its one cluster alone.
 - A 429 or a 503 pauses every request, for as long as Retry-After says (up to a day), or else for at least a second.
-- A 408, 500, 502 or 504, a broken connection and 30 s of silence are retried. Any other status ends the restore, if it answers the HEAD request or a miss that went alone. Redirects aren't followed.
+- A 408, 500, 502 or 504, a broken connection and 30 s of silence are retried. Any other status ends the restore, if it answers the HEAD request (but see below for 403, 405 and 501), the probe or a miss that went alone. Redirects aren't followed.
 - A 400, 413 or 416 for a range of more than one cluster, whether a miss or a guess, means that it was too large. The maximum request size becomes half as many clusters, rounded down, if that's lower, and guesses then go as if `--max-request` had given that size. One line on standard error gives the status and the new size. The refused request is otherwise treated like any that fails.
-- The restore fails if the image's size or ETag changes meanwhile, or its Last-Modified if it has no ETag. If the answer to HEAD leaves one out, the first range that has it sets it. A change that shows in none of those goes unnoticed.
-- The target is a regular file, and ends up with the image's size. A missing one is created once the store has answered the HEAD.
+- The restore fails if the image's size or ETag changes meanwhile, or its Last-Modified if it has no ETag. If the answer to HEAD or to the probe leaves one out, the first range that has it sets it. A change that shows in none of those goes unnoticed.
+- The target is a regular file, and ends up with the image's size. A missing one is created once the store has given the image's size.
 - The first block has to come whole before the target is changed. With no list, that's the image's first `--block-size` bytes. In a resumed run, it's the first block that isn't all recorded. An empty list or an empty image has no block to wait for, so the target is replaced at the end, and a crash or a disk error just then can lose what it held.
 - A second restore to a target that's being written is refused.
 - A target that's also the block list, standard output or standard error is refused, under any name. So the image can't be sent to /dev/stdout.
 - In a block list, blocks count from 0, a run includes both of its ends, and blank lines are skipped.
-- A list that's a folder, or a named file's earliest malformed or backward line, is reported before any request. Otherwise that file's earliest line past the image's end is reported before any range, and before the target is opened. The file is read again as it's restored, so it mustn't change meanwhile.
+- A list that's a folder, or a named file's earliest malformed or backward line, is reported before any request. Otherwise that file's earliest line past the image's end is reported before any range but the probe, and before the target is opened. The file is read again as it's restored, so it mustn't change meanwhile.
 - In a size, K, M and G are powers of 1,024.
+
+### A store that refuses HEAD
+- After a 403, 405 or 501 for HEAD, the run goes on with no message, and sends no other HEAD. It sends a probe, which is a range request for the image's first cluster, even if that isn't listed or is already recorded. So that cluster has to be readable.
+- The probe's answer gives the image's size and version, and its bytes go in the cache. It has ten attempts of its own, and each counts as on demand in the closing line.
+- A 206 has to hold just that cluster, and give a total in its Content-Range. A 416 with `Content-Range: bytes */0` means that the image is empty.
+- A 200 is the whole image if its Content-Length is at most one cluster, and it has no Content-Range that gives another total. The body of any other 200 isn't read.
+- Any other answer that isn't retried exits with 1, and the target and its record aren't created or changed.
 
 ### The record
 - It's named as the target, with `.resume` added. It holds the URL without its query, the image's size and version, and which bytes are restored.
@@ -58,5 +67,5 @@ None.
 - Bytes that earlier runs recorded are skipped as if they weren't asked for, though guesses may cover them. Every option may differ between runs.
 - A resumed run with no list first drops what lies past the last recorded byte, all of which it restores again.
 - It's refused for the first of these that applies: the URL is spelled differently before its `?` (exit 2), the target is too short for what's recorded (3), the earlier runs saw no ETag or Last-Modified (1), or the image's size or version has changed (1). Only the last needs a request.
-- If the answer to HEAD leaves out the recorded version's header, the first range is held to it. So a run that needs no range doesn't notice a change then.
+- If the answer to HEAD leaves out the recorded version's header, the first range is held to it. So a run that needs no range doesn't notice a change then. A probe is held to it like any range, whether or not the earlier runs used HEAD.
 - A message names `--resume` if it refuses a target that isn't empty and has a record, or if the run wrote blocks and can be resumed. One can't be if it has no record or no version, or if the image changed.
