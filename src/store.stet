@@ -1,7 +1,7 @@
 // Asks the block store about one image, and checks its answers. Each function here sends exactly
 // one request, and leaves pacing and retries to its caller.
 import web
-import ./layout { ByteRange }
+import ./layout { ByteCount, ByteRange }
 
 // How long the store may stay silent, before or during an answer.
 const timeout = 30s
@@ -15,6 +15,9 @@ pub type Store { api: web.Client }
 // `modified` is its Last-Modified, even if that isn't the version.
 pub data Image { size: Size, version: Header?, modified: Header? = none }
 pub data Header { name: Text, value: Text }
+
+// What one answer has shown. `first_cluster` is empty if the image is.
+pub data Probe { image: Image, first_cluster: List<u8> }
 
 // The version that the answers have shown so far. It starts as the HEAD's, but a store may give a
 // header with its ranges that it leaves out for a HEAD.
@@ -68,10 +71,44 @@ pub fn Store.describe_image(self) -> Image fails Failure {
   if response.status != 200 { fail failure_of(sent) }
 
   // `content_length` would cap a huge size, and not report it.
-  length = response.header("content-length")?.parse_digits(10)
-    else fail lasting("the store didn't give the image's size")
-  size = Size.of(length) else fail lasting("the image is too large")
-  Image { size, version: version_of(response), modified: header_of(response, "last-modified") }
+  image_of(response, parse_size(response.header("content-length")))
+}
+
+// Describes the image without a HEAD, by asking for its first cluster. That's the smallest range
+// that's aligned, and the only one that every image has, unless it's empty.
+pub fn Store.probe(self, cluster_size: ByteCount) -> Probe fails Failure {
+  var call = @open_range(ByteRange { start: 0, end: cluster_size }) catch sent {
+    if sent is :response(response) and means_empty(response) {
+      return Probe { image: image_of(response, 0), first_cluster: [] }
+    }
+
+    fail failure_of(sent)
+  }
+
+  image = image_of(call.response, probed_size(call.response, cluster_size))
+  Probe { image, first_cluster: read_body(edit call, min(cluster_size, image.size)) }
+}
+
+fn means_empty(response: web.Response) -> Bool {
+  response.status == 416 and response.header("content-range") == "bytes */0"
+}
+
+// Returns the image's size, if `response` holds just its first cluster.
+fn probed_size(response: web.Response, cluster_size: ByteCount) -> Size fails Failure {
+  place = response.header("content-range")
+  total = place?.cut('/').1
+  if response.status == 206 {
+    size = parse_size(total)
+    if place != "bytes 0-{min(cluster_size, size) - 1}/{size}" { fail wrong_range() }
+    return size
+  }
+
+  if response.status != 200 { fail no_ranges() }
+
+  // A part that's sent as a 200 mustn't be taken for a whole image of that length.
+  length = parse_size(response.header("content-length"))
+  if length > cluster_size or (place is not none and total != "{length}") { fail no_ranges() }
+  length
 }
 
 // Returns the bytes in `range`. It calls `on_answer` if a good answer begins, before its body
@@ -88,24 +125,31 @@ pub fn Store.fetch(self, image: Image, range: ByteRange, on_answer: fn()) -> Lis
       and call.headers[0].1 == "bytes={range.start}-{range.end - 1}"
   }
 
+  var call = @open_range(range) catch sent { fail failure_of(sent) }
+  check_range(call.response, image, range)
+  if not KnownVersion.admit(call.response) { fail image_changed() }
+  on_answer()
+  read_body(edit call, range.size())
+}
+
+fn Store.open_range(self, range: ByteRange) -> web.Call fails web.SendResult {
   request = web.Request {
     headers: [("range", "bytes={range.start}-{range.end - 1}")],
     effect: :once,
-    // This leaves room for a page that explains an error. The size of a range is checked below.
+    // This leaves room for a page that explains an error. `read_body` checks the size of a range.
     max_body: max(range.size(), 1 << 20),
     truncate_body: true,
   }
 
-  var call = @api.open("/", request) catch sent { fail failure_of(sent) }
-  check_range(call.response, image, range)
-  if not KnownVersion.admit(call.response) { fail image_changed() }
-  on_answer()
+  @api.open("/", request)
+}
 
+fn read_body(edit call: web.Call, size: Size) -> List<u8> fails Failure {
   var body = List<u8>(), piece = List<u8>()
-  body.reserve(range.size())
+  body.reserve(size)
   while call.next(edit piece) catch sent { fail failure_of(sent) } { body.extend(piece) }
-  if body.size != range.size() {
-    fail Failure { message: "the store sent {body.size} of {range.size()} bytes", remedy: :retry }
+  if body.size != size {
+    fail Failure { message: "the store sent {body.size} of {size} bytes", remedy: :retry }
   }
 
   body
@@ -114,13 +158,22 @@ pub fn Store.fetch(self, image: Image, range: ByteRange, on_answer: fn()) -> Lis
 fn check_range(response: web.Response, image: Image, range: ByteRange) fails Failure {
   // A store may answer a range that covers the whole image as if there were no range.
   if response.status == 200 and range.size() == image.size { return }
-  if response.status != 206 { fail lasting("the store doesn't serve byte ranges") }
+  if response.status != 206 { fail no_ranges() }
 
   wanted = "bytes {range.start}-{range.end - 1}/"
   given =
     response.header("content-range") else fail lasting("the store didn't say which range it sent")
-  total = given.strip_prefix(wanted) else fail lasting("the store sent the wrong range")
+  total = given.strip_prefix(wanted) else fail wrong_range()
   if total != "*" and total != "{image.size}" { fail image_changed() }
+}
+
+fn parse_size(digits: Str?) -> Size fails Failure {
+  number = digits?.parse_digits(10) else fail lasting("the store didn't give the image's size")
+  Size.of(number) else fail lasting("the image is too large")
+}
+
+fn image_of(response: web.Response, size: Size) -> Image {
+  Image { size, version: version_of(response), modified: header_of(response, "last-modified") }
 }
 
 fn version_of(response: web.Response) -> Header? {
@@ -132,6 +185,10 @@ fn header_of(response: web.Response, name: Str) -> Header? {
 }
 
 fn lasting(message: Str) -> Failure { Failure { message, remedy: :give_up } }
+
+fn no_ranges() -> Failure { lasting("the store doesn't serve byte ranges") }
+
+fn wrong_range() -> Failure { lasting("the store sent the wrong range") }
 
 fn image_changed() -> Failure { lasting("the image has changed since the restore began") }
 

@@ -188,3 +188,79 @@ test "a request isn't sent again unseen when its kept connection closes" {
   expect result is some(text) and text.starts_with("retry: ")
   expect requests.size == 2
 }
+
+// Probes a store whose clusters have 4 bytes.
+fn probed(script: List<Step>) -> Text {
+  (result, requests) = against([script], store => {
+    Probe { image: found, first_cluster } = store.probe(4)
+    "{found.size} {found.version?.value else "unversioned"} [{first_cluster.utf8_lossy()}]"
+  })
+
+  expect requests.size == 1
+  expect requests[0].starts_with("GET /disk.img ") and requests[0].contains("range: bytes=0-3\r\n")
+  result else "no result"
+}
+
+fn placed(status: Int, place: Str, body: Str, headers: Str = "") -> List<Step> {
+  [reply(status, "content-range: bytes {place}\r\n{headers}", body)]
+}
+
+test "a probe's answer gives the image's size, its version and its first cluster" {
+  expect probed(placed(206, "0-3/99999999999", "0123")) == "99999999999 unversioned [0123]"
+  expect probed(placed(206, "0-3/4", "0123", "last-modified: Mon\r\n")) == "4 Mon [0123]"
+  expect probed(placed(206, "0-0/1", "0", "last-modified: Mon\r\netag: a\r\n")) == "1 a [0]"
+}
+
+test "it has to give the size" {
+  no_size = "give_up: the store didn't give the image's size"
+  for place in ["0-3/*", "0-3", "0-3/", "0-3/-4", "0-3/ten"] {
+    expect probed(placed(206, place, "0123")) == no_size
+  }
+
+  expect probed([reply(206, "", "0123")]) == no_size
+  expect probed(placed(206, "0-3/99999999999999999", "0123")) == "give_up: the image is too large"
+
+  chunked = "HTTP/1.1 200 OK\r\ntransfer-encoding: chunked\r\n\r\n2\r\n01\r\n0\r\n\r\n"
+  expect probed([test_peers.send(5, chunked)]) == no_size
+}
+
+test "it has to hold just the first cluster" {
+  for place in ["4-7/10", "0-2/10", "0-9/10", "0-3/3", "0-3/0", "*/10"] {
+    expect probed(placed(206, place, "0123")) == "give_up: the store sent the wrong range"
+  }
+}
+
+test "only a 416 with a total of 0 means that the image is empty" {
+  expect probed(placed(416, "*/0", "no such range", "etag: a\r\n")) == "0 a []"
+  expect probed(placed(403, "*/0", "")) == "give_up: the store answered with status 403"
+
+  refused = "give_up: the store answered with status 416"
+  expect probed(placed(416, each("*/3", "*/10"), "")) == refused
+  expect probed([reply(416, "", "")]) == refused
+}
+
+test "a 200 for a probe is only taken if the range covered the whole image" {
+  for body in ["", "0", "0123"] {
+    expect probed([reply(200, "etag: a\r\n", body)]) == "{body.size} a [{body}]"
+  }
+
+  expect probed(placed(200, "0-2/3", "012")) == "3 unversioned [012]"
+
+  no_ranges = "give_up: the store doesn't serve byte ranges"
+  expect probed([reply(200, "", "01234")]) == no_ranges
+  expect probed(placed(200, each("0-3/10", "0-3/*"), "0123")) == no_ranges
+  expect probed([reply(204, "", "")]) == no_ranges
+
+  // This body never comes, so waiting for it would end in a retry.
+  expect probed([test_peers.send(5, "HTTP/1.1 200 OK\r\ncontent-length: 9999999999\r\n\r\n")])
+    == no_ranges
+}
+
+test "a probe can be retried after the same failures as any range" {
+  cut = test_peers.send(5, "HTTP/1.1 200 OK\r\ncontent-length: 4\r\n\r\n01")
+  expect probed(placed(206, "0-3/10", each("012", "01234"))).starts_with("retry: ")
+  expect probed([cut, Step { action: :close }]).starts_with("retry: ")
+  expect probed([]).starts_with("retry: ")
+  expect probed([reply(500, "", "")]).starts_with("retry: ")
+  expect probed([reply(429, "retry-after: 7\r\n", "")]).starts_with("retry_after(7s): ")
+}
