@@ -43,6 +43,9 @@ const max_merged_attempts = 3
 
 pub data Totals { demand: Size = 0, speculative: Size = 0 }
 
+// What a probe has left: its number of attempts, and the first cluster unless the image is empty.
+pub data Probed { requests: Size, first_cluster: Bytes }
+
 pub type Scheduler {
   layout: Layout,
   limits: Limits,
@@ -93,7 +96,7 @@ pub type Scheduler {
   claim if @need is :settled(:ok(bytes)) { @was_sent(@asked, bytes) }
   claim if @need is :missing(cluster) { cluster == @asked }
   claim every method except [ask] { @asked == old @asked }
-  claim every method except [note_success] { @answers == old @answers }
+  claim every method except [note_probe, note_success] { @answers == old @answers }
   // Whatever is in the cache can be found there.
   claim lru.is_well_formed(@cache) and every entry in @cache.entries { lru.never_expires(entry) }
   claim if @need is :missing(cluster) { not @is_cached(cluster) }
@@ -152,6 +155,19 @@ pub fn Scheduler.new(layout: Layout, limits: Limits, take pacer: Pacer) -> Sched
   // than it. So with a quarter of the cache, guesses aren't evicted before they're read.
   readahead = Readahead.new(layout, budget: capacity / 4)
   Scheduler { layout, limits, pacer, readahead, cache: Lru.new(capacity, limits.cache_size) }
+}
+
+// Counts a probe as a miss, and keeps its cluster so that it isn't asked for again.
+pub fn Scheduler.note_probe(edit self, take probed: Probed) {
+  require @need is :nothing
+  require probed.first_cluster.value.size == min(@layout.shape.cluster_size, @layout.image_size)
+
+  @sent.demand += probed.requests
+  if @layout.image_size == 0 { return }
+
+  range = @layout.bytes_of(Span { first: 0, end: 1 })
+  @answers = proof_only(@answers + [Answer { range, body: probed.first_cluster }])
+  _ = @cache.put(0, probed.first_cluster, weight: range.size())
 }
 
 pub fn Scheduler.totals(self) -> Totals { @sent }
