@@ -13,7 +13,7 @@ pub type Store { api: web.Client }
 
 // `version` is the header by which a change to the image can be noticed, if the store sends one.
 // `modified` is its Last-Modified, even if that isn't the version.
-pub data Image { size: Size, version: Header?, modified: Header? = none }
+pub data Image { size: Size, version: Header?, modified: Header? = none, is_probed: Bool = false }
 pub data Header { name: Text, value: Text }
 
 // What one answer has shown. `first_cluster` is empty if the image is.
@@ -36,6 +36,9 @@ pub fn Version.admit(edit self, response: web.Response) -> Bool {
 // Returns the version that a resumed restore holds its ranges to, given what the earlier runs saw.
 pub fn Image.version_after(self, size: Size, known: Header) -> Header fails Failure {
   if @size != size { fail image_changed() }
+
+  // A probe's bytes may be restored, so it has to show the known version, as any range does.
+  if @is_probed and @version != known and @modified != known { fail image_changed() }
 
   latest = @version else return known
   if latest == known or @modified == known { return latest }
@@ -71,7 +74,7 @@ pub fn Store.describe_image(self) -> Image fails Failure {
   if response.status != 200 { fail failure_of(sent) }
 
   // `content_length` would cap a huge size, and not report it.
-  image_of(response, parse_size(response.header("content-length")))
+  image_of(response, parse_size(response.header("content-length")), is_probed: false)
 }
 
 // Describes the image without a HEAD, by asking for its first cluster. That's the smallest range
@@ -79,13 +82,13 @@ pub fn Store.describe_image(self) -> Image fails Failure {
 pub fn Store.probe(self, cluster_size: ByteCount) -> Probe fails Failure {
   var call = @open_range(ByteRange { start: 0, end: cluster_size }) catch sent {
     if sent is :response(response) and means_empty(response) {
-      return Probe { image: image_of(response, 0), first_cluster: [] }
+      return Probe { image: image_of(response, 0, is_probed: true), first_cluster: [] }
     }
 
     fail failure_of(sent)
   }
 
-  image = image_of(call.response, probed_size(call.response, cluster_size))
+  image = image_of(call.response, probed_size(call.response, cluster_size), is_probed: true)
   Probe { image, first_cluster: read_body(edit call, min(cluster_size, image.size)) }
 }
 
@@ -172,8 +175,9 @@ fn parse_size(digits: Str?) -> Size fails Failure {
   Size.of(number) else fail lasting("the image is too large")
 }
 
-fn image_of(response: web.Response, size: Size) -> Image {
-  Image { size, version: version_of(response), modified: header_of(response, "last-modified") }
+fn image_of(response: web.Response, size: Size, is_probed: Bool) -> Image {
+  modified = header_of(response, "last-modified")
+  Image { size, version: version_of(response), modified, is_probed }
 }
 
 fn version_of(response: web.Response) -> Header? {

@@ -264,3 +264,23 @@ test "a probe can be retried after the same failures as any range" {
   expect probed([reply(500, "", "")]).starts_with("retry: ")
   expect probed([reply(429, "retry-after: 7\r\n", "")]).starts_with("retry_after(7s): ")
 }
+
+test "a resumed restore's probe has to show the version that's recorded" {
+  (etag, date) =
+    (Header { name: "etag", value: "a" }, Header { name: "last-modified", value: "Mon" })
+  changed = "give_up: the image has changed since the restore began"
+  (known, headers, expected) = each(
+    (etag, "etag: a\r\n", "a"),
+    (date, "last-modified: Mon\r\n", "Mon"),
+    (date, "etag: b\r\nlast-modified: Mon\r\n", "b"),
+    (etag, "etag: b\r\n", changed),
+    (etag, "last-modified: Mon\r\n", changed),
+    (date, "etag: a\r\n", changed),
+    (etag, "", changed),
+  )
+  (result, _) = against(
+    [placed(206, "0-3/10", "0123", headers)],
+    store => store.probe(4).image.version_after(10, known).value,
+  )
+  expect result == expected
+}
