@@ -20,8 +20,9 @@ import ./store { Image, KnownVersion, Store, Version }
 import ./target { NotEmpty, Target }
 
 // Every request to the store goes through the code that takes a turn for it.
-claim never uses network except [Store.describe_image, Store.fetch]
+claim never uses network except [Store.describe_image, Store.probe, Store.fetch]
 claim never uses Store.describe_image except [restore.open]
+claim never uses Store.probe except [restore.open]
 claim never uses Store.fetch except [restore.send]
 claim never uses restore.send except [restore.send_requests]
 
@@ -141,7 +142,7 @@ fn check_target_has_no_other_use(options: Options) {
 // Writes the bytes that `order` asks for, except those that `start` has.
 fn copy_blocks(
   options: Options,
-  take source: Source,
+  edit source: Source,
   start: Record,
   edit order: Order,
   edit output: Target,
@@ -192,7 +193,12 @@ fn run(options: Options, image_store: Store, edit can_resume: Bool) -> Totals {
 
   // The target isn't created until the list is checked, and the store has shown that it has the
   // image.
-  source = restore.open(image_store, options.rate, follows_a_run: options.resume)
+  var source = restore.open(
+    image_store,
+    options.rate,
+    options.cluster_size.bytes,
+    follows_a_run: options.resume,
+  )
   start = first_record(options.address(), source.image, resumed?.earlier)
   if edit order is :listed(list) { list.check_within(start.image_size) }
 
@@ -207,7 +213,7 @@ fn run(options: Options, image_store: Store, edit can_resume: Bool) -> Totals {
   with KnownVersion = Version { header: start.version }, Progress = Tracker.new(start, is_resumed) {
     {
       totals = tasks.cancel_when(
-        () => copy_blocks(options, source, start, edit order, edit output),
+        () => copy_blocks(options, edit source, start, edit order, edit output),
         () => files.make_checkpoints(),
       )
       output.finish(keeps_record: options.resume and options.blocks is not none)

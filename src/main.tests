@@ -12,6 +12,7 @@ const old_image = "the old image, which is longer than the new one"
 
 shared type FakeStore {
   image: Text = alphabet,
+  head_status: Int = 200,
   changes_after: Int? = none,            // after this many ranges, the image is in capitals
   head_headers: List<Text> = ["etag"],   // the headers that give its version for a HEAD
   range_headers: List<Text> = ["etag"],  // and for a range
@@ -42,6 +43,7 @@ FakeStore is Peers {
     if request.route[1..] != ["disk.img"] { return FakeResponse { status: 404 } }
     if @changes_after == @ranges.size { @image = @image.upper_ascii() }
     if request.route[0] == "HEAD" {
+      if @head_status != 200 { return FakeResponse { status: @head_status } }
       return FakeResponse { headers: @version_headers(@head_headers), body: @image }
     }
 
@@ -53,11 +55,19 @@ FakeStore is Peers {
 
     bounds = bounds_of(range)
     if @refuses(bounds[0], bounds[1]) { return FakeResponse { status: @refusal } }
+
+    // Only a probe may reach past the image's end.
+    is_probe = @head_status != 200 and bounds[0] == 0
+    end = if is_probe { min(bounds[1] + 1, @image.size) } else { bounds[1] + 1 }
+    if end == 0 {
+      return FakeResponse { status: 416, headers: [("content-range", "bytes */0")] }
+    }
+
     FakeResponse {
       status: 206,
       headers: @version_headers(@range_headers)
-        + [("content-range", "bytes {range}/{@image.size}")],
-      body: @image[bounds[0]..bounds[1] + 1],
+        + [("content-range", "bytes {bounds[0]}-{end - 1}/{@image.size}")],
+      body: @image[bounds[0]..end],
       delay_ms: 20,
     }
   }
@@ -1123,5 +1133,65 @@ test "a target whose name is too long to add to is restored without a record" {
     run = run_command(command("--resume").replace(" out ", " {name} "))
     expect run.exit_code == 0 and read_file(name) == alphabet
     expect run.stderr.lines().count(line => line.contains("the record can't be")) == 1
+  })
+}
+
+fn head_count() -> Int { Peers.arrivals.size - Peers.ranges.size }
+
+test "a store that refuses HEAD is sent just one, and no more ranges than any other" {
+  with Peers = FakeStore { head_status: each(403, 405, 501) } {
+    with_tool(() => {
+      expect run_command(command())
+        == CommandResult { stdout: "Restored. Range requests: 3 on demand, 0 speculative.\n" }
+      expect read_file("out") == alphabet
+      expect head_count() == 1 and Peers.ranges == ["0-3", "4-15", "16-25"]
+    })
+  }
+}
+
+test "any other status for HEAD ends the restore with no range" {
+  (head_status, attempts) = each((400, 1), (401, 1), (404, 1), (500, 10))
+  with Peers = FakeStore { head_status } {
+    with_tool(() => {
+      run = run_command(command())
+      expect run.exit_code == 1 and run.stderr.ends_with("with status {head_status}\n")
+      expect head_count() == attempts and Peers.ranges.is_empty() and read_file("out") is none
+    })
+  }
+}
+
+test "if the probe is refused too, the target and its record aren't created or changed" {
+  with_tool(() => {
+    if each(true, false) { _ = stop_partway() }
+    before = both_files()
+    Peers.head_status = each(403, 405)
+    Peers.max_range = 0
+    expect run_command(command("--overwrite")) == CommandResult {
+      exit_code: 1,
+      stderr: "restore: not finished: the store answered with status 403\n",
+    }
+
+    expect both_files() == before and Peers.arrivals.size == 2
+  })
+}
+
+test "an image that's empty, or fits in a cluster, takes just the probe" {
+  image = alphabet.first_bytes(each(0..5))
+  with Peers = FakeStore { image, head_status: 403 } {
+    with_tool(() => {
+      if each(true, false) { write_file("out", old_image) }
+      expect run_command(command("--overwrite"))
+        == CommandResult { stdout: "Restored. Range requests: 1 on demand, 0 speculative.\n" }
+      expect read_file("out") == image and Peers.ranges == ["0-3"]
+    })
+  }
+}
+
+test "a file's line past the image's end is reported after the probe, with no target"
+    with Peers = FakeStore { head_status: 403 } {
+  with_tool(() => {
+    write_file("list", "0\n7\n")
+    expect run_command(command("--blocks list --block-size 4")) == wrong_line(2, past_end)
+    expect both_files() == (none, none) and Peers.ranges == ["0-3"]
   })
 }

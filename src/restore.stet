@@ -6,7 +6,7 @@ import web
 import ./layout { ByteCount, ByteRange, Layout, Shape, Span, size_text }
 import ./pacer { Pacer, period }
 import ./retries
-import ./scheduler { Bytes, Limits, Request, Scheduler, Totals }
+import ./scheduler { Bytes, Limits, Probed, Request, Scheduler, Totals }
 import ./store { Failure, Image, Store }
 
 shared port Schedule = Scheduler {
@@ -22,27 +22,48 @@ shared port Schedule = Scheduler {
 // Woken after each call that tells the scheduler something.
 const changed = tasks.Notify.new()
 
-// An image that the store has described. The pacer has counted that request.
-pub type Source { store: Store, pub readonly image: Image, pacer: Pacer }
+// An image that the store has described. The pacer has counted those requests.
+pub type Source { store: Store, pub readonly image: Image, pacer: Pacer, probed: Probed? = none }
   claim @pacer.unanswered == 0
 
 // With `follows_a_run`, it first waits until that run's requests no longer count toward the limit.
-pub fn open(take store: Store, rate: pacer.Rate, follows_a_run: Bool = false) -> Source {
+pub fn open(
+  take store: Store,
+  rate: pacer.Rate,
+  cluster_size: ByteCount,
+  follows_a_run: Bool = false,
+) -> Source {
   // Each attempt has a turn of its own, which still counts when the ranges begin.
   claim before Store.describe_image(_) { last Pacer.try_start returned :allowed }
+  claim before Store.probe(_, _) { last Pacer.try_start returned :allowed }
   claim if succeeds {
-    result.pacer.rate == rate and result.pacer.answer_times.size == Store.describe_image.calls.size
+    result.pacer.rate == rate
+      and result.pacer.answer_times.size == Store.describe_image.calls.size + Store.probe.calls.size
   }
 
-  var pacer = Pacer.new(rate), attempts = 0
+  var pacer = Pacer.new(rate)
   if follows_a_run { pacer.pause(Clock.monotonic() + period) }
+  (image, _) = with_retries(edit pacer, () => store.describe_image()) catch failure {
+    if not failure.means_no_head() { fail failure }
+
+    (probe, requests) = with_retries(edit pacer, () => store.probe(cluster_size))
+    probed = Probed { requests, first_cluster: Frozen.of(take probe.first_cluster) }
+    return Source { store, image: probe.image, pacer, probed }
+  }
+
+  Source { store, image, pacer }
+}
+
+// Sends a request until it succeeds or it's time to give up. Also returns the number of attempts.
+fn with_retries<T>(edit pacer: Pacer, request: fn() -> T fails Failure) -> (T, Size) fails Failure {
+  var attempts: Size = 0
   loop {
     while pacer.try_start(Clock.monotonic()) is :wait(delay) {
       if tasks.sleep(delay) is not :woke { fail interrupted() }
     }
 
     attempts += 1
-    image = store.describe_image() catch failure {
+    answer = request() catch failure {
       pacer.note_answer(Clock.monotonic())
       pause = retries.delay_after(failure, attempts) else fail failure
       pacer.pause(Clock.monotonic() + pause)
@@ -51,14 +72,14 @@ pub fn open(take store: Store, rate: pacer.Rate, follows_a_run: Bool = false) ->
     }
 
     pacer.note_answer(Clock.monotonic())
-    return Source { store, image, pacer }
+    return (answer, attempts)
   }
 }
 
 // Reads each range that `next_range` gives, and passes its bytes to `write` with their offset. It
 // only asks for a range when it has written the one before.
 pub fn Source.restore<E>(
-  take self,
+  edit self,
   shape: Shape,
   limits: Limits,
   next_range: fn() -> ByteRange? fails E | Failure,
@@ -66,13 +87,17 @@ pub fn Source.restore<E>(
 ) -> Totals fails E | Failure {
   // The scheduler works to the limits that were given, and knows of the turns already taken.
   claim before Scheduler.new(its_layout, its_limits, pacer) {
-    its_layout == Layout { shape, image_size: @image.size }
+    its_layout == Layout { shape, image_size: old @image.size }
       and its_limits == limits
-      and identical(pacer, @pacer)
+      and identical(pacer, old @pacer)
   }
 
   layout = Layout { shape, image_size: @image.size }
-  with Schedule = Scheduler.new(layout, limits, @pacer) {
+  var scheduler = Scheduler.new(layout, limits, @pacer)
+
+  // The cluster is moved, so that nothing holds it once it's evicted.
+  if @probed.take() is some(probed) { scheduler.note_probe(probed) }
+  with Schedule = take scheduler {
     // Guesses that are still under way at the end are canceled.
     tasks.cancel_when(
       () => while next_range() is some(range) { copy_range(layout, range, write) },

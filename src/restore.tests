@@ -125,7 +125,7 @@ fn check_sizes(seen: [Seen]) {
 fn read_in_order(setup: Setup, order: [ByteRange]) -> Run {
   start = Clock.monotonic()
   var asked = 0, written = List<(Int, u8)>(), waits = List<Wait>()
-  source = open(store.at("http://store:80/disk.img"), setup.rate) catch e {
+  var source = open(store.at("http://store:80/disk.img"), setup.rate, shape.cluster_size) catch e {
     return Run { failure: "{e}", waits }
   }
 

@@ -56,6 +56,9 @@ pub data Failure { message: Text, remedy: Remedy, status: u16? = none }
 // A refusal can't show its cause, so these statuses are taken to be about the range's size.
 pub fn Failure.means_too_large(self) -> Bool { @status is some(400 | 413 | 416) }
 
+// For a HEAD, these statuses leave open that ranges will be served.
+pub fn Failure.means_no_head(self) -> Bool { @status is some(403 | 405 | 501) }
+
 pub fn Failure.means_changed(self) -> Bool { self == image_changed() }
 
 pub fn at(url: Url) -> Store {
