@@ -13,13 +13,14 @@ const old_image = "the old image, which is longer than the new one"
 shared type FakeStore {
   image: Text = alphabet,
   head_status: Int = 200,
-  changes_after: Int? = none,            // after this many ranges, the image is in capitals
-  head_headers: List<Text> = ["etag"],   // the headers that give its version for a HEAD
+  changes_after: Int? = none,  // after this many ranges, the image is in capitals
+  head_headers: List<Text> = ["etag"],  // the headers that give its version for a HEAD
   range_headers: List<Text> = ["etag"],  // and for a range
-  max_range: Int? = none,                // it refuses a range of more bytes than this,
-  hole: Int? = none,                     // or one that holds this byte,
-  refusal: Int = 403,                    // with this status
-  throttles_after: Int? = none,          // after this many ranges, it asks for a minute's pause
+  max_range: Int? = none,  // it refuses a range of more bytes than this,
+  hole: Int? = none,  // or one that holds this byte,
+  refusal: Int = 403,  // with this status
+  throttles_after: Int? = none,  // after this many ranges, it asks for a minute's pause
+  errors: List<Int> = [],  // the statuses for the next requests, or 200 for the usual answer
   ranges: List<Text> = [],
   arrivals: List<Moment> = [],
 }
@@ -42,13 +43,16 @@ FakeStore is Peers {
     @arrivals.push(request.at)
     if request.route[1..] != ["disk.img"] { return FakeResponse { status: 404 } }
     if @changes_after == @ranges.size { @image = @image.upper_ascii() }
+    error = if @errors.is_empty() { 200 } else { @errors.remove(0) }
     if request.route[0] == "HEAD" {
+      if error != 200 { return FakeResponse { status: error } }
       if @head_status != 200 { return FakeResponse { status: @head_status } }
       return FakeResponse { headers: @version_headers(@head_headers), body: @image }
     }
 
     range = (request.header("range") else panic("it has no range")).trim_prefix("bytes=")
     @ranges.push(range)
+    if error != 200 { return FakeResponse { status: error } }
     if @throttles_after is some(most) and @ranges.size > most {
       return FakeResponse { status: 429, headers: [("retry-after", "60")] }
     }
@@ -1193,5 +1197,119 @@ test "a file's line past the image's end is reported after the probe, with no ta
     write_file("list", "0\n7\n")
     expect run_command(command("--blocks list --block-size 4")) == wrong_line(2, past_end)
     expect both_files() == (none, none) and Peers.ranges == ["0-3"]
+  })
+}
+
+test "a probe has ten attempts of its own, and each counts as on demand" {
+  errors = List.filled(9, 500) + [403] + List.filled(9, each(500, 503))
+  with Peers = FakeStore { errors } {
+    with_tool(() => {
+      run = run_command(command())
+      expect run.stdout == "Restored. Range requests: 12 on demand, 0 speculative.\n"
+      expect run.stderr.lines().size == 18 and not run.stderr.contains("403")
+      expect read_file("out") == alphabet and head_count() == 10 and Peers.ranges.size == 12
+    })
+  }
+}
+
+type ImageSize = Int where 0 <= it <= 26
+
+test "whatever the image and the list, the target is the same with HEAD and without" (
+  image_size: ImageSize,
+  cluster_size: SmallSize,
+  cached_clusters: SmallSize,
+  runs: Runs?,
+) {
+  list = (runs else []).map(((a, b)) => "{min(a, b)}-{max(a, b)}\n").join("")
+  blocks = if runs is none { "" } else { "--blocks {each("-", "list")}" }
+  options = "--cluster-size {cluster_size} --cache {cluster_size * cached_clusters} --block-size 2"
+  with Peers = FakeStore { image: alphabet.first_bytes(image_size) } {
+    with_tool(() => {
+      write_file("list", list)
+      outcomes = [200, 403].map(head_status => {
+        Peers.head_status = head_status
+        write_file("out", old_image)
+        run = run_command(command("{options} --overwrite {blocks}"), input: list)
+        (run.exit_code, copy run.stderr, both_files())
+      })
+
+      expect outcomes[0] == outcomes[1]
+    })
+  }
+}
+
+test "a change to the image just after the probe is noticed" {
+  range_headers: List<Text> = each(["etag"], ["last-modified"], [])
+  with Peers = FakeStore { head_status: 403, range_headers } {
+    with_tool(() => {
+      process = start_command(command("--blocks - --block-size 4"))
+      scenarios.wait_for(1m, () => Peers.ranges.size == 1)
+      Peers.image = if range_headers.is_empty() { alphabet + "!" } else { alphabet.upper_ascii() }
+      process.type_text("0-6\n")
+      expect process.wait_for_exit(1m) == 1 and process.stderr().contains("the image has changed")
+      expect read_file("out") == "abcd"
+    })
+  }
+}
+
+test "whichever runs could use HEAD, a resume is refused just when the image has changed" {
+  headers: List<Text> = each(["etag"], ["last-modified"], ["etag", "last-modified"])
+  (earlier, later) = each((200, 403), (403, 200), (403, 403))
+  with Peers = FakeStore { head_status: earlier, head_headers: headers, range_headers: headers } {
+    with_tool(() => {
+      _ = stop_partway()
+      before = both_files()
+      Peers.head_status = later
+      Peers.image = each(alphabet, alphabet.upper_ascii(), alphabet + "!", "")
+      run = run_command(command("--resume --block-size 4"))
+      if Peers.image == alphabet {
+        expect run.exit_code == 0 and run.stderr == resuming(16)
+        expect read_file("out") == alphabet and recorded() is none
+      } else {
+        expect run.exit_code == 1 and run.stderr.contains("the image has changed")
+        expect both_files() == before
+      }
+    })
+  }
+}
+
+test "a resumed run doesn't restore the cluster of a probe that leaves out the version" {
+  with_tool(() => {
+    expect run_command(command("--resume --blocks - --block-size 4"), input: "1-6").exit_code == 0
+    before = both_files()
+    Peers.head_status = 403
+    Peers.range_headers = each([], ["last-modified"])
+    Peers.image = alphabet.upper_ascii()
+    expect run_command(command("--resume")).exit_code == 1 and both_files() == before
+  })
+}
+
+test "whatever fails with a store that refuses HEAD, success means that the target is the image"
+    with Peers = FakeStore { head_status: 403 } {
+  with_tool(() => {
+    if simulate(() => run_command(command())).exit_code != 0 {
+      expect run_command(command("--overwrite")).exit_code == 0
+    }
+
+    scenarios.power_loss()
+    expect read_file("out") == alphabet
+  })
+}
+
+test "what's reported before any request is still reported first if HEAD would be refused"
+    with Peers = FakeStore { head_status: 403 } {
+  with_tool(() => {
+    (options, name, contents, exit_code, why) = each(
+      ("--blocks list.txt", "list.txt", "0-15\n\n7 8\n", 2, "line 3"),
+      ("--cluster-size 64K --max-request 32K", "out", old_image, 2, "--max-request"),
+      ("--resume", "out.resume", "restore record\n", 3, "out.resume"),
+      ("--overwrite --blocks out", "out", "0-15\n", 2, "block list"),
+    )
+    if each(true, false) { write_file("out", old_image) }
+    write_file(name, contents)
+    before = both_files()
+    run = run_command(with_url("/disk.img?sig=get-only", options))
+    expect run.exit_code == exit_code and run.stdout == "" and run.stderr.contains(why)
+    expect both_files() == before and read_file(name) == contents and Peers.arrivals.is_empty()
   })
 }

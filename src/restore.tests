@@ -29,6 +29,7 @@ data Setup {
   delays_ms: List<Int> = [20],  // how long each answer takes to begin, in rotation
   body_ms: Int = 0,             // how long its body takes after that
   connect_ms: Int = 0,          // how long a new connection takes
+  refuses_head: Bool = false,
 }
 
 // A range request, as the store saw it.
@@ -126,7 +127,7 @@ fn read_in_order(setup: Setup, order: [ByteRange]) -> Run {
   start = Clock.monotonic()
   var asked = 0, written = List<(Int, u8)>(), waits = List<Wait>()
   var source = open(store.at("http://store:80/disk.img"), setup.rate, shape.cluster_size) catch e {
-    return Run { failure: "{e}", waits }
+    return Run { failure: if e is Failure(failure) { copy failure.message } else { "{e}" }, waits }
   }
 
   var from_ms = (Clock.monotonic() - start).ms()
@@ -179,8 +180,12 @@ fn restore_with(
       arrivals.push(event.at_ms)
       expect arrivals.count(at_ms => event.at_ms - at_ms <= 1000) <= setup.rate
 
-      range = range_in(request)
-        else return [test_peers.send(20, "HTTP/1.1 200 OK\r\ncontent-length: {image_size}\r\n\r\n")]
+      range = range_in(request) else {
+        expect arrivals.size == 1
+        status = if setup.refuses_head { 403 } else { 200 }
+        return [test_peers.send(20, "HTTP/1.1 {status} X\r\ncontent-length: {image_size}\r\n\r\n")]
+      }
+
       expect range.start % 10 == 0 and (range.end % 10 == 0 or range.end == image_size)
       expect range.end <= image_size and range.size() <= 165
 
@@ -221,7 +226,9 @@ fn has_overlap(seen: [Seen]) -> Bool {
 }
 
 test "a whole image takes few requests, and no byte is fetched twice" {
-  seen = restore_well(Setup { rate: each(1, 2, 5, 1000) }, [whole_image])
+  seen = restore_well(Setup { rate: each(1, 2, 5, 1000), refuses_head: each(false, true) }, [
+    whole_image,
+  ])
   expect not has_overlap(seen)
   expect seen.size <= 30  // At least 26 are needed.
 }
@@ -270,9 +277,11 @@ test "any order is restored within the store's rules" (
   connections: Few,
   cache_size: CacheSize,
   delays: [Delay; 3],
+  refuses_head: Bool,
 ) {
   setup = Setup {
     rate,
+    refuses_head,
     limits: Limits { cache_size, connections },
     delays_ms: delays.map(delay => Int(delay)),
   }
@@ -338,6 +347,25 @@ test "the HEAD request is tried ten times, with waits that double, and within th
   }
 }
 
+test "a probe is retried just as a miss is" {
+  (rate, status) = (each(1, 5), each(403, 416, 429, 500, 501))
+  [miss, probe] = [false, true].map(
+    refuses_head => restore_with(
+      Setup { rate, refuses_head },
+      [whole_image],
+      (_, _) => test_peers.response_steps(20, status, ""),
+    )
+  ) else panic("there are two runs")
+
+  expect probe.failure == "the store answered with status {status}"
+  expect probe.seen.size == if status is 429 | 500 { 10 } else { 1 }
+  expect probe.seen.map(request => request.range) == miss.seen.map(request => request.range)
+  for i in 1..probe.seen.size {
+    wait_ms = miss.seen[i].at_ms - miss.seen[i - 1].at_ms
+    expect (probe.seen[i].at_ms - probe.seen[i - 1].at_ms - wait_ms).abs() <= 2 * max_lag_ms
+  }
+}
+
 test "an unreadable cluster that was only guessed doesn't fail the restore" {
   run = restore_with(Setup { rate: each(1, 5) }, [ByteRange { start: 0, end: 300 }], (range, _) => {
     if range.start <= 300 < range.end { test_peers.response_steps(20, 500, "") } else { none }
@@ -375,7 +403,8 @@ test "a restore outlasts any nine mishaps, within the store's rules" (
   from: Few,
   rate: Few,
 ) {
-  run = restore_with(Setup { rate }, [ByteRange { start: 0, end: 1500 }], (range, seen) => {
+  setup = Setup { rate, refuses_head: each(false, true) }
+  run = restore_with(setup, [ByteRange { start: 0, end: 1500 }], (range, seen) => {
     (try mishaps.get(seen.size - (from - 1))).steps(range)
   })
 
