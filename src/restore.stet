@@ -41,17 +41,55 @@ pub fn open(
       and result.pacer.answer_times.size == Store.describe_image.calls.size + Store.probe.calls.size
   }
 
-  var pacer = Pacer.new(rate)
-  if follows_a_run { pacer.pause(Clock.monotonic() + period) }
-  (image, _) = with_retries(edit pacer, () => store.describe_image()) catch failure {
-    if not failure.means_no_head() { fail failure }
-
-    (probe, requests) = with_retries(edit pacer, () => store.probe(cluster_size))
-    probed = Probed { requests, first_cluster: Frozen.of(take probe.first_cluster) }
-    return Source { store, image: probe.image, pacer, probed }
+  // A probe only follows a HEAD that was refused, and no HEAD follows that.
+  claim before Store.probe(_, size) {
+    size == cluster_size
+      and any Store.describe_image(_) failed refusal { refusal.status is some(403 | 405 | 501) }
   }
 
-  Source { store, image, pacer }
+  claim before Store.describe_image(_) {
+    every Store.describe_image(_) failed refusal { refusal.status is not some(403 | 405 | 501) }
+  }
+
+  // The size, the version and the first cluster come from one answer, and each attempt is counted.
+  claim if succeeds {
+    if result.probed is some(kept) {
+      last Store.probe returned answer
+        and result.image == answer.image
+        and kept.first_cluster.value == answer.first_cluster
+        and kept.requests == Store.probe.calls.size
+    } else {
+      Store.probe never called
+    }
+  }
+
+  var pacer = Pacer.new(rate)
+  if follows_a_run { pacer.pause(Clock.monotonic() + period) }
+  if ask_by_head(store, edit pacer) is some(image) { return Source { store, image, pacer } }
+
+  (image, probed) = ask_by_probe(store, cluster_size, edit pacer)
+  Source { store, image, pacer, probed }
+}
+
+// Returns none if the store refuses HEAD.
+fn ask_by_head(store: Store, edit pacer: Pacer) -> Image? {
+  claim pacer.unanswered == old pacer.unanswered and pacer.rate == old pacer.rate
+  claim pacer.answer_times.size == old pacer.answer_times.size + Store.describe_image.calls.size
+
+  (image, _) = with_retries(edit pacer, () => store.describe_image()) catch failure {
+    if failure.means_no_head() { return none }
+    fail failure
+  }
+
+  image
+}
+
+fn ask_by_probe(store: Store, cluster_size: ByteCount, edit pacer: Pacer) -> (Image, Probed) {
+  claim pacer.unanswered == old pacer.unanswered and pacer.rate == old pacer.rate
+  claim pacer.answer_times.size == old pacer.answer_times.size + Store.probe.calls.size
+
+  (probe, requests) = with_retries(edit pacer, () => store.probe(cluster_size))
+  (probe.image, Probed { requests, first_cluster: Frozen.of(take probe.first_cluster) })
 }
 
 // Sends a request until it succeeds or it's time to give up. Also returns the number of attempts.
@@ -91,6 +129,10 @@ pub fn Source.restore<E>(
       and its_limits == limits
       and identical(pacer, old @pacer)
   }
+
+  // It's given the probe, if there was one, before any range is handed out.
+  claim before Scheduler.note_probe(_, given) { old @probed == given }
+  claim before send_requests(_, _) { old @probed is none or Scheduler.note_probe returned _ }
 
   layout = Layout { shape, image_size: @image.size }
   var scheduler = Scheduler.new(layout, limits, @pacer)

@@ -161,6 +161,14 @@ pub fn Scheduler.new(layout: Layout, limits: Limits, take pacer: Pacer) -> Sched
 pub fn Scheduler.note_probe(edit self, take probed: Probed) {
   require @need is :nothing
   require probed.first_cluster.value.size == min(@layout.shape.cluster_size, @layout.image_size)
+  claim @sent == Totals { ..old @sent, demand: old @sent.demand + probed.requests }
+  claim @flights == old @flights and identical(@pacer, old @pacer) and @need is :nothing
+  claim if @layout.image_size == 0 {
+    @answers == old @answers
+  } else {
+    range = ByteRange { start: 0, end: probed.first_cluster.value.size }
+    @answers == old @answers + [Answer { range, body: probed.first_cluster }]
+  }
 
   @sent.demand += probed.requests
   if @layout.image_size == 0 { return }

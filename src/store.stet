@@ -35,6 +35,8 @@ pub fn Version.admit(edit self, response: web.Response) -> Bool {
 
 // Returns the version that a resumed restore holds its ranges to, given what the earlier runs saw.
 pub fn Image.version_after(self, size: Size, known: Header) -> Header fails Failure {
+  claim if succeeds and @is_probed { @size == size and (@version == known or @modified == known) }
+
   if @size != size { fail image_changed() }
 
   // A probe's bytes may be restored, so it has to show the known version, as any range does.
@@ -83,6 +85,20 @@ pub fn Store.describe_image(self) -> Image fails Failure {
 // Describes the image without a HEAD, by asking for its first cluster. That's the smallest range
 // that's aligned, and the only one that every image has, unless it's empty.
 pub fn Store.probe(self, cluster_size: ByteCount) -> Probe fails Failure {
+  claim if succeeds {
+    result.first_cluster.size == min(cluster_size, result.image.size)
+  }
+
+  claim if succeeds { result.image.is_probed }
+  claim never uses network except [web.Client.open, web.Call.next, Http.close]
+  claim web.Client.open.calls.size == 1
+  claim before web.Client.open(_, _, call, _) {
+    call.effect is :once
+      and call.headers.size == 1
+      and call.headers[0].0 == "range"
+      and call.headers[0].1 == "bytes=0-{cluster_size - 1}"
+  }
+
   var call = @open_range(ByteRange { start: 0, end: cluster_size }) catch sent {
     if sent is :response(response) and means_empty(response) {
       return Probe { image: image_of(response, 0, is_probed: true), first_cluster: [] }
