@@ -23,12 +23,14 @@ It exits with 0 once the target is complete and on the disk, 1 if the store fail
 
 A restore that fails or is stopped before its first block has come leaves the target as it was. After that, it leaves the target incomplete, and you can resume it.
 
-A list in a regular file that `--blocks` names is checked whole before any range is asked for. A list on standard input or from a pipe is restored a line at a time, as it comes, so a wrong line after its first block leaves the target incomplete.
+A list in a regular file that `--blocks` names is checked whole before any block is restored, and before the target is opened. A list on standard input or from a pipe is restored a line at a time, as it comes, so a wrong line after its first block leaves the target incomplete.
 
 If the store answers 400, 413 or 416 to a range of several clusters, the restore lowers `--max-request` to half of that range for the rest of the run, and says so. With a store that refuses large ranges in another way, you have to set `--max-request` yourself.
 
+If the store answers HEAD with 403, 405 or 501, as it may for a URL that's signed only for GET, the restore goes on without it. It sends a probe, which is a range request for the first cluster, and takes the image's size and version from the answer. That request counts as on demand, and is retried as a miss is. If it fails, the restore exits with 1, and the target and its record aren't created or changed.
+
 ## Resuming
-Every restore keeps a record of which bytes it has restored, and from which image. It's named as the target with `.resume` added, and never holds the URL's query. A run that exits with 1 or 2 has recorded all that it wrote, and a signal or a power cut loses about the last five seconds' blocks. To go on, add `--resume`. The URL's query and any option may differ.
+Every restore keeps a record of which bytes it has restored, and from which image. It's named as the target with `.resume` added, and never holds the URL's query. A run that exits with 1 or 2 has recorded all that it wrote, and a signal or a power cut loses about the last five seconds' blocks. To go on, add `--resume`. The URL's query and any option may differ, and so may whether the store answers HEAD.
 
     out/restore "$NEW_IMAGE_URL" disk.img --cluster-size 64K --rate 20 --resume
 
@@ -43,6 +45,8 @@ With no record, or a missing or empty target, `--resume` starts afresh. Otherwis
 If no record can be saved, as in a read-only folder, the restore says so once and goes on.
 
 ## Limits
+- A store that refuses HEAD has to give the image's size in the probe's Content-Range, so one that gives a total of `*` can't be used. A 200 is only accepted if its Content-Length is at most one cluster.
+- Such a store has to serve the first cluster, even if you don't list it or it's already restored. If the image is smaller than a cluster, the probe reaches past its end, and the store has to clip that range.
 - Other changes to the target between runs can't be seen. If you edit or replace it, remove its record too.
 - If the disk is slower than the store, a signal or a power cut also loses the blocks that the disk hadn't caught up with.
 - After a failed sync, the target and its record are cut back to before the bytes that were being synced, since writing those again may not save them. That can cost blocks that were recorded, and the run then says so. If the run is killed or the disk fails again before that cut, only resuming a restore of the whole image, with no list in any run, is safe. Otherwise start again with `--overwrite`.
@@ -63,10 +67,16 @@ And these hold for the clusters that the restore asks for:
 - One that isn't cached is a miss, unless a request for it is under way. If that's a guess and it fails, the cluster becomes a miss then.
 - A miss never waits for a connection. It's handed out if there's no pause, and the unanswered requests and those answered in the last 1.03 s are fewer than `--rate`. Otherwise the scheduler asks for a wait of at most 1.01 s, or until the pause ends.
 - The scheduler only gives up on a cluster after a request for that cluster alone has failed. So a guess that went along can't be the cause.
-- The bytes that the scheduler gives for a cluster, fresh or from the cache, are those at that cluster's place in an answer from the store.
+- The bytes that the scheduler gives for a cluster, fresh or from the cache, are those at that cluster's place in an answer from the store, which may be the probe's.
 - The cached clusters never add up to more than `--cache`.
 
-The program asks for each range that's handed out once, and tells the scheduler how that request ended, with the bytes or the failure that came (src/restore.stet). Each HEAD request has a turn too, and nothing else uses the network.
+The program asks for each range that's handed out once, and tells the scheduler how that request ended, with the bytes or the failure that came (src/restore.stet). Each HEAD request and each probe has a turn too, and nothing else uses the network.
+
+These hold for the probe (src/restore.stet and src/store.stet):
+- It's only sent after HEAD has failed with 403, 405 or 501, and no HEAD is sent after such a failure.
+- It asks for one cluster's worth of bytes from the image's start.
+- The scheduler is given the bytes of the same probe that described the image, and counts each attempt as on demand.
+- The check against the record only passes if the probe showed the recorded size and version.
 
 The target isn't written to or resized until a cluster that was asked for has come, or the restore has ended well without needing one, except that it's cut after a failed sync (src/main.stet).
 
@@ -84,6 +94,7 @@ The proofs stop at the calls to the HTTP client, and at the bytes that the sched
 - That the target is left alone until all of the first block has come, if that takes several clusters, and that a list in a file is checked first.
 - Which failures are retried, how often, and how long the pauses are.
 - That a refusal's status is read rightly, and that each lower size is reported.
+- That a refused HEAD leads to a probe, that the size and the version are read rightly from its answer, that its cluster is kept in the cache, and that the target is the same with HEAD and without.
 - That a change to the image is noticed, and that a target that's also the list or the program's output is refused.
 - That the record is true after a kill, a power cut or a failing disk at any point, that it keeps up during a pause, that it reads back as it was saved, and that a damaged one is refused.
 - That any series of resumed runs adds up to the image, that a change of version between runs is noticed, and that a refusal changes nothing.
