@@ -55,12 +55,14 @@ If no record can be saved, as in a read-only folder, the restore says so once an
 - A pause starts once the whole of a 429 or 503 has come. Likewise, the size is lowered once the whole of a 400, 413 or 416 has come.
 
 ## What's proved
+The scheduler is the part that chooses each range request and keeps the cache. A miss is a request for a cluster that the restore is waiting for, and a guess is one that fetches ahead.
+
 These hold for every range request that the scheduler hands out (src/scheduler.stet):
 - It starts and ends on a cluster boundary, or ends at the image's end, and is no larger than `--max-request`.
-- It has at most half as many clusters as any range of several that the scheduler was told got a 400, 413 or 416. Nothing else lowers the size, and nothing raises it.
+- Once the scheduler is told that a range of several clusters got a 400, 413 or 416, later ones have at most half as many. Nothing else lowers the size, and nothing raises it.
 - It shares no byte with a request that's under way, and asks for no cluster that's in the cache.
-- It isn't a guess if a demand miss is waiting to be sent, or has been sent and not yet answered.
-- It, the unanswered requests and those answered in the last second add up to no more than `--rate`. The store sees a request before it answers, so delays in the network can't bunch them over its limit.
+- It isn't a guess if a miss is waiting to be sent, or has been sent and not yet answered.
+- It keeps this run within `--rate`, counting each request from when it's sent until a second after it's answered or given up on. So delays in the network can't bunch requests over the store's limit, unless one arrives after it was given up on.
 - It isn't handed out during a pause, and no more than `--connections` are under way with it counted.
 
 And these hold for the clusters that the restore asks for:
@@ -70,27 +72,33 @@ And these hold for the clusters that the restore asks for:
 - The bytes that the scheduler gives for a cluster, fresh or from the cache, are those at that cluster's place in an answer from the store, which may be the probe's.
 - The cached clusters never add up to more than `--cache`.
 
-The program asks for each range that's handed out once, and tells the scheduler how that request ended, with the bytes or the failure that came (src/restore.stet). Each HEAD request and each probe has a turn too, and nothing else uses the network.
+The program asks for each range that's handed out once, and tells the scheduler how that request ended, with the bytes or the failure that came (src/restore.stet). HEAD requests and probes keep within `--rate` too, and nothing else uses the network.
 
 These hold for the probe (src/restore.stet and src/store.stet):
 - It's only sent after HEAD has failed with 403, 405 or 501, and no HEAD is sent after such a failure.
 - It asks for one cluster's worth of bytes from the image's start.
 - The scheduler is given the bytes of the same probe that described the image, and counts each attempt as on demand.
-- The check against the record only passes if the probe showed the recorded size and version.
 
 The target isn't written to or resized until a cluster that was asked for has come, or the restore has ended well without needing one, except that it's cut after a failed sync (src/main.stet).
 
-These hold for the record (src/progress.stet, src/recorder.stet, src/record.stet and src/byte_set.stet):
-- A byte is only added to it once its write has succeeded, and then a sync that began after that write. A checkpoint saves just those bytes and the ones that the run started with.
-- The search for what's left to restore passes over just the bytes that are recorded.
-- The checks before any request only pass if the record has the same address and has a version, and the target is long enough for every recorded byte.
-- The cut before a run's first write is at the end of what it resumes, and a run that starts afresh has discarded the earlier record by then.
+These hold for the record (src/progress.stet, src/recorder.stet and src/byte_set.stet):
+- A run only adds a byte to it after writing that byte, and then syncing the file, both with success.
+- Each of the regular saves holds just those bytes, and the ones that the run started with.
 
-The proofs stop at the calls to the HTTP client, and at the bytes that the scheduler gives. Those about time suppose that the scheduler is told the true time, by a clock that doesn't go backward.
+Those are about the file that the run opened. Nothing proves that it still has the target's name, so don't move or replace the target during a run (see REVIEWS.md).
+
+These hold for the steps of a resume (src/record.stet, src/store.stet, src/byte_set.stet and src/target.stet). That a run takes each step, with the right record, and acts on its answer is only tested.
+- The first check only passes if the record has the same address, has a version, and counts no byte past the target's end.
+- After a probe, the check for a changed image only passes if the probe showed the recorded size and version. After a HEAD, that check is only tested.
+- The search for the next bytes to restore skips only recorded bytes, and finds none that's recorded.
+- If the target is cut short before the first block is written, that drops no byte that's being resumed. A run that starts afresh has removed the earlier record before that cut.
+
+The proofs don't cover the HTTP client, or the way from the scheduler's bytes to their place in the target. So only tests show that the finished target matches the image. The proofs about time suppose that the scheduler is told the true time, by a clock that doesn't go backward.
 
 ## What's only tested
 - That the options reach the scheduler, that it's told the true time, that a waiting connection wakes when it should, and that the HTTP client sends nothing twice. A simulated store checks alignment, size, overlap, priority, refused sizes and rate from its own side, with throttling, errors, slow connections and uneven delays.
 - That an answer's body is put together rightly, that the right bytes of each cluster reach the target, even with a failing network or disk, and that a restore finishes.
+- That `--overwrite` discards all of the old contents, and that an earlier record is discarded if the target is missing or empty.
 - That the target is left alone until all of the first block has come, if that takes several clusters, and that a list in a file is checked first.
 - Which failures are retried, how often, and how long the pauses are.
 - That a refusal's status is read rightly, and that each lower size is reported.
