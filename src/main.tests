@@ -1313,3 +1313,49 @@ test "what's reported before any request is still reported first if HEAD would b
     expect both_files() == before and read_file(name) == contents and Peers.arrivals.is_empty()
   })
 }
+
+const other_file = "ANOTHER FILE OF EQUAL SIZE"
+const moved_message = "restore: not finished: the target was moved or replaced\n"
+
+// What another program may do to the target's name.
+type Move = rename_over | aside | aside_and_replace | remove | link_to_other
+
+// Returns what the name then leads to.
+fn Move.make(self) -> Text? {
+  write_file("other", other_file)
+  scenarios.main_host().run_function(() => {
+    if self is :aside | :aside_and_replace { io.rename("out", "aside") }
+    if self is :remove | :link_to_other { io.remove("out") }
+    if self is :rename_over | :aside_and_replace { io.rename("other", "out") }
+    if self is :link_to_other { file_details.make_symlink("other", "out") }
+  })
+
+  if self is :aside | :remove { none } else { other_file }
+}
+
+test "a run whose target is replaced fails, and leaves nothing to resume" {
+  with_tool(() => {
+    process = start_command(command("--rate 1 --max-request 4 --block-size 4"))
+    wait(4500ms)
+    _ = each(Move.aside_and_replace, Move.rename_over).make()
+    expect process.wait_for_exit(5s) == 3 and process.stderr() == moved_message
+    expect read_file("out") == other_file and recorded() is none
+
+    run = run_command(command("--resume"))
+    expect run.exit_code == 3 and run.stderr.contains("isn't empty")
+  })
+}
+
+test "nor does it put its record beside the target of a later restore" {
+  with_tool(() => {
+    first = start_command(command("--rate 1 --max-request 4 --block-size 4"))
+    wait(1500ms)
+    _ = Move.aside.make()
+    scenarios.remove_file("out.resume")
+    expect run_command(command("--resume --blocks - --block-size 4"), input: "6").exit_code == 0
+    expect first.wait_for_exit(5s) == 3
+
+    run = run_command(command("--resume"))
+    expect if run.exit_code == 0 { read_file("out") == alphabet } else { run.exit_code == 3 }
+  })
+}
