@@ -1,5 +1,6 @@
 // These tests run the real main on a simulated machine, against a fake store.
 import file_details
+import sim
 import server/scenarios {
   CommandResult, FakeResponse, PeerRequest, Peers, peer_address, read_file, run_command,
   start_command, wait, write_file,
@@ -1357,5 +1358,62 @@ test "nor does it put its record beside the target of a later restore" {
 
     run = run_command(command("--resume"))
     expect if run.exit_code == 0 { read_file("out") == alphabet } else { run.exit_code == 3 }
+  })
+}
+
+// Each way that a run can come by its target.
+table Start   | options: Str {
+  afresh      | ""
+  overwriting | "--overwrite"
+  resuming    | "--resume"
+  listed      | "--resume --blocks list"
+}
+
+fn Start.prepare(self) {
+  if self is not :afresh { _ = stop_partway() }
+  write_file("list", "6\n4\n0\n5\n")
+}
+
+fn check_ends_as_moved(process: scenarios.HostProcess, new_contents: Text?) {
+  expect process.wait_for_exit(5s) == 3 and process.stdout() == ""
+  expect process.stderr().ends_with(moved_message) and not process.stderr().contains("--resume")
+  scenarios.power_loss()
+  expect read_file("out") == new_contents and recorded() is none
+}
+
+test "whenever the target loses its name, the run says so, and leaves the name's new file alone" {
+  set_time_limit(120s)
+  (start, move, has_hole) = (each(Start.all), each(Move.all), each(false, true))
+  with_tool(() => {
+    start.prepare()
+    if has_hole { Peers.hole = 20 }
+    process = start_command(command("{slow_options} {start.options}"))
+    scenarios.wait_for(1m, () => not Peers.ranges.is_empty())  // It has opened the target by now.
+
+    operation = each(1..=70)
+    (_, moved) =
+      sim.pause_at_file_operation(operation, 1m, () => process.wait_for_exit(1m), _ => move.make())
+    if operation == 70 { expect moved is none }  // So no operation was left out.
+    if moved is some(new_contents) { check_ends_as_moved(process, new_contents) }
+  })
+}
+
+type Stall = paused | waiting_for_list | waiting_for_head
+
+test "whatever it's waiting for, it notices within five seconds" {
+  (stall, move) = (each(Stall.all), each(Move.all))
+  with_tool(() => {
+    _ = stop_partway()
+    mode = if stall is :waiting_for_head { "--resume" } else { each("--resume", "--overwrite") }
+    match stall {
+      :paused => Peers.throttles_after = each(0, 1)
+      :waiting_for_list => {}
+      :waiting_for_head => Peers.head_status = 503
+    }
+
+    process = start_command(command("{mode} --blocks - --block-size 4"))
+    if stall is :paused { process.type_text("4\n6\n") }
+    wait(each(1500ms, 20s))
+    check_ends_as_moved(process, move.make())
   })
 }
