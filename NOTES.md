@@ -13,11 +13,12 @@
 7. A restore that fails before it has one block for me leaves my target's contents as they were.
 8. Once the store has refused a range as too large, it's sent no new one of more than half that size.
 9. However the size changes, every range is aligned, none overlaps another, and the rate limit is kept.
-10. The record never counts a byte that isn't safely on the disk in my target, wherever a run is cut off, and even if the disk fails. The one exception is a record that can't be removed after a failed sync, as below.
+10. The record never counts a byte that isn't safely on the disk in my target, wherever a run is cut off, and even if the disk fails. The exceptions are a record that can't be removed after a failed sync, as below, and README.md's limits on a target that something else changes.
 11. If a resumed restore says that it's done, every block that I asked for is in the target, and all of them come from one version of the image.
 12. A refusal to resume leaves my target and its record as they were.
 13. I get the same target whether the store answers HEAD or refuses it.
 14. The size and every block come from one version of the image, as far as the store's answers show.
+15. If it says `Restored.`, my target's name leads to the file that it restored.
 
 ## Other rules
 - The restore asks for every block from first to last, or for those in a list that the user gives. It takes the list one line at a time, and the guesses never look ahead in it.
@@ -40,6 +41,7 @@
 - The target is a regular file, and ends up with the image's size. A missing one is created once the store has given the image's size.
 - The first block has to come whole before the target is changed. With no list, that's the image's first `--block-size` bytes. In a resumed run, it's the first block that isn't all recorded. An empty list or an empty image has no block to wait for, so the target is replaced at the end, and a crash or a disk error just then can lose what it held.
 - A second restore to a target that's being written is refused.
+- From when it opens the target, a run looks every second whether the target's name still leads to that file, and once more at its end. If it doesn't, the run exits with 3, whatever else went wrong, and doesn't name `--resume`. The old file keeps what was written to it, or its old contents if the first block hadn't come.
 - A target that's also the block list, standard output or standard error is refused, under any name. So the image can't be sent to /dev/stdout.
 - In a block list, blocks count from 0, a run includes both of its ends, and blank lines are skipped.
 - A list that's a folder, or a named file's earliest malformed or backward line, is reported before any request. Otherwise that file's earliest line past the image's end is reported before any range but the probe, and before the target is opened. The file is read again as it's restored, so it mustn't change meanwhile.
@@ -57,6 +59,7 @@
 - If that name holds anything but an undamaged record, even a link to one, the run exits with 3 and names it. That comes before the list is read or any request is sent.
 - It's saved before the target's first write, every three seconds while there are new blocks, and when a run fails. A run that can't sync its blocks then exits with 3, whatever else went wrong.
 - A run that starts afresh discards an earlier record just before the target's old contents, and exits with 3 if it can't. If it then fails with the target unchanged, it puts the record back. A crash just then leaves the old contents with no record.
+- A run whose target was moved or replaced removes it, even if another restore has saved it since. If it can't, the message says so.
 - Success removes it, unless both `--resume` and `--blocks` were given.
 - If it can't be saved, or removed after a success, the run says so once and goes on. So a complete restore still exits with 0.
 - After a failed sync, the target and the record are cut back to before the lowest byte that was being synced, since writing that byte again may not save it. If that drops recorded blocks, one line says from which byte they have to be restored again, and the record is removed until the cut is made. So a kill or a second failure just then leaves no record. The blocks that are dropped may be an earlier run's.
@@ -68,4 +71,4 @@
 - A resumed run with no list first drops what lies past the last recorded byte, all of which it restores again.
 - It's refused for the first of these that applies: the URL is spelled differently before its `?` (exit 2), the target is too short for what's recorded (3), the earlier runs saw no ETag or Last-Modified (1), or the image's size or version has changed (1). Only the last needs a request.
 - If the answer to HEAD leaves out the recorded version's header, the first range is held to it. So a run that needs no range doesn't notice a change then. A probe is held to it like any range, whether or not the earlier runs used HEAD.
-- A message names `--resume` if it refuses a target that isn't empty and has a record, or if the run wrote blocks and can be resumed. One can't be if it has no record or no version, or if the image changed.
+- A message names `--resume` if it refuses a target that isn't empty and has a record, or if the run wrote blocks and can be resumed. One can't be if it has no record or no version, if the image changed, or if the target was moved or replaced.

@@ -19,9 +19,11 @@ To restore some blocks, or to choose their order, list them in a file or on stan
 | `--overwrite` | | Discard what the target holds, once the first block has come. Without this, a target that isn't empty is refused |
 | `--resume` | | Go on with a restore that stopped. If there's one to go on with, it keeps the target, even with `--overwrite` |
 
-It exits with 0 once the target is complete and on the disk, 1 if the store failed, 2 for a mistake in the command line or the block list, and 3 if the target couldn't be written, or something else has its record's name.
+It exits with 0 once the target is complete and on the disk, 1 if the store failed, 2 for a mistake in the command line or the block list, and 3 if the target couldn't be written, was moved or replaced, or something else has its record's name.
 
 A restore that fails or is stopped before its first block has come leaves the target as it was. After that, it leaves the target incomplete, and you can resume it.
+
+If the target's name stops leading to the file that's being written, the restore notices within about a second, removes the record, and exits with 3. It doesn't touch a file that has taken the name.
 
 A list in a regular file that `--blocks` names is checked whole before any block is restored, and before the target is opened. A list on standard input or from a pipe is restored a line at a time, as it comes, so a wrong line after its first block leaves the target incomplete.
 
@@ -47,7 +49,8 @@ If no record can be saved, as in a read-only folder, the restore says so once an
 ## Limits
 - A store that refuses HEAD has to give the image's size in the probe's Content-Range, so one that gives a total of `*` can't be used. A 200 is only accepted if its Content-Length is at most one cluster.
 - Such a store has to serve the first cluster, even if you don't list it or it's already restored. If the image is smaller than a cluster, the probe reaches past its end, and the store has to clip that range.
-- Other changes to the target between runs can't be seen. If you edit or replace it, remove its record too.
+- Changes that are made to the target in place, such as truncating it or copying over it, can't be seen, during a run or between runs. Nor can replacing it between runs. If you edit or replace it, remove its record too.
+- If the target is moved or replaced, and the run is killed before it notices, the record stays, and counts the old file's blocks. Remove it, or `--resume` will trust it, as will one that starts before the run has noticed. The same goes for a record that the run says it can't remove.
 - If the disk is slower than the store, a signal or a power cut also loses the blocks that the disk hadn't caught up with.
 - After a failed sync, the target and its record are cut back to before the bytes that were being synced, since writing those again may not save them. That can cost blocks that were recorded, and the run then says so. If the run is killed or the disk fails again before that cut, only resuming a restore of the whole image, with no list in any run, is safe. Otherwise start again with `--overwrite`.
 - The record is held in memory, outside the cache, at up to about 100 bytes for each separate run of blocks.
@@ -85,7 +88,7 @@ These hold for the record (src/progress.stet, src/recorder.stet and src/byte_set
 - A run only adds a byte to it after writing that byte, and then syncing the file, both with success.
 - Each of the regular saves holds just those bytes, and the ones that the run started with.
 
-Those are about the file that the run opened. Nothing proves that it still has the target's name, so don't move or replace the target during a run (see REVIEWS.md).
+Those are about the file that the run opened. `Restored.` is only printed if, after the target was finished, its name was looked up and led to that file (src/main.stet and src/recorder.stet).
 
 These hold for the steps of a resume (src/record.stet, src/store.stet, src/byte_set.stet and src/target.stet). That a run takes each step, with the right record, and acts on its answer is only tested.
 - The first check only passes if the record has the same address, has a version, and counts no byte past the target's end.
@@ -105,6 +108,7 @@ The proofs don't cover the HTTP client, or the way from the scheduler's bytes to
 - That a refused HEAD leads to a probe, that the size and the version are read rightly from its answer, that its cluster is kept in the cache, and that the target is the same with HEAD and without.
 - That a change to the image is noticed, and that a target that's also the list or the program's output is refused.
 - That the record is true after a kill, a power cut or a failing disk at any point, that it keeps up during a pause, that it reads back as it was saved, and that a damaged one is refused.
+- That a target that's moved or replaced is noticed soon, whatever the run is doing, and that this leaves no record and doesn't change the new file.
 - That any series of resumed runs adds up to the image, that a change of version between runs is noticed, and that a refusal changes nothing.
 - That no file but the target and its record is changed. The limits in package.stet can't say that, so they allow any file.
 - That the guesses are good, that nearby ones are merged, that they leave a turn for a miss, and that a cluster stays in the cache until that's full.

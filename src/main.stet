@@ -13,7 +13,7 @@ import ./layout { ByteCount, ByteRange, Shape, size_text }
 import ./pacer
 import ./progress { Progress, Tracker }
 import ./record { NotARecord, Record, Refusal }
-import ./recorder
+import ./recorder { Moved }
 import ./restore { Source }
 import ./scheduler { Limits, Totals }
 import ./store { Image, KnownVersion, Store, Version }
@@ -47,6 +47,12 @@ claim before io.File.resize(_, _) {
 }
 
 claim before system.Disk.truncate_and_reopen(_, _) { io.File.sync failed _ }
+
+// Success is only reported if the target's name led to it after it was finished.
+claim before Console.print(_) {
+  Target.finish returned _
+    and after Target.finish(_, _) returned _ { recorder.Recorder.confirm_name returned _ }
+}
 
 // Only the record is saved or removed, and only the recorder says what's been written and synced.
 claim never uses io.save except [record.RecordFile.save]
@@ -178,6 +184,10 @@ fn first_record(address: Str, image: Image, earlier: read Record?) -> Record {
   Record { ..record, version: image.version_after(record.image_size, known) }
 }
 
+fn open_source(options: Options, image_store: Store) -> Source {
+  restore.open(image_store, options.rate, options.cluster_size.bytes, follows_a_run: options.resume)
+}
+
 // Sets `can_resume` if it fails after it has written blocks, and --resume could go on from there.
 fn run(options: Options, image_store: Store, edit can_resume: Bool) -> Totals {
   path = options.target.path()
@@ -193,12 +203,12 @@ fn run(options: Options, image_store: Store, edit can_resume: Bool) -> Totals {
 
   // The target isn't created until the list is checked, and the store has shown that it has the
   // image.
-  var source = restore.open(
-    image_store,
-    options.rate,
-    options.cluster_size.bytes,
-    follows_a_run: options.resume,
-  )
+  var source = if resumed is some(files) {
+    files.while_in_place(() => open_source(options, image_store))
+  } else {
+    open_source(options, image_store)
+  }
+
   start = first_record(options.address(), source.image, resumed?.earlier)
   if edit order is :listed(list) { list.check_within(start.image_size) }
 
@@ -211,20 +221,22 @@ fn run(options: Options, image_store: Store, edit can_resume: Bool) -> Totals {
   }
 
   with KnownVersion = Version { header: start.version }, Progress = Tracker.new(start, is_resumed) {
-    {
-      totals = tasks.cancel_when(
-        () => copy_blocks(options, edit source, start, edit order, edit output),
-        () => files.make_checkpoints(),
-      )
-      output.finish(keeps_record: options.resume and options.blocks is not none)
-      totals
-    } catch e {
-      sync_failure = output.stop()
-      has_changed = e is store.Failure(failure) and failure.means_changed()
-      can_resume = output.has_written and Progress.is_resumable() and not has_changed
-      if sync_failure is some(error) { fail error }
-      fail e
-    }
+    files.while_in_place(
+      () => {
+        totals = tasks.cancel_when(
+          () => copy_blocks(options, edit source, start, edit order, edit output),
+          () => files.make_checkpoints(),
+        )
+        output.finish(keeps_record: options.resume and options.blocks is not none)
+        totals
+      } catch e {
+        sync_failure = output.stop()
+        has_changed = e is store.Failure(failure) and failure.means_changed()
+        can_resume = output.has_written and Progress.is_resumable() and not has_changed
+        if sync_failure is some(error) { fail error }
+        fail e
+      }
+    )
   }
 }
 
@@ -246,10 +258,18 @@ fn main() -> u8 {
         NotEmpty { has_record: true } =>
           (3, "the target isn't empty, and neither --resume nor --overwrite was given")
         NotEmpty(_) => (3, "the target isn't empty, and --overwrite wasn't given")
+        Moved { stuck_record: some(error) } =>
+          (3, "the target was moved or replaced, and its record has to be removed: {error}")
+        Moved(_) => (3, "the target was moved or replaced")
         io.Error(reason) => (3, "{reason}")
       }
 
-      advice = if can_resume { ". To go on from there, use --resume" } else { "" }
+      advice = if can_resume and e is not Moved(_) {
+        ". To go on from there, use --resume"
+      } else {
+        ""
+      }
+
       return io.report(
         exit_code,
         "restore: not finished: {system.unquoted_line(message)}{system.unquoted_line(advice)}",

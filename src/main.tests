@@ -1329,6 +1329,7 @@ fn Move.make(self) -> Text? {
     if self is :remove | :link_to_other { io.remove("out") }
     if self is :rename_over | :aside_and_replace { io.rename("other", "out") }
     if self is :link_to_other { file_details.make_symlink("other", "out") }
+    io.sync_parent("out")  // A power cut could otherwise undo the link.
   })
 
   if self is :aside | :remove { none } else { other_file }
@@ -1378,7 +1379,9 @@ fn check_ends_as_moved(process: scenarios.HostProcess, new_contents: Text?) {
   expect process.wait_for_exit(5s) == 3 and process.stdout() == ""
   expect process.stderr().ends_with(moved_message) and not process.stderr().contains("--resume")
   scenarios.power_loss()
-  expect read_file("out") == new_contents and recorded() is none
+  found = scenarios.main_host()
+    .run_function(() => if io.exists("out") { io.read_text("out") } else { none })
+  expect found == new_contents and recorded() is none
 }
 
 test "whenever the target loses its name, the run says so, and leaves the name's new file alone" {
@@ -1390,10 +1393,10 @@ test "whenever the target loses its name, the run says so, and leaves the name's
     process = start_command(command("{slow_options} {start.options}"))
     scenarios.wait_for(1m, () => not Peers.ranges.is_empty())  // It has opened the target by now.
 
-    operation = each(1..=70)
+    operation = each(1..=50)
     (_, moved) =
       sim.pause_at_file_operation(operation, 1m, () => process.wait_for_exit(1m), _ => move.make())
-    if operation == 70 { expect moved is none }  // So no operation was left out.
+    if operation == 50 { expect moved is none }  // So no operation was left out.
     if moved is some(new_contents) { check_ends_as_moved(process, new_contents) }
   })
 }
@@ -1415,5 +1418,41 @@ test "whatever it's waiting for, it notices within five seconds" {
     if stall is :paused { process.type_text("4\n6\n") }
     wait(each(1500ms, 20s))
     check_ends_as_moved(process, move.make())
+  })
+}
+
+test "a target that's put aside before the first block has come keeps its old contents" {
+  with_tool(() => {
+    write_file("out", old_image)
+    process = start_command(command("--overwrite --blocks - --block-size 4"))
+    wait(1500ms)
+    _ = Move.aside.make()
+    process.type_text("0\n")
+    check_ends_as_moved(process, none)
+    expect read_file("aside") == old_image
+  })
+}
+
+test "a target may be moved, so long as its name still leads to it" {
+  with_tool(() => {
+    process = start_command(command(slow_options))
+    wait(1500ms)
+    scenarios.main_host().run_function(() => {
+      io.rename("out", "aside")
+      file_details.make_symlink("aside", "out")
+    })
+
+    expect process.wait_for_exit(1m) == 0 and read_file("aside") == alphabet
+  })
+}
+
+test "if a moved target's record can't be removed, the message says so" {
+  with_tool(() => {
+    process = start_command(command(slow_options))
+    wait(1500ms)
+    _ = Move.rename_over.make()
+    make_folder_read_only()
+    expect process.wait_for_exit(5s) == 3 and not process.stderr().contains("--resume")
+    expect process.stderr().contains("moved or replaced, and its record has to be removed")
   })
 }

@@ -11,8 +11,17 @@ import ./store { KnownVersion }
 // With the time that a checkpoint takes, a crash loses about five seconds' blocks at most.
 const checkpoint_interval = 3s
 
+// How often to look whether the target still has its name.
+const watch_interval = 1s
+
+// The target's name no longer leads to the file that's being written. `stuck_record` is why that
+// file's record is still there, if it is.
+pub data Moved { stuck_record: io.Error? = none }
+
 pub type Recorder {
   pub readonly target: io.File,
+  path: Path,
+  identity: io.Stat,  // the target's, which can't be asked for once a failed sync has closed it
   record_file: RecordFile,
   pub readonly earlier: Record?,  // the record as this run found it
 }
@@ -35,13 +44,65 @@ fn lock(take target: io.File, path: Path) -> Recorder {
 
   // Until the lock was held, another restore could change the record.
   record_file = record.beside(path)
-  Recorder { target, earlier: record_file.load(), record_file }
+  Recorder { identity: target.stat(), target, path, earlier: record_file.load(), record_file }
+}
+
+fn Recorder.has_its_name(self) -> Bool {
+  // A name that's become a loop of links is `invalid`.
+  found = io.stat(@path) catch io.Error { reason: :invalid, .. } { none }
+  found is some(file) and file.is_same_file(@identity)
+}
+
+// A look that fails shows nothing, and is left to the next.
+pub fn Recorder.is_moved(self) -> Bool {
+  not (@has_its_name() catch _ { true })
+}
+
+// Runs `work`, and cancels it if the target is moved or replaced. That outranks any other failure.
+pub fn Recorder.while_in_place<R, E>(self, work: fn() -> R fails E) -> R
+    fails E | Moved | io.Error {
+  var was_moved = false
+  done = tasks.cancel_when_with(edit was_moved, work, (edit seen) => {
+    while not seen and tasks.sleep(watch_interval) is :woke { seen = @is_moved() }
+  }) catch e {
+    if was_moved or @is_moved() { fail @disown() }
+    fail e
+  }
+
+  if was_moved { fail @disown() }
+  @confirm_name()
+  done
+}
+
+// The last look, which has to succeed.
+fn Recorder.confirm_name(self) {
+  claim if succeeds {
+    last io.stat(path) returned some(file)
+      and path == @path
+      and (file.device, file.inode) == (@identity.device, @identity.inode)
+  }
+
+  if not @has_its_name() { fail @disown() }
+}
+
+// The record goes even if a later restore has saved it, since that may have resumed from this
+// one's.
+fn Recorder.disown(self) -> Moved {
+  @record_file.remove() catch error {
+    // A name that's too long is `invalid`, and can have no record.
+    if error.reason is not :invalid and @record_file.may_exist() {
+      return Moved { stuck_record: error }
+    }
+  }
+
+  Moved {}
 }
 
 // This has to come before any change to the old contents, which that record counts.
 pub fn Recorder.discard_earlier(self) {
   claim if succeeds and @earlier is not none { io.remove returned _ }
 
+  if @is_moved() { fail Moved {} }  // The old contents may have been put aside to be kept.
   if @earlier is not none { @record_file.remove() }
 }
 
@@ -71,7 +132,9 @@ pub fn Recorder.sync(self) {
   if Progress.failed_sync() is some(error) { fail error }
 
   Progress.begin_sync()
-  @target.sync() catch error {
+
+  // A canceled sync would go on running, and the next could be answered with its result.
+  tasks.uncanceled(forever, () => @target.sync()) catch error {
     @cut_back(error)
     fail error
   }
@@ -105,6 +168,8 @@ fn Recorder.cut_back(self, error: io.Error) {
 }
 
 fn Recorder.save(self, latest: Record) {
+  if @is_moved() { return }
+
   @record_file.save(latest) catch e { return warn("saved", e) }
   Progress.note_resumable(latest.version is not none)
 }
@@ -124,7 +189,7 @@ pub fn Recorder.make_checkpoints(self) {
   while tasks.sleep(checkpoint_interval) is :woke {
     if not Progress.has_unsynced() { continue }
 
-    // A canceled sync would go on running, and the next could be answered with its result.
+    // A canceled save would be reported as a failure.
     tasks.uncanceled(forever, () => @checkpoint()) catch _ { return }
   }
 }

@@ -122,6 +122,8 @@ pub fn Target.finish(edit self, keeps_record: Bool) {
 // Ends a restore that has failed. If the target is as it was, then so is its record. Returns
 // the disk's failure if what was written can't be synced, and so isn't recorded.
 pub fn Target.stop(self) -> io.Error? {
+  if @recorder.is_moved() { return none }
+
   if @has_written {
     @recorder.checkpoint() catch error { return error }
   } else if @first_block is none {

@@ -9,6 +9,7 @@ import threading
 import time
 
 IMAGE = random.Random(1).randbytes(16 << 20)
+SLOW = ["--max-request", "256K", "--rate", "5"]  # A restore with these takes 16 s.
 
 # The target isn't in the working folder, so that the limits have to allow a record beside it.
 TARGET = pathlib.Path("images/disk.img").absolute()
@@ -155,6 +156,48 @@ def check_silent_named_pipe(site):
     assert "12288" in run.stderr, run
 
 
+def check_replaced_target(site):
+    """Another file takes the target's name, partway or just before the last range is answered."""
+    other = bytes(reversed(IMAGE))
+
+    def replace(is_put_aside):
+        pathlib.Path("other").write_bytes(other)
+        if is_put_aside:
+            TARGET.rename("aside")
+        os.rename("other", TARGET)
+
+    def check_outcome(exit_code, stderr):
+        assert exit_code == 3 and "moved or replaced" in stderr and "--resume" not in stderr, stderr
+        assert TARGET.read_bytes() == other and not RECORD.exists()
+        run = restore(site, "--resume")
+        assert run.returncode == 3 and "isn't empty" in run.stderr, run
+
+    for is_put_aside in [False, True]:
+        start_over()
+        with subprocess.Popen(command(site, *SLOW), stderr=subprocess.PIPE, text=True) as process:
+            time.sleep(4.5)
+            replace(is_put_aside)
+            _, stderr = process.communicate(timeout=5)
+        check_outcome(process.returncode, stderr)
+
+        start_over()
+        run = restore(site, refusal=lambda asked: asked.stop == len(IMAGE) and replace(is_put_aside))
+        check_outcome(run.returncode, run.stderr)
+
+
+def check_second_restore_to_the_name(site):
+    start_over()
+    with subprocess.Popen(command(site, *SLOW)) as process:
+        time.sleep(1.5)
+        TARGET.rename("aside")
+        RECORD.unlink()
+        assert restore(site, "--resume", "--blocks", "-", stdin="4095\n").returncode == 0
+        assert process.wait(5) == 3
+
+    run = restore(site, "--resume")
+    assert run.returncode == 3 or (run.returncode == 0 and TARGET.read_bytes() == IMAGE), run
+
+
 def main():
     TARGET.parent.mkdir()
     os.mkdir("elsewhere")
@@ -167,6 +210,8 @@ def main():
     check_kill_during_pause(site)
     check_urgent_blocks_first(site)
     check_silent_named_pipe(site)
+    check_replaced_target(site)
+    check_second_restore_to_the_name(site)
 
 
 main()
