@@ -22,6 +22,7 @@ shared type FakeStore {
   refusal: Int = 403,  // with this status
   throttles_after: Int? = none,  // after this many ranges, it asks for a minute's pause
   errors: List<Int> = [],  // the statuses for the next requests, or 200 for the usual answer
+  ignores_ranges: Bool = false,  // it sends the bytes as a 200, with no Content-Range
   ranges: List<Text> = [],
   arrivals: List<Moment> = [],
 }
@@ -64,6 +65,13 @@ FakeStore is Peers {
     // Only a probe may reach past the image's end.
     is_probe = @head_status != 200 and bounds[0] == 0
     end = if is_probe { min(bounds[1] + 1, @image.size) } else { bounds[1] + 1 }
+    if @ignores_ranges {
+      return FakeResponse {
+        headers: @version_headers(@range_headers),
+        body: @image[bounds[0]..end],
+      }
+    }
+
     if end == 0 {
       return FakeResponse { status: 416, headers: [("content-range", "bytes */0")] }
     }
@@ -1455,4 +1463,25 @@ test "if a moved target's record can't be removed, the message says so" {
     expect process.wait_for_exit(5s) == 3 and not process.stderr().contains("--resume")
     expect process.stderr().contains("moved or replaced, and its record has to be removed")
   })
+}
+
+const no_ranges = CommandResult {
+  exit_code: 1,
+  stderr: "restore: not finished: the store doesn't serve byte ranges\n",
+}
+
+test "a login page, or a part that's sent as a 200, doesn't replace the target" {
+  (image, cluster_size) = each(("<p>Please login</p>", 64), (alphabet, 4), ("", 4))
+  head_status = if image.is_empty() { 403 } else { each(403, 200) }
+  with Peers = FakeStore { image, head_status, ignores_ranges: true } {
+    with_tool(() => {
+      write_file("out", old_image)
+      options = "--overwrite --cluster-size {cluster_size} --max-request 64"
+      expect run_command(command(options)) == no_ranges
+      expect read_file("out") == old_image and recorded() is none
+
+      Peers.ignores_ranges = false
+      expect run_command(command(options)).exit_code == 0 and read_file("out") == image
+    })
+  }
 }
