@@ -90,6 +90,13 @@ pub fn Store.probe(self, cluster_size: ByteCount) -> Probe fails Failure {
   }
 
   claim if succeeds { result.image.is_probed }
+  claim if succeeds and result.image.size > 0 {
+    any web.Client.open(_) returned call {
+      call.response.header("content-range")
+        == "bytes 0-{result.first_cluster.size - 1}/{result.image.size}"
+    }
+  }
+
   claim never uses network except [web.Client.open, web.Call.next, Http.close]
   claim web.Client.open.calls.size == 1
   claim before web.Client.open(_, _, call, _) {
@@ -138,6 +145,13 @@ fn probed_size(response: web.Response, cluster_size: ByteCount) -> Size fails Fa
 pub fn Store.fetch(self, image: Image, range: ByteRange, on_answer: fn()) -> List<u8>
     fails Failure {
   claim if succeeds { result.size == range.size() }
+  claim if succeeds {
+    any web.Client.open(_) returned call {
+      call.response.header("content-range") is some(place)
+        and place.starts_with("bytes {range.start}-{range.end - 1}/")
+    }
+  }
+
   claim never uses network except [web.Client.open, web.Call.next, Http.close, on_answer]
   claim web.Client.open.calls.size == 1
   claim before web.Client.open(_, _, call, _) {

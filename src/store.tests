@@ -284,3 +284,36 @@ test "a resumed restore's probe has to show the version that's recorded" {
   )
   expect result == expected
 }
+
+type Small = Int where 0 <= it <= 5
+
+// What a Content-Range says, which may be nonsense. None stands for `*`.
+data Place { span: (Small, Small)?, total: Small? }
+
+fn Place.header(self) -> Text {
+  span = if @span is some((start, end)) { "{start}-{end - 1}" } else { "*" }
+  "content-range: bytes {span}/{if @total is some(total) { "{total}" } else { "*" }}\r\n"
+}
+
+fn check_taken_only_as_range(status: Int, place: Place?, length: Small) {
+  body = "01234"[..length]
+  script = [reply(status, place?.header() else "", body)]
+  says_where = length > 0 and place?.span == (0, length)
+  if not probed(script).contains(": ") {
+    expect says_where and probed(script) == "{place?.total else -1} unversioned [{body}]"
+  }
+
+  // A HEAD has said that the image is as long as this answer.
+  whole = ByteRange { start: 0, end: max(length, 1) }
+  described = Image { size: whole.end, version: none }
+  if against([script], store => fetch_first(store, described, whole)).0 == body {
+    expect says_where and (place?.total else length) == length
+  }
+}
+
+test "whatever its status and length, an answer's body is only taken if it says that it's the range" {
+  (status, length) = (each(200, 203, 206), Small(each(0..=5)))
+  span: (Small, Small)? = each(none, (0, length), (0, 4), (1, 5))
+  total: Small? = each(none, length, 5)
+  check_taken_only_as_range(status, each(none, Place { span, total }), length)
+}
