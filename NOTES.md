@@ -16,9 +16,10 @@
 10. The record never counts a byte that isn't safely on the disk in my target, wherever a run is cut off, and even if the disk fails. The exceptions are a record that can't be removed after a failed sync, as below, and README.md's limits on a target that something else changes.
 11. If a resumed restore says that it's done, every block that I asked for is in the target, and all of them come from one version of the image.
 12. A refusal to resume leaves my target and its record as they were.
-13. I get the same target whether the store answers HEAD or refuses it.
+13. Runs that succeed give me the same target, whether the store answers HEAD or refuses it.
 14. The size and every block come from one version of the image, as far as the store's answers show.
 15. If it says `Restored.`, my target's name leads to the file that it restored.
+16. An answer that isn't a range never costs me my target's old contents, unless it's a HEAD's 200 or a probe's 416 that says that the image is empty.
 
 ## Other rules
 - The restore asks for every block from first to last, or for those in a list that the user gives. It takes the list one line at a time, and the guesses never look ahead in it.
@@ -37,6 +38,7 @@
 - A 429 or a 503 pauses every request, for as long as Retry-After says (up to a day), or else for at least a second.
 - A 408, 500, 502 or 504, a broken connection and 30 s of silence are retried. Any other status ends the restore, if it answers the HEAD request (but see below for 403, 405 and 501), the probe or a miss that went alone. Redirects aren't followed.
 - A 400, 413 or 416 for a range of more than one cluster, whether a miss or a guess, means that it was too large. The maximum request size becomes half as many clusters, rounded down, if that's lower, and guesses then go as if `--max-request` had given that size. One line on standard error gives the status and the new size. The refused request is otherwise treated like any that fails.
+- A range has to come as a 206, or as a 200 if it's the whole image, and either has to have that range in its Content-Range. Any other 2xx means that the store doesn't serve ranges.
 - The restore fails if the image's size or ETag changes meanwhile, or its Last-Modified if it has no ETag. If the answer to HEAD or to the probe leaves one out, the first range that has it sets it. A change that shows in none of those goes unnoticed.
 - The target is a regular file, and ends up with the image's size. A missing one is created once the store has given the image's size.
 - The first block has to come whole before the target is changed. With no list, that's the image's first `--block-size` bytes. In a resumed run, it's the first block that isn't all recorded. An empty list or an empty image has no block to wait for, so the target is replaced at the end, and a crash or a disk error just then can lose what it held.
@@ -51,7 +53,7 @@
 - After a 403, 405 or 501 for HEAD, the run goes on with no message, and sends no other HEAD. It sends a probe, which is a range request for the image's first cluster, even if that isn't listed or is already recorded. So that cluster has to be readable.
 - The probe's answer gives the image's size and version, and its bytes go in the cache. It has ten attempts of its own, and each counts as on demand in the closing line.
 - A 206 has to hold just that cluster, and give a total in its Content-Range. A 416 with `Content-Range: bytes */0` means that the image is empty.
-- A 200 is the whole image if its Content-Length is at most one cluster, and it has no Content-Range that gives another total. The body of any other 200 isn't read.
+- A 200 is the whole image if its Content-Length is at most one cluster, and its Content-Range gives just those bytes and that total. The body of any other 200 isn't read.
 - Any other answer that isn't retried exits with 1, and the target and its record aren't created or changed.
 
 ### The record

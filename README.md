@@ -47,7 +47,8 @@ With no record, or a missing or empty target, `--resume` starts afresh. Otherwis
 If no record can be saved, as in a read-only folder, the restore says so once and goes on.
 
 ## Limits
-- A store that refuses HEAD has to give the image's size in the probe's Content-Range, so one that gives a total of `*` can't be used. A 200 is only accepted if its Content-Length is at most one cluster.
+- A 200 with no Content-Range is never taken for the image, however small that is, since it could be a login page. So a store that ignores ranges can't be used, and the restore exits with 1.
+- A store that refuses HEAD has to give the image's size in the probe's Content-Range, so one that gives a total of `*` can't be used. For an empty image, it has to answer 416 with `Content-Range: bytes */0`.
 - Such a store has to serve the first cluster, even if you don't list it or it's already restored. If the image is smaller than a cluster, the probe reaches past its end, and the store has to clip that range.
 - Changes that are made to the target in place, such as truncating it or copying over it, can't be seen, during a run or between runs. Nor can replacing it between runs. If you edit or replace it, remove its record too.
 - If the target is moved or replaced, and the run is killed before it notices, the record stays, and counts the old file's blocks. Remove it, or `--resume` will trust it, as will one that starts before the run has noticed. The same goes for a record that the run says it can't remove.
@@ -77,6 +78,8 @@ And these hold for the clusters that the restore asks for:
 
 The program asks for each range that's handed out once, and tells the scheduler how that request ended, with the bytes or the failure that came (src/restore.stet). HEAD requests and probes keep within `--rate` too, and nothing else uses the network.
 
+Bytes are only taken from an answer whose Content-Range names the range that was asked for, or for a probe, the image's first cluster (src/store.stet).
+
 These hold for the probe (src/restore.stet and src/store.stet):
 - It's only sent after HEAD has failed with 403, 405 or 501, and no HEAD is sent after such a failure.
 - It asks for one cluster's worth of bytes from the image's start.
@@ -105,7 +108,7 @@ The proofs don't cover the HTTP client, or the way from the scheduler's bytes to
 - That the target is left alone until all of the first block has come, if that takes several clusters, and that a list in a file is checked first.
 - Which failures are retried, how often, and how long the pauses are.
 - That a refusal's status is read rightly, and that each lower size is reported.
-- That a refused HEAD leads to a probe, that the size and the version are read rightly from its answer, that its cluster is kept in the cache, and that the target is the same with HEAD and without.
+- That a refused HEAD leads to a probe, that the size and the version are read rightly from its answer, that its cluster is kept in the cache, and that runs that succeed give the same target with HEAD and without.
 - That a change to the image is noticed, and that a target that's also the list or the program's output is refused.
 - That the record is true after a kill, a power cut or a failing disk at any point, that it keeps up during a pause, that it reads back as it was saved, and that a damaged one is refused.
 - That a target that's moved or replaced is noticed soon, whatever the run is doing, and that this leaves no record and doesn't change the new file.

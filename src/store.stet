@@ -125,19 +125,26 @@ fn means_empty(response: web.Response) -> Bool {
 // Returns the image's size, if `response` holds just its first cluster.
 fn probed_size(response: web.Response, cluster_size: ByteCount) -> Size fails Failure {
   place = response.header("content-range")
-  total = place?.cut('/').1
   if response.status == 206 {
-    size = parse_size(total)
-    if place != "bytes 0-{min(cluster_size, size) - 1}/{size}" { fail wrong_range() }
+    size = parse_size(place?.cut('/').1)
+    if size == 0 or place != "bytes 0-{min(cluster_size, size) - 1}/{size}" { fail wrong_range() }
     return size
   }
 
-  if response.status != 200 { fail no_ranges() }
+  if not is_ranged_200(response) { fail no_ranges() }
 
-  // A part that's sent as a 200 mustn't be taken for a whole image of that length.
   length = parse_size(response.header("content-length"))
-  if length > cluster_size or (place is not none and total != "{length}") { fail no_ranges() }
+  if not (0 < length <= cluster_size) or place != "bytes 0-{length - 1}/{length}" {
+    fail no_ranges()
+  }
+
   length
+}
+
+// A range that covers the whole image may come as a 200. But with no Content-Range, that could be
+// anything, such as a login page.
+fn is_ranged_200(response: web.Response) -> Bool {
+  response.status == 200 and response.header("content-range") is not none
 }
 
 // Returns the bytes in `range`. It calls `on_answer` if a good answer begins, before its body
@@ -192,9 +199,8 @@ fn read_body(edit call: web.Call, size: Size) -> List<u8> fails Failure {
 }
 
 fn check_range(response: web.Response, image: Image, range: ByteRange) fails Failure {
-  // A store may answer a range that covers the whole image as if there were no range.
-  if response.status == 200 and range.size() == image.size { return }
-  if response.status != 206 { fail no_ranges() }
+  is_whole_image = is_ranged_200(response) and range.size() == image.size
+  if response.status != 206 and not is_whole_image { fail no_ranges() }
 
   wanted = "bytes {range.start}-{range.end - 1}/"
   given =

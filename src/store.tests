@@ -109,14 +109,19 @@ test "a page that isn't the range doesn't become the image's version" {
   expect result == "4567"
 }
 
-test "a store may ignore a range only if it covers the whole image" {
-  whole = [reply(200, "etag: \"v1\"\r\n", "0123456789")]
+test "a range may come as a 200 only if it covers the whole image, and says so" {
+  whole: List<Step> = [reply(200, "etag: \"v1\"\r\n", "0123456789")]
   expect fetched(whole) == "give_up: the store doesn't serve byte ranges"
   expect fetched([
     test_peers.send(5, "HTTP/1.1 200 OK\r\netag: \"v1\"\r\ncontent-length: 9999999999\r\n\r\n"),
   ]) == "give_up: the store doesn't serve byte ranges"
-  expect against([whole], store => fetch_first(store, image, ByteRange { start: 0, end: 10 })).0
-    == "0123456789"
+
+  (script, expected) = each(
+    (copy whole, "give_up: the store doesn't serve byte ranges"),
+    (placed(200, "0-9/10", "0123456789", "etag: \"v1\"\r\n"), "0123456789"),
+  )
+  expect against([script], store => fetch_first(store, image, ByteRange { start: 0, end: 10 })).0
+    == expected
 }
 
 test "a body of the wrong size, a hang-up and a silence can be retried" {
@@ -130,7 +135,7 @@ test "a body of the wrong size, a hang-up and a silence can be retried" {
 test "a large body that's too long isn't cut to fit" {
   large = Image { size: 1 << 20, version: none }
   (result, _) = against(
-    [[reply(200, "", "x".repeat(large.size + 1))]],
+    [placed(206, "0-{large.size - 1}/{large.size}", "x".repeat(large.size + 1))],
     store => "{fetch_first(store, large, ByteRange { start: 0, end: large.size }).size} bytes",
   )
   expect result is some(text) and text.starts_with("retry: ")
@@ -220,7 +225,7 @@ test "it has to give the size" {
   expect probed([reply(206, "", "0123")]) == no_size
   expect probed(placed(206, "0-3/99999999999999999", "0123")) == "give_up: the image is too large"
 
-  chunked = "HTTP/1.1 200 OK\r\ntransfer-encoding: chunked\r\n\r\n2\r\n01\r\n0\r\n\r\n"
+  chunked = "HTTP/1.1 200 OK\r\ncontent-range: bytes 0-1/2\r\ntransfer-encoding: chunked\r\n\r\n2\r\n01\r\n0\r\n\r\n"
   expect probed([test_peers.send(5, chunked)]) == no_size
 }
 
@@ -239,15 +244,16 @@ test "only a 416 with a total of 0 means that the image is empty" {
   expect probed([reply(416, "", "")]) == refused
 }
 
-test "a 200 for a probe is only taken if the range covered the whole image" {
-  for body in ["", "0", "0123"] {
-    expect probed([reply(200, "etag: a\r\n", body)]) == "{body.size} a [{body}]"
-  }
-
+test "a 200 for a probe is only taken if the range covered the whole image, and it says so" {
   expect probed(placed(200, "0-2/3", "012")) == "3 unversioned [012]"
+  expect probed(placed(200, "0-3/4", "0123", "etag: a\r\n")) == "4 a [0123]"
 
   no_ranges = "give_up: the store doesn't serve byte ranges"
-  expect probed([reply(200, "", "01234")]) == no_ranges
+  for body in ["", "0", "0123", "01234"] {
+    expect probed([reply(200, "etag: a\r\n", body)]) == no_ranges
+  }
+
+  expect probed(placed(200, "0-4/5", "01234")) == no_ranges
   expect probed(placed(200, each("0-3/10", "0-3/*"), "0123")) == no_ranges
   expect probed([reply(204, "", "")]) == no_ranges
 
@@ -257,7 +263,10 @@ test "a 200 for a probe is only taken if the range covered the whole image" {
 }
 
 test "a probe can be retried after the same failures as any range" {
-  cut = test_peers.send(5, "HTTP/1.1 200 OK\r\ncontent-length: 4\r\n\r\n01")
+  cut = test_peers.send(
+    5,
+    "HTTP/1.1 200 OK\r\ncontent-range: bytes 0-3/4\r\ncontent-length: 4\r\n\r\n01",
+  )
   expect probed(placed(206, "0-3/10", each("012", "01234"))).starts_with("retry: ")
   expect probed([cut, Step { action: :close }]).starts_with("retry: ")
   expect probed([]).starts_with("retry: ")

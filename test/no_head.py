@@ -14,11 +14,20 @@ CLUSTER = 64 << 10
 RATE = 20
 IMAGE = random.Random(1).randbytes(16 << 20)
 OLD = b"old image"
+PAGE = b"<p>Please login</p>"
 TARGET = pathlib.Path("disk.img")
 RECORD = pathlib.Path("disk.img.resume")
 
 # How the store behaves, unless a run says otherwise. `refusal` may give a range's status.
-USUAL = dict(head=403, image=IMAGE, etag='"v1"', total=None, has_ranges=True, refusal=lambda _: 0)
+USUAL = dict(
+    head=403,
+    image=IMAGE,
+    etag='"v1"',
+    total=None,
+    has_ranges=True,
+    has_content_range=True,
+    refusal=lambda _: 0,
+)
 
 arrivals = []
 ranges = []
@@ -61,6 +70,9 @@ class Store(http.server.BaseHTTPRequestHandler):
             return self.answer(416, {"Content-Range": f"bytes */{len(habits.image)}"})
 
         body = habits.image[first:last + 1]
+        if not habits.has_content_range:
+            return self.answer(200, {}, body)
+
         place = f"bytes {first}-{first + len(body) - 1}/{habits.total or len(habits.image)}"
         self.answer(206, {"Content-Range": place}, body)
 
@@ -75,7 +87,9 @@ def restore(url, *arguments, **habits):
     run = subprocess.run(command, capture_output=True, text=True, timeout=120)
 
     assert len(arrivals) == len(ranges) + 1, "it didn't send just one HEAD"
-    assert all(asked.start % CLUSTER == 0 and asked.stop % CLUSTER == 0 for asked in ranges), ranges
+    for asked in ranges:
+        is_clipped = Store.habits.head == 200 and asked.stop == len(Store.habits.image)
+        assert asked.start % CLUSTER == 0 and (asked.stop % CLUSTER == 0 or is_clipped), ranges
     arrivals.sort()
     assert all(b - a > 1 for a, b in zip(arrivals, arrivals[RATE:])), "over the rate limit"
     return run
@@ -90,7 +104,7 @@ def check_restored(url, **habits):
     assert run.returncode == 0 and run.stderr == "", run
     assert both_files() == (Store.habits.image, None)
     assert sum(map(int, re.findall(r"\d+", run.stdout))) == len(ranges), (run, ranges)
-    assert ranges[0] == range(CLUSTER)
+    assert ranges[0] == range(CLUSTER) or Store.habits.head == 200
     ranges.sort(key=lambda asked: asked.start)
     assert all(a.stop <= b.start for a, b in zip(ranges, ranges[1:])), "two ranges overlap"
     TARGET.unlink()
@@ -123,9 +137,26 @@ def check_failed_probes(url):
 
 def check_small_images(url):
     for size in [0, 1, CLUSTER]:
-        for has_ranges in [True, False]:
-            check_restored(url, image=IMAGE[:size], has_ranges=has_ranges)
-            assert len(ranges) == 1, ranges
+        check_restored(url, image=IMAGE[:size])
+        assert len(ranges) == 1, ranges
+
+    for head in [200, 403]:
+        check_restored(url, head=head, image=PAGE)
+
+
+def check_answers_that_are_no_range(url):
+    for habits in [
+        dict(image=PAGE, has_ranges=False),
+        dict(image=PAGE, has_ranges=False, head=200),
+        dict(image=b"", has_ranges=False),
+        dict(image=IMAGE[:CLUSTER], has_ranges=False),
+        dict(has_content_range=False),
+    ]:
+        TARGET.write_bytes(OLD)
+        run = restore(url, "--overwrite", **habits)
+        assert run.returncode == 1 and "doesn't serve byte ranges" in run.stderr, run
+        assert both_files() == (OLD, None)
+        TARGET.unlink()
 
 
 def check_block_past_end(url):
@@ -155,6 +186,7 @@ def main():
     check_head_statuses(url)
     check_failed_probes(url)
     check_small_images(url)
+    check_answers_that_are_no_range(url)
     check_block_past_end(url)
     check_resume(url)
 
