@@ -1485,3 +1485,50 @@ test "a login page, or a part that's sent as a 200, doesn't replace the target" 
     })
   }
 }
+
+const empty_list = CommandResult {
+  exit_code: 2,
+  stderr: "restore: not finished: the block list is empty\n",
+}
+
+test "an empty list on standard input doesn't erase the target" {
+  with_tool(() => {
+    write_file("out", old_image)
+    expect run_command(command("--overwrite --blocks -")) == empty_list
+    expect read_file("out") == old_image and recorded() is none
+  })
+}
+
+test "a list whose blocks are all restored already isn't empty" {
+  with_tool(() => {
+    listed = command("--resume --blocks - --block-size 1")
+    for _ in 0..2 { expect run_command(listed, input: "0-15\n").exit_code == 0 }
+
+    before = both_files()
+    expect run_command(listed)
+      == CommandResult { ..empty_list, stderr: resuming(16) + empty_list.stderr }
+    expect both_files() == before
+  })
+}
+
+test "an empty file is reported when a malformed line would be" {
+  with_tool(() => {
+    (options, list, target): (Str, Str, Text?) = each(
+      ("--overwrite", "", old_image),
+      ("", "\n\r\n\n", none),
+      ("--resume --overwrite", "\n", old_image),
+    )
+    if target is some(text) { write_file("out", text) }
+    write_file("list", list)
+    expect run_command(command("{options} --blocks list")) == empty_list
+    expect read_file("out") == target and recorded() is none and Peers.arrivals.is_empty()
+
+    write_file("list", "\n\n7-\n")
+    expect run_command(command("{options} --blocks list")) == wrong_line(3, malformed)
+
+    write_file("list", list)
+    write_file("out.resume", "my own notes\n")
+    run = run_command(command("{options} --blocks list"))
+    expect run.exit_code == 3 and run.stderr.contains("out.resume") and Peers.arrivals.is_empty()
+  })
+}
