@@ -1532,3 +1532,35 @@ test "an empty file is reported when a malformed line would be" {
     expect run.exit_code == 3 and run.stderr.contains("out.resume") and Peers.arrivals.is_empty()
   })
 }
+
+type Blank = nothing | space | tab | carriage_return
+type BlankLines = List<Blank> where it.size <= 4
+
+table blank_text(blank: Blank) -> Str {
+  :nothing         => ""
+  :space           => " "
+  :tab             => "\t "
+  :carriage_return => "\r"
+}
+
+test "whatever the options and the store, a list that names no block changes nothing" (
+  lines: BlankLines,
+  has_byte_order_mark: Bool,
+  has_record: Bool,
+  refuses_head: Bool,
+  is_image_empty: Bool,
+) {
+  mark = if has_byte_order_mark { "\u{feff}" } else { "" }
+  list = mark + lines.map(line => blank_text(line)).join("\n")
+  mode = if has_record { each("--overwrite", "--resume") } else { "--overwrite" }
+  with_tool(() => {
+    if has_record { _ = stop_partway() } else { write_file("out", old_image) }
+    if refuses_head { Peers.head_status = 403 }
+    if is_image_empty and mode != "--resume" { Peers.image = "" }
+    write_file("list", list)
+    before = both_files()
+    run = run_command(command("{mode} --blocks {each("-", "list")}"), input: list)
+    expect both_files() == before
+    expect run.exit_code == 2 and run.stdout == "" and run.stderr.ends_with(empty_list.stderr)
+  })
+}
