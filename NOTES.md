@@ -19,7 +19,7 @@
 13. Runs that succeed give me the same target, whether the store answers HEAD or refuses it.
 14. The size and every block come from one version of the image, as far as the store's answers show.
 15. If it says `Restored.`, my target's name leads to the file that it restored.
-16. An answer that isn't a range never costs me my target's old contents, unless it's a HEAD's 200 or a probe's 416 that says that the image is empty.
+16. An empty list, or an answer that isn't a range, never costs me my target's old contents. The exception is a HEAD's 200 or a probe's 416 that says that the image is empty.
 
 ## Other rules
 - The restore asks for every block from first to last, or for those in a list that the user gives. It takes the list one line at a time, and the guesses never look ahead in it.
@@ -41,12 +41,13 @@
 - A range has to come as a 206, or as a 200 if it's the whole image, and either has to have that range in its Content-Range. Any other 2xx means that the store doesn't serve ranges.
 - The restore fails if the image's size or ETag changes meanwhile, or its Last-Modified if it has no ETag. If the answer to HEAD or to the probe leaves one out, the first range that has it sets it. A change that shows in none of those goes unnoticed.
 - The target is a regular file, and ends up with the image's size. A missing one is created once the store has given the image's size.
-- The first block has to come whole before the target is changed. With no list, that's the image's first `--block-size` bytes. In a resumed run, it's the first block that isn't all recorded. An empty list or an empty image has no block to wait for, so the target is replaced at the end, and a crash or a disk error just then can lose what it held.
+- The first block has to come whole before the target is changed. With no list, that's the image's first `--block-size` bytes. In a resumed run, it's the first block that isn't all recorded. An empty image has no block to wait for, so the target is replaced at the end, and a crash or a disk error just then can lose what it held.
 - A second restore to a target that's being written is refused.
 - From when it opens the target, a run looks every second whether the target's name still leads to that file, and once more at its end. If it doesn't, the run exits with 3, whatever else went wrong, and doesn't name `--resume`. The old file keeps what was written to it, or its old contents if the first block hadn't come.
 - A target that's also the block list, standard output or standard error is refused, under any name. So the image can't be sent to /dev/stdout.
 - In a block list, blocks count from 0, a run includes both of its ends, and blank lines are skipped.
-- A list that's a folder, or a named file's earliest malformed or backward line, is reported before any request. Otherwise that file's earliest line past the image's end is reported before any range but the probe, and before the target is opened. The file is read again as it's restored, so it mustn't change meanwhile.
+- A list with no lines, or only blank ones, exits with 2 as empty, even if the image is empty too. On standard input or a pipe, that's found where a wrong first line would be, so a missing target has been created by then.
+- A list that's a folder, a named file that's empty, or its earliest malformed or backward line, is reported before any request. Otherwise that file's earliest line past the image's end is reported before any range but the probe, and before the target is opened. The file is read again as it's restored, so it mustn't change meanwhile.
 - In a size, K, M and G are powers of 1,024.
 
 ### A store that refuses HEAD

@@ -25,7 +25,7 @@ A restore that fails or is stopped before its first block has come leaves the ta
 
 If the target's name stops leading to the file that's being written, the restore notices within about a second, removes the record, and exits with 3. It doesn't touch a file that has taken the name.
 
-A list in a regular file that `--blocks` names is checked whole before any block is restored, and before the target is opened. A list on standard input or from a pipe is restored a line at a time, as it comes, so a wrong line after its first block leaves the target incomplete.
+A list in a regular file that `--blocks` names is checked whole before any block is restored, and before the target is opened. A list on standard input or from a pipe is restored a line at a time, as it comes, so a wrong line after its first block leaves the target incomplete. A list with no lines, or only blank ones, exits with 2, and leaves the target's contents and its record as they were.
 
 If the store answers 400, 413 or 416 to a range of several clusters, the restore lowers `--max-request` to half of that range for the rest of the run, and says so. With a store that refuses large ranges in another way, you have to set `--max-request` yourself.
 
@@ -105,7 +105,7 @@ The proofs don't cover the HTTP client, or the way from the scheduler's bytes to
 - That the options reach the scheduler, that it's told the true time, that a waiting connection wakes when it should, and that the HTTP client sends nothing twice. A simulated store checks alignment, size, overlap, priority, refused sizes and rate from its own side, with throttling, errors, slow connections and uneven delays.
 - That an answer's body is put together rightly, that the right bytes of each cluster reach the target, even with a failing network or disk, and that a restore finishes.
 - That `--overwrite` discards all of the old contents, and that an earlier record is discarded if the target is missing or empty.
-- That the target is left alone until all of the first block has come, if that takes several clusters, and that a list in a file is checked first.
+- That the target is left alone until all of the first block has come, if that takes several clusters, that a list in a file is checked first, and that an empty list changes nothing.
 - Which failures are retried, how often, and how long the pauses are.
 - That a refusal's status is read rightly, and that each lower size is reported.
 - That a refused HEAD leads to a probe, that the size and the version are read rightly from its answer, that its cluster is kept in the cache, and that runs that succeed give the same target with HEAD and without.

@@ -55,10 +55,11 @@ pub unique type BlockList {
   block_size: ByteCount,
   is_named_file: Bool,  // Only such a list is checked ahead. Any other is taken as it comes.
   line_number: Size = 0,
+  has_blocks: Bool = false,  // whether any of those lines wasn't blank
 }
 
-// Reads standard input if there's no path. It refuses a folder, or a file that has a malformed or
-// backward line.
+// Reads standard input if there's no path. It refuses a folder, or a file that's empty or has a
+// malformed or backward line.
 pub fn open(path: Path?, block_size: ByteCount) -> BlockList {
   reader = open_reader(path) catch e { fail BadList { message: "{e}" } }
   is_named_file = path is not none and reader.size() is not none
@@ -90,6 +91,7 @@ fn BlockList.check_ahead(edit self, check: fn([u8]) fails Mistake) {
 
   _ = @reader.seek(start) catch e { fail BadList { message: "{e}" } }
   @line_number = 0
+  @has_blocks = false
 }
 
 // Waits for the next line that isn't blank, and returns the bytes that it asks for.
@@ -99,11 +101,17 @@ pub fn BlockList.next_range(edit self, image_size: Size) -> ByteRange? {
 }
 
 fn BlockList.next_line(edit self) -> List<u8>? {
-  loop {
-    line = try (@reader.read_line() catch e { fail BadList { message: "{e}" } })
+  while (@reader.read_line() catch e { fail BadList { message: "{e}" } }) is some(line) {
     @line_number += 1
-    if not line.trim().is_empty() { return line }
+    if line.trim().is_empty() { continue }
+
+    @has_blocks = true
+    return line
   }
+
+  // This is what a pipe gives if the command before it fails.
+  if not @has_blocks { fail BadList { message: "the block list is empty" } }
+  none
 }
 
 fn BlockList.wrong_line(self, mistake: Mistake) -> BadList {

@@ -182,16 +182,6 @@ test "a restore that's stopped while it waits for its first block leaves the old
   })
 }
 
-test "so does one with an empty list, if the disk has no room for a file of the image's size"
-    with Peers = FakeStore { image: alphabet.repeat(4) } {
-  with_tool(() => {
-    write_file("out", old_image)
-    scenarios.main_host().edit_disk(disk => disk.max_file_size = 100)
-    expect run_command(command("--overwrite --blocks -")).exit_code == 3
-    expect read_file("out") == old_image
-  })
-}
-
 test "listed blocks go to their own offsets, and the rest of the target is zeros" {
   with_tool(() => {
     write_file("list", "8\n\n0-1\r\n4\n0")
@@ -216,8 +206,12 @@ test "whatever the list, an overwritten target holds its blocks and nothing else
     }
 
     write_file("out", "precious".repeat(5))
-    expect run_command(command("--overwrite --blocks - --block-size 3"), input: list).exit_code == 0
-    expect scenarios.read_file_bytes("out") == expected
+    run = run_command(command("--overwrite --blocks - --block-size 3"), input: list)
+    if runs.is_empty() {
+      expect run == empty_list and read_file("out") == "precious".repeat(5)
+    } else {
+      expect run.exit_code == 0 and scenarios.read_file_bytes("out") == expected
+    }
   })
 }
 
@@ -393,6 +387,8 @@ test "whatever a list file holds, it's restored whole or the old target is kept"
       expect run == wrong_line(index + 1, lines[index].mistake else panic("it's a wrong line"))
       expect read_file("out") == old_image and Peers.ranges.is_empty()
       expect Peers.arrivals.size == if early is none { 1 } else { 0 }
+    } else if lines.all(line => line is :blank) {
+      expect run == empty_list and read_file("out") == old_image and Peers.arrivals.is_empty()
     } else {
       middle = if lines.has(:run) { "ijklmnop" } else { "........" }
       end = if lines.has(:block) { "yz" } else { ".." }
@@ -418,15 +414,6 @@ test "an empty image needs no ranges" with Peers = FakeStore { image: "" } {
     write_file("out", old_image)
     expect run_command(command("--overwrite")).exit_code == 0
     expect read_file("out") == "" and Peers.ranges.is_empty()
-  })
-}
-
-test "an empty list gives a target of zeros" {
-  with_tool(() => {
-    write_file("out", each("old", old_image))
-    write_file("list", "\n")
-    expect run_command(command("--overwrite --blocks {each("-", "list")}")).exit_code == 0
-    expect read_file("out") == "\0".repeat(alphabet.size) and Peers.ranges.is_empty()
   })
 }
 
@@ -649,12 +636,18 @@ test "a run that fails before it changes the target leaves the record as it was"
     Peers.max_range = 0
     expect run_command(command("--overwrite")).exit_code == 1 and both_files() == before
 
-    // The disk has room for a record, but not for the image.
+    // The record is removed, and that's synced, but the disk fails to cut the old contents.
     Peers.max_range = none
+    process = start_command(command("--overwrite --blocks - --block-size 4"))
+    wait(1s)
+    scenarios.main_host().edit_disk(disk => disk.failing_changes = [2])
+    process.type_text("0\n")
+    expect process.wait_for_exit(1m) == 3 and both_files() == before
+    expect process.stderr().starts_with(`restore: not finished: "out": `)
+
+    // The disk has room for a record, but not for the image.
     Peers.image = long_image
     scenarios.main_host().edit_disk(disk => disk.max_file_size = 500)
-    expect run_command(command("--overwrite --blocks -")).exit_code == 3 and both_files() == before
-
     scenarios.remove_file("out")
     scenarios.remove_file("out.resume")
     expect run_command(command("--blocks - --block-size 4"), input: "200").exit_code == 3
@@ -681,7 +674,7 @@ test "but an earlier record that can't be discarded stops it, with the target un
     _ = stop_partway()
     before = both_files()
     make_folder_read_only()
-    run = run_command(command("--overwrite {each("", "--blocks -")}"))
+    run = run_command(command("--overwrite {each("", "--blocks -")}"), input: "0\n")
     expect run.exit_code == 3 and run.stderr.contains("out.resume") and both_files() == before
   })
 }
@@ -1123,7 +1116,8 @@ test "however many runs there are, each with its own options, they add up to the
         command("--resume --blocks - --block-size {block_size} --cluster-size {cluster_size}"),
         input: asks.map(((a, b)) => "{min(a, b) / block_size}-{max(a, b) / block_size}").join("\n"),
       )
-      expect run.exit_code == if attempt.model(edit is_restored) { 0 } else { 1 }
+      exit_code = if asks.is_empty() { 2 } else if attempt.model(edit is_restored) { 0 } else { 1 }
+      expect run.exit_code == exit_code
 
       left = read_file("out") else panic("the run has created it")
       for at, is_there in is_restored {

@@ -106,9 +106,6 @@ pub fn Target.finish(edit self, keeps_record: Bool) {
 
   if @first_block.take() is not none {
     if not @is_resumed { @recorder.discard_earlier() }
-
-    // After an empty list the old contents are still there, and stay if the disk refuses this size.
-    if @has_old_contents { @recorder.target.resize(@image_size) }
     @start_recording()
   }
 

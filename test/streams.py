@@ -93,21 +93,26 @@ def check_every_redirection(url):
 def check_kinds_of_list(url):
     """Only a regular file that --blocks names is checked ahead. A folder is always refused."""
     pathlib.Path("list").write_bytes(b"0\nx\n")
+    pathlib.Path("blank").write_bytes(b"\n\r\n")
     os.mkfifo("pipe")
     os.mkdir("folder")
-    for arguments, message, left in [
-        ("list", "line 2", b"old image"),
-        ("- < list", "line 2", IMAGE[:256]),
-        ("pipe & cat list > pipe; wait $!", "line 2", IMAGE[:256]),
-        ("folder", "folder", b"old image"),
-        ("- < folder", "folder", b"old image"),
+    for arguments, message, left, heads in [
+        ("list", "line 2", b"old image", 0),
+        ("- < list", "line 2", IMAGE[:256], 1),
+        ("pipe & cat list > pipe; wait $!", "line 2", IMAGE[:256], 1),
+        ("folder", "folder", b"old image", 0),
+        ("- < folder", "folder", b"old image", 0),
+        ("blank", "empty", b"old image", 0),
+        ("- < blank", "empty", b"old image", 1),
+        ("-", "empty", b"old image", 1),
+        ("pipe & false > pipe; wait $!", "empty", b"old image", 1),
     ]:
         pathlib.Path("out").write_bytes(b"old image")
         Store.heads = 0
         run = restore(url, f"out --overwrite --blocks {arguments}")
         assert run.returncode == 2 and message in run.stderr, run
         assert pathlib.Path("out").read_bytes() == left, arguments
-        assert Store.heads == (0 if left == b"old image" else 1), arguments
+        assert Store.heads == heads, arguments
 
 
 def main():
