@@ -326,3 +326,28 @@ test "whatever its status and length, an answer's body is only taken if it says 
   total: Small? = each(none, length, 5)
   check_taken_only_as_range(status, each(none, Place { span, total }), length)
 }
+
+// A good answer, to a HEAD if `status` is 200, whose header `name` may hold any bytes.
+fn tagged(name: Str, value: [u8], status: Int = 206) -> List<Step> {
+  head = "HTTP/1.1 {status} X\r\ncontent-range: bytes 0-3/4\r\ncontent-length: 4\r\n{name}: \""
+  [
+    Step {
+      action: :send(concat([head, value, "\"\r\n\r\n", if status == 206 { "0123" } else { "" }])),
+    },
+  ]
+}
+
+// Describes an image whose version is `first`, and then fetches a range whose version is `second`.
+fn fetched_after(name: Str, first: [u8], second: [u8], by_head: Bool) -> Text? {
+  against([tagged(name, first, if by_head { 200 } else { 206 }), tagged(name, second)], store => {
+    found = if by_head { store.describe_image() } else { store.probe(4).image }
+    fetch_first(store, found, ByteRange { start: 0, end: 4 })
+  }).0
+}
+
+const has_changed = "give_up: the image has changed since the restore began"
+
+test "a change to an ETag that isn't UTF-8 is noticed" {
+  (first, second) = (concat(["caf", [0xe9], "-1"]), concat(["caf", [0xe9], "-2"]))
+  expect fetched_after("etag", first, second, by_head: each(true, false)) == has_changed
+}
