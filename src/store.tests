@@ -351,3 +351,33 @@ test "a change to an ETag that isn't UTF-8 is noticed" {
   (first, second) = (concat(["caf", [0xe9], "-1"]), concat(["caf", [0xe9], "-2"]))
   expect fetched_after("etag", first, second, by_head: each(true, false)) == has_changed
 }
+
+// HTTP allows any of these between an ETag's quotes.
+type TagByte = u8 where it > '"' and it != 0x7f
+type Tag = List<TagByte> where it.size <= 4
+
+test "whatever bytes a version has, it's the same just when all of them are" (
+  start: Tag,
+  end: Tag,
+  byte: TagByte,
+  other_byte: TagByte,
+) {
+  [first, second] = [byte, each(byte, other_byte)].map(
+    middle => (start + [middle] + end).map(b => u8(b))
+  ) else panic("there are two")
+  (name, by_head) = (each("etag", "last-modified"), each(true, false))
+  expect fetched_after(name, first, second, by_head)
+    == if first == second { "0123" } else { has_changed }
+
+  // The same goes for a resumed run.
+  (resumed, _) = against(
+    [tagged(name, first), tagged(name, second, if by_head { 200 } else { 206 })],
+    store => {
+      known = store.probe(4).image.version else return "unversioned"
+      found = if by_head { store.describe_image() } else { store.probe(4).image }
+      found.version_after(4, known).name
+    },
+  )
+
+  expect resumed == if first == second { name } else { has_changed }
+}
