@@ -39,7 +39,7 @@
 - A 408, 500, 502 or 504, a broken connection and 30 s of silence are retried. Any other status ends the restore, if it answers the HEAD request (but see below for 403, 405 and 501), the probe or a miss that went alone. Redirects aren't followed.
 - A 400, 413 or 416 for a range of more than one cluster, whether a miss or a guess, means that it was too large. The maximum request size becomes half as many clusters, rounded down, if that's lower, and guesses then go as if `--max-request` had given that size. One line on standard error gives the status and the new size. The refused request is otherwise treated like any that fails.
 - A range has to come as a 206, or as a 200 if it's the whole image, and either has to have that range in its Content-Range. Any other 2xx means that the store doesn't serve ranges.
-- The restore fails if the image's size or ETag changes meanwhile, or its Last-Modified if it has no ETag. If the answer to HEAD or to the probe leaves one out, the first range that has it sets it. A change that shows in none of those goes unnoticed.
+- The restore fails if the image's size or ETag changes meanwhile, or its Last-Modified if it has no ETag. If the answer to HEAD or to the probe leaves one out, the first range that has it sets it. They're compared byte for byte, within a run and between runs, and needn't be UTF-8. A change that shows in none of those goes unnoticed.
 - The target is a regular file, and ends up with the image's size. A missing one is created once the store has given the image's size.
 - The first block has to come whole before the target is changed. With no list, that's the image's first `--block-size` bytes. In a resumed run, it's the first block that isn't all recorded. An empty image has no block to wait for, so the target is replaced at the end, and a crash or a disk error just then can lose what it held.
 - A second restore to a target that's being written is refused.

@@ -1,3 +1,4 @@
+import codec
 import system { FakeDisk }
 
 with Fs, Disk, FileInfo, FileControl = FakeDisk.new()
@@ -13,6 +14,24 @@ test "a record is read from beside its target" {
   expect beside("images/out").load() is none
   Fs.files["images/out.resume"] = encode(sample)
   expect beside("images/out").load() == sample
+}
+
+test "its version reads back byte for byte" (value: List<u8>) {
+  saved = Record { ..sample, version: Header { name: "etag", value } }
+  expect decode(encode(saved)) == saved
+}
+
+test "one that was saved when a version had to be text is still read" {
+  contents = codec.from_hex(
+    "726573746f7265207265636f72640a8439051468de87e6e85818687474703a2f2f3132372e302e302e313a3138"
+      + "3736352f69a102241ff461190040001a00001082df309491446574616744227631225737ae6c"
+  ) else panic("it's hex")
+  expect decode(contents) == Record {
+    address: "http://127.0.0.1:18765/i",
+    image_size: 1 << 20,
+    version: Header { name: "etag", value: `"v1"` },
+    restored: ByteSet.of([ByteRange { start: 0, end: 16384 }]),
+  }
 }
 
 test "one that's damaged, cut short or added to isn't a record" {

@@ -1,5 +1,6 @@
 // Asks the block store about one image, and checks its answers. Each function here sends exactly
 // one request, and leaves pacing and retries to its caller.
+import bytes { Bytes }
 import web
 import ./layout { ByteCount, ByteRange }
 
@@ -14,7 +15,18 @@ pub type Store { api: web.Client }
 // `version` is the header by which a change to the image can be noticed, if the store sends one.
 // `modified` is its Last-Modified, even if that isn't the version.
 pub data Image { size: Size, version: Header?, modified: Header? = none, is_probed: Bool = false }
-pub data Header { name: Text, value: Text }
+pub data Header { name: Text, value: List<u8> }  // An ETag needn't be UTF-8.
+
+pub Header is Bytes {
+  version = 2
+  fn upgrade(take old: HeaderV1) -> Header {
+    Header { name: old.name, value: copy old.value.bytes }
+  }
+}
+
+// A header as earlier records have it.
+data HeaderV1 { name: Text, value: Text }
+pub HeaderV1 is Bytes
 
 // What one answer has shown. `first_cluster` is empty if the image is.
 pub data Probe { image: Image, first_cluster: List<u8> }
@@ -224,7 +236,7 @@ fn version_of(response: web.Response) -> Header? {
 }
 
 fn header_of(response: web.Response, name: Str) -> Header? {
-  Header { name, value: try response.header(name) }
+  Header { name, value: try response.headers.bytes(name) }
 }
 
 fn lasting(message: Str) -> Failure { Failure { message, remedy: :give_up } }

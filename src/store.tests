@@ -49,7 +49,7 @@ fn described(status: Int, headers: Str) -> Text? {
   script = [test_peers.send(5, "HTTP/1.1 {status} X\r\n{headers}\r\n")]
   against([script], store => {
     found = store.describe_image()
-    "{found.size} {found.version?.value else "unversioned"}"
+    "{found.size} {found.version?.value.utf8_lossy() else "unversioned"}"
   }).0
 }
 
@@ -198,7 +198,7 @@ test "a request isn't sent again unseen when its kept connection closes" {
 fn probed(script: List<Step>) -> Text {
   (result, requests) = against([script], store => {
     Probe { image: found, first_cluster } = store.probe(4)
-    "{found.size} {found.version?.value else "unversioned"} [{first_cluster.utf8_lossy()}]"
+    "{found.size} {found.version?.value.utf8_lossy() else "unversioned"} [{first_cluster.utf8_lossy()}]"
   })
 
   expect requests.size == 1
@@ -289,7 +289,7 @@ test "a resumed restore's probe has to show the version that's recorded" {
   )
   (result, _) = against(
     [placed(206, "0-3/10", "0123", headers)],
-    store => store.probe(4).image.version_after(10, known).value,
+    store => store.probe(4).image.version_after(10, known).value.utf8_lossy(),
   )
   expect result == expected
 }

@@ -179,6 +179,31 @@ def check_resume(url):
     assert all(asked.start >= 10 << 20 for asked in ranges[1:]), ranges
 
 
+def check_etag_that_is_not_utf8(url):
+    """Python sends each of these characters as one byte."""
+    first, second, third = '"caf\xe9-1"', '"caf\xe9-2"', '"caf\xe8-1"'
+
+    def replace_image(asked):
+        if asked.start >= 4 << 20:
+            Store.habits.image, Store.habits.etag = IMAGE[::-1], second
+
+    for head in [200, 403]:
+        TARGET.unlink()
+        run = restore(url, "--max-request", "256K", head=head, etag=first, refusal=replace_image)
+        assert run.returncode == 1 and "the image has changed" in run.stderr, run
+
+        TARGET.unlink()
+        run = restore(url, head=head, etag=first, refusal=lambda asked: asked.stop > 10 << 20 and 403)
+        assert run.returncode == 1 and "--resume" in run.stderr, run
+
+        before = both_files()
+        run = restore(url, "--resume", head=head, etag=third)
+        assert run.returncode == 1 and "has changed" in run.stderr and both_files() == before, run
+
+        run = restore(url, "--resume", head=head, etag=first)
+        assert run.returncode == 0 and both_files() == (IMAGE, None), run
+
+
 def main():
     server = http.server.ThreadingHTTPServer(("127.0.0.1", 0), Store)
     threading.Thread(target=server.serve_forever, daemon=True).start()
@@ -189,6 +214,7 @@ def main():
     check_answers_that_are_no_range(url)
     check_block_past_end(url)
     check_resume(url)
+    check_etag_that_is_not_utf8(url)
 
 
 main()
