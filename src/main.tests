@@ -1558,3 +1558,34 @@ test "whatever the options and the store, a list that names no block changes not
     expect run.exit_code == 2 and run.stdout == "" and run.stderr.ends_with(empty_list.stderr)
   })
 }
+
+// These stand for an image of 16M in clusters of 4K, with the default sizes of request and cache.
+const fine_image = alphabet.repeat(700).first_bytes(4096 * 4)
+const fine_options = "--rate 20 --max-request 4K --cache 128K --block-size 4"
+
+test "the clusters before an unreadable one take few requests"
+    with Peers = FakeStore { image: fine_image, hole: 3840 * 4, refusal: 500 } {
+  with_tool(() => {
+    process = start_command(command("{fine_options} --blocks -"), piped_input: "0-3839\n")
+    expect process.wait_for_exit(15s) == 0 and Peers.ranges.size <= 100
+    expect read_file("out") == fine_image[..3840 * 4] + "\0".repeat(256 * 4)
+  })
+}
+
+test "so do they if the restore then fails at that cluster"
+    with Peers = FakeStore { image: fine_image, hole: 3840 * 4, refusal: 404 } {
+  with_tool(() => {
+    expect start_command(command(fine_options)).wait_for_exit(15s) == 1 and Peers.ranges.size <= 100
+
+    Peers.hole = none
+    expect run_command(command("{fine_options} --resume")).stderr == resuming(3840 * 4)
+  })
+}
+
+test "a single error doesn't slow the rest of the restore"
+    with Peers = FakeStore { image: long_image, errors: [200, 200, 200, 500] } {
+  with_tool(() => {
+    expect run_command(command(long_options)).exit_code == 0 and read_file("out") == long_image
+    expect Peers.ranges.size <= 20
+  })
+}
