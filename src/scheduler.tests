@@ -256,3 +256,80 @@ test "in any order of events, reads are right and requests keep the rules" (
     expect run.scheduler.cache.entries.sum(entry => entry.value.value.size) <= cache_size
   }
 }
+
+// A request holds up to 1,024 clusters, so that a cost for each of them would show.
+const wide_layout = Layout { shape: Shape { cluster_size: 1, max_request: 1024 }, image_size: 4096 }
+
+// Runs of reads that take turns, and share the image between them.
+data Reading { runs: Few, stride: Few, connections: Few }
+
+// Reads all but `skipped`, and returns how many requests that took. `trouble` is given each
+// request's span, and how many went before it.
+fn Reading.cost(self, skipped: Int?, trouble: fn(Span, Int) -> Failure?) -> Int {
+  limits = Limits { cache_size: 32768, connections: @connections }
+  var scheduler = Scheduler.new(wide_layout, limits, Pacer.new(20))
+  var now = Clock.monotonic(), sent = 0
+  length = 4096 / @runs
+  for step in 0..length by @stride {
+    for run in 0..@runs {
+      cluster = run * length + step
+      if cluster == skipped { continue }
+
+      scheduler.ask(cluster)
+      loop {
+        match scheduler.next(now) {
+          :send(request) => {
+            if trouble(request.span, sent) is some(failure) {
+              _ = scheduler.note_failure(request, failure, now)
+            } else {
+              scheduler.note_success(
+                request,
+                Frozen.of(List.filled(request.range.size(), u8(0))),
+                now,
+              )
+            }
+
+            sent += 1
+          }
+          :wait(delay) => {
+            if scheduler.collect() is some(fetched) {
+              expect fetched is :ok(_)
+              break
+            }
+
+            now += delay
+          }
+        }
+      }
+    }
+  }
+
+  sent
+}
+
+type WideCluster = Int where 0 <= it < 4096
+
+const unavailable = Failure { message: "503", remedy: :retry_after(1s), status: 503 }
+
+test "wherever a bad cluster is, and however it fails, it costs a few dozen requests" (
+  reading: Reading,
+  bad: WideCluster,
+) {
+  // A throttled miss is tried three times before it goes alone.
+  (failure, most) = each((server_error, 36), (refusal(404), 36), (unavailable, 60))
+  cost = reading.cost(bad, (span, _) => if span.has(bad) { failure } else { none })
+  expect cost <= reading.cost(bad, (_, _) => none) + most
+}
+
+type Spell = Int where 1 <= it <= 8
+
+test "a spell of failures that passes costs little more than the requests that failed" (
+  reading: Reading,
+  start: Spell,
+  length: Spell,
+) {
+  failure = each(server_error, unavailable)
+  cost =
+    reading.cost(none, (_, sent) => if start <= sent < start + length { failure } else { none })
+  expect cost <= reading.cost(none, (_, _) => none) + length + 3
+}
