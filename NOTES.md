@@ -35,6 +35,7 @@
 - Guesses leave one connection and one request of the rate limit free. So with `--rate 1` or `--connections 1`, they only travel with a miss.
 - A guess that fails is dropped, and doesn't fail the restore, even if it went with a miss.
 - A miss, the HEAD request or the probe is tried up to 10 times, with waits that double from 250 ms to 30 s. Each wait is reported on standard error. After an error, or after being throttled three times, a miss asks for its one cluster alone.
+- If two overlapping ranges each make their miss go alone, the later one is taken to hold a bad cluster. Requests then take at most half of what's left of it, until its last cluster has come or another fails there. One such failure changes nothing for later requests, and a range that's refused as too large doesn't count.
 - A 429 or a 503 pauses every request, for as long as Retry-After says (up to a day), or else for at least a second.
 - A 408, 500, 502 or 504, a broken connection and 30 s of silence are retried. Any other status ends the restore, if it answers the HEAD request (but see below for 403, 405 and 501), the probe or a miss that went alone. Redirects aren't followed.
 - A 400, 413 or 416 for a range of more than one cluster, whether a miss or a guess, means that it was too large. The maximum request size becomes half as many clusters, rounded down, if that's lower, and guesses then go as if `--max-request` had given that size. One line on standard error gives the status and the new size. The refused request is otherwise treated like any that fails.

@@ -29,6 +29,8 @@ A list in a regular file that `--blocks` names is checked whole before any block
 
 If the store answers 400, 413 or 416 to a range of several clusters, the restore lowers `--max-request` to half of that range for the rest of the run, and says so. With a store that refuses large ranges in another way, you have to set `--max-request` yourself.
 
+A cluster that the store can't serve only fails the restore if it's asked for. Finding it among the guesses costs a few dozen requests.
+
 If the store answers HEAD with 403, 405 or 501, as it may for a URL that's signed only for GET, the restore goes on without it. It sends a probe, which is a range request for the first cluster, and takes the image's size and version from the answer. That request counts as on demand, and is retried as a miss is. If it fails, the restore exits with 1, and the target and its record aren't created or changed.
 
 ## Resuming
@@ -55,6 +57,7 @@ If no record can be saved, as in a read-only folder, the restore says so once an
 - If the disk is slower than the store, a signal or a power cut also loses the blocks that the disk hadn't caught up with.
 - After a failed sync, the target and its record are cut back to before the bytes that were being synced, since writing those again may not save them. That can cost blocks that were recorded, and the run then says so. If the run is killed or the disk fails again before that cut, only resuming a restore of the whole image, with no list in any run, is safe. Otherwise start again with `--overwrite`.
 - The record is held in memory, outside the cache, at up to about 100 bytes for each separate run of blocks.
+- If the store answers 400, 413 or 416 for a bad cluster, that's taken for a limit on size, so the rest of the run may fetch one cluster at a time.
 - Only silence is timed, so an answer may drip in for any length of time.
 - A pause starts once the whole of a 429 or 503 has come. Likewise, the size is lowered once the whole of a 400, 413 or 416 has come.
 
@@ -114,6 +117,7 @@ The proofs don't cover the HTTP client, or the way from the scheduler's bytes to
 - That a target that's moved or replaced is noticed soon, whatever the run is doing, and that this leaves no record and doesn't change the new file.
 - That any series of resumed runs adds up to the image, that a change of version between runs is noticed, and that a refusal changes nothing.
 - That no file but the target and its record is changed. The limits in package.stet can't say that, so they allow any file.
+- That a bad cluster costs a few dozen requests, and that a failure that passes costs few.
 - That the guesses are good, that nearby ones are merged, that they leave a turn for a miss, and that a cluster stays in the cache until that's full.
 
 ## What's checked at run time

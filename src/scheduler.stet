@@ -7,6 +7,7 @@ import ./pacer { Pacer }
 import ./readahead { Readahead }
 import ./retries
 import ./store { Failure }
+import ./suspects { Suspects }
 
 pub type Count = Size where it >= 1
 
@@ -55,6 +56,7 @@ pub type Scheduler {
   flights: List<Flight> = [],
   need: Need = :nothing,
   attempts: Attempts = Attempts {},
+  suspects: Suspects = Suspects.new(),
   sent: Totals = Totals {},
   asked: ProofOnly<Size> = proof_only(0),  // the cluster that the restore asked for last
   answers: ProofOnly<List<Answer>> = proof_only([]),
@@ -273,10 +275,11 @@ pub fn Scheduler.next(edit self, now: MonotonicTime) -> Next {
   if @pacer.try_start(now, spare) is :wait(delay) { return :wait(delay) }
 
   goes_alone = kind is :demand and @attempts.goes_alone
+  limit = @suspects.limit_from(first) else @layout.cluster_count()
   span = merging.merge_from(
     @layout,
     first,
-    cluster => not goes_alone and @readahead.expects(cluster),
+    cluster => not goes_alone and cluster < limit and @readahead.expects(cluster),
     cluster => is_held(@cache, @flights, cluster),
   )
   request = Request { kind, span, range: @layout.bytes_of(span) }
@@ -360,6 +363,7 @@ pub fn Scheduler.note_success(edit self, request: Request, body: Bytes, now: Mon
   }
 
   @end_flight(request, now)
+  @suspects.note_success(request.span)
   @answers = proof_only(@answers + [Answer { range: request.range, body }])
   for cluster in request.span.first..request.span.end {
     range = @layout.bytes_of(Span { first: cluster, end: cluster + 1 })
@@ -441,7 +445,10 @@ fn Scheduler.retry_miss(edit self, span: Span, failure: Failure) -> Duration? {
   }
 
   // However lasting the failure, it may belong to one of the guesses.
-  if span.size() > 1 { return retries.wait_after(failure, @attempts.failed) }
+  if span.size() > 1 {
+    if @attempts.goes_alone and not failure.means_too_large() { @suspects.note_failure(span) }
+    return retries.wait_after(failure, @attempts.failed)
+  }
 
   delay = retries.delay_after(failure, @attempts.failed)
   if delay is none { @need = :settled(:failed(failure)) }

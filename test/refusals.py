@@ -44,18 +44,18 @@ class Store(http.server.BaseHTTPRequestHandler):
         self.wfile.write(IMAGE[first:last + 1])
 
 
-def restore(url, refusal, *arguments, stdin=""):
+def restore(url, refusal, *arguments, stdin="", cluster=CLUSTER):
     """Returns the run, and what the target then holds. `refusal` may give a range's status."""
     Store.refusal = refusal
     arrivals.clear()
     ranges.clear()
     target = pathlib.Path("disk.img")
     target.write_bytes(OLD)
-    options = ["--cluster-size", "64K", "--rate", str(RATE), "--overwrite", *arguments]
+    options = ["--cluster-size", str(cluster), "--rate", str(RATE), "--overwrite", *arguments]
     command = [os.environ["PROGRAM"], url, target, *options]
     run = subprocess.run(command, input=stdin, capture_output=True, text=True, timeout=120)
 
-    assert all(asked.start % CLUSTER == 0 and asked.stop % CLUSTER == 0 for asked in ranges), ranges
+    assert all(asked.start % cluster == 0 and asked.stop % cluster == 0 for asked in ranges), ranges
     arrivals.sort()
     assert all(b - a > 1 for a, b in zip(arrivals, arrivals[RATE:])), "over the rate limit"
     return run, target.read_bytes()
@@ -92,6 +92,22 @@ def check_missing_cluster(url):
     assert any(asked.start >= 1024 * BLOCK and len(asked) > 2 << 20 for asked in ranges), ranges
 
 
+def check_cost_of_a_bad_cluster(url):
+    bad = 3840 * BLOCK
+    pathlib.Path("list").write_text("0-3839\n")
+    for status, arguments, exit_code, left in [
+        (500, ["--blocks", "list"], 0, IMAGE[:bad] + bytes(len(IMAGE) - bad)),
+        (404, [], 1, IMAGE[:bad]),
+    ]:
+        start = time.monotonic()
+        run, target = restore(url, lambda asked: bad in asked and status, *arguments, cluster=BLOCK)
+        assert run.returncode == exit_code and target == left, run
+        assert time.monotonic() - start <= 15 and len(ranges) <= 100, len(ranges)
+
+    run, target = restore(url, lambda _: len(ranges) == 3 and 500)
+    assert run.returncode == 0 and target == IMAGE and len(ranges) <= 20, (run, len(ranges))
+
+
 def main():
     server = http.server.ThreadingHTTPServer(("127.0.0.1", 0), Store)
     threading.Thread(target=server.serve_forever, daemon=True).start()
@@ -100,6 +116,7 @@ def main():
     check_block_past_end(url)
     check_large_ranges_refused(url)
     check_missing_cluster(url)
+    check_cost_of_a_bad_cluster(url)
 
 
 main()
