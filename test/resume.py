@@ -1,5 +1,6 @@
 #!/usr/bin/env python3
 """Stops and resumes the built program, $PROGRAM, against a real store on the loopback address."""
+import ctypes
 import http.server
 import os
 import pathlib
@@ -198,6 +199,25 @@ def check_second_restore_to_the_name(site):
     assert run.returncode == 3 or (run.returncode == 0 and TARGET.read_bytes() == IMAGE), run
 
 
+def obey_modes():
+    """Gives up root's right to write in any folder, if this is root on Linux."""
+    if os.geteuid() == 0:
+        capbset_drop, dac_override = 24, 1
+        ctypes.CDLL(None).prctl(capbset_drop, dac_override, 0, 0, 0)
+
+
+def check_read_only_folder(site):
+    stop_at_10m(site)
+    TARGET.parent.chmod(0o555)
+    run = subprocess.run(
+        command(site, "--resume"), preexec_fn=obey_modes, capture_output=True, text=True, timeout=120
+    )
+    TARGET.parent.chmod(0o755)
+    assert run.returncode == 0 and TARGET.read_bytes() == IMAGE and RECORD.exists(), run
+    _resuming, *warnings = run.stderr.splitlines()
+    assert len(warnings) == 1 and warnings[0].startswith("restore: the record can't be"), warnings
+
+
 def main():
     TARGET.parent.mkdir()
     os.mkdir("elsewhere")
@@ -210,6 +230,7 @@ def main():
     check_kill_during_pause(site)
     check_urgent_blocks_first(site)
     check_silent_named_pipe(site)
+    check_read_only_folder(site)
     check_replaced_target(site)
     check_second_restore_to_the_name(site)
 
