@@ -190,12 +190,12 @@ fn open_source(options: Options, image_store: Store) -> Source {
 
 // Sets `can_resume` if it fails after it has written blocks, and --resume could go on from there.
 fn run(options: Options, image_store: Store, edit can_resume: Bool) -> Totals {
-  path = options.target.path()
-  has_record = record.beside(path).load() is not none
+  name = options.target.setting()
+  has_record = record.beside(name).load() is not none
   check_target_has_no_other_use(options)
   var order = open_order(options)
 
-  resumed = if options.resume and has_record { recorder.open_to_resume(path) } else { none }
+  resumed = if options.resume and has_record { recorder.open_to_resume(name) } else { none }
   if resumed is some(files) and files.earlier is some(earlier) {
     if earlier.refusal(options.address(), files.target.size()) is some(refusal) { fail refusal }
     Log.line("restore: resuming, with {earlier.restored.size()} bytes already restored")
@@ -213,7 +213,7 @@ fn run(options: Options, image_store: Store, edit can_resume: Bool) -> Totals {
   if edit order is :listed(list) { list.check_within(start.image_size) }
 
   is_resumed = resumed is not none
-  files = take resumed else recorder.open(path)
+  files = take resumed else recorder.open(name)
   var output = if is_resumed {
     target.resume(files, start, options.block_size.bytes, is_whole_image: options.blocks is none)
   } else {

@@ -3,6 +3,8 @@ import bytes { Bytes }
 import crc
 import file_details
 import io
+import system { Setting }
+import unix { FileInfo }
 import ./byte_set { ByteSet }
 import ./layout { ByteRange }
 import ./store { Header }
@@ -58,9 +60,19 @@ fn decode(contents: [u8]) -> Record? {
 // Something else has the record's name. It may be the user's, so it's never replaced.
 pub data NotARecord { name: Text }
 
-pub type RecordFile { path: Path }
+pub type RecordFile { path: Path, folder: Path }
 
-pub fn beside(target: Path) -> RecordFile { RecordFile { path: "{target}.resume" } }
+pub fn beside(target: Setting) -> RecordFile {
+  RecordFile { path: "{target}.resume", folder: "{target.parent_folder()}" }
+}
+
+// Fails if the folder is read-only. A save or a removal would too, but the runtime would then print
+// a message of its own.
+pub fn RecordFile.check_writable(self) {
+  if FileInfo.check_access(@folder, :write) is :failed(reason) and reason is :denied | :read_only {
+    fail io.error(@path, reason)
+  }
+}
 
 // Returns none if nothing has the record's name.
 pub fn RecordFile.load(self) -> Record? {

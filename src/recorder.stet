@@ -1,7 +1,7 @@
 // Writes to the target, and keeps its record in step with what's safely on the disk. A restore
 // goes on without a record that it can't save, since the one that's there is still true.
 import io
-import system { Disk }
+import system { Disk, Setting }
 import tasks
 import ./layout { ByteRange }
 import ./progress { Progress }
@@ -27,24 +27,30 @@ pub type Recorder {
 }
 
 // Creates the target if it's missing.
-pub fn open(path: Path) -> Recorder { lock(io.open_to_write(path), path) }
+pub fn open(name: Setting) -> Recorder { lock(io.open_to_write("{name}"), name) }
 
 // Returns none unless the target holds something, and has a record.
-pub fn open_to_resume(path: Path) -> Recorder? {
-  target = io.open_to_write(path, create: false) catch io.Error { reason: :missing, .. } {
+pub fn open_to_resume(name: Setting) -> Recorder? {
+  target = io.open_to_write("{name}", create: false) catch io.Error { reason: :missing, .. } {
     return none
   }
 
-  recorder = lock(target, path)
+  recorder = lock(target, name)
   if recorder.earlier is not none and recorder.target.size() > 0 { recorder } else { none }
 }
 
-fn lock(take target: io.File, path: Path) -> Recorder {
+fn lock(take target: io.File, name: Setting) -> Recorder {
   target.lock(wait: 0s)  // Two restores at once would leave a mix of their images.
 
   // Until the lock was held, another restore could change the record.
-  record_file = record.beside(path)
-  Recorder { identity: target.stat(), target, path, earlier: record_file.load(), record_file }
+  record_file = record.beside(name)
+  Recorder {
+    identity: target.stat(),
+    target,
+    path: "{name}",
+    earlier: record_file.load(),
+    record_file,
+  }
 }
 
 fn Recorder.has_its_name(self) -> Bool {
@@ -170,7 +176,13 @@ fn Recorder.cut_back(self, error: io.Error) {
 fn Recorder.save(self, latest: Record) {
   if @is_moved() { return }
 
-  @record_file.save(latest) catch e { return warn("saved", e) }
+  {
+    @record_file.check_writable()
+    @record_file.save(latest)
+  } catch e {
+    return warn("saved", e)
+  }
+
   Progress.note_resumable(latest.version is not none)
 }
 
@@ -195,7 +207,12 @@ pub fn Recorder.make_checkpoints(self) {
 }
 
 pub fn Recorder.remove_record(self) {
-  @record_file.remove() catch e { warn("removed", e) }
+  {
+    @record_file.check_writable()
+    @record_file.remove()
+  } catch e {
+    warn("removed", e)
+  }
 }
 
 fn warn(action: Literal, error: io.Error) {
