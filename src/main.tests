@@ -1589,3 +1589,15 @@ test "a single error doesn't slow the rest of the restore"
     expect Peers.ranges.size <= 20
   })
 }
+
+test "a target that's replaced just before a checkpoint isn't reported as a failed sync" {
+  with_tool(() => {
+    listed = command("--resume --blocks - --block-size 4")
+    expect run_command(listed, input: "5\n").exit_code == 0
+    process = start_command(listed)
+    process.type_text("0\n")
+    wait(each(15..45) * 100ms)
+    check_ends_as_moved(process, Move.rename_over.make())
+    expect process.stderr() == resuming(4) + moved_message
+  })
+}

@@ -199,7 +199,7 @@ pub fn Recorder.checkpoint(self) {
 // Runs until it's canceled or a sync fails, which the next `sync` then reports.
 pub fn Recorder.make_checkpoints(self) {
   while tasks.sleep(checkpoint_interval) is :woke {
-    if not Progress.has_unsynced() { continue }
+    if not Progress.has_unsynced() or @is_moved() { continue }
 
     // A canceled save would be reported as a failure.
     tasks.uncanceled(forever, () => @checkpoint()) catch _ { return }
