@@ -1,18 +1,18 @@
 # Notes
 
 ## Open questions
-1. May the probe reach past the end of an image that's smaller than one cluster? Rule 2 clips the last cluster to the image's end, but that isn't known until the probe is answered. So it asks for a whole cluster, and relies on the store to clip it, as HTTP requires. A store that answers 416 instead ends the restore with that status.
+1. Should a HEAD that says `Content-Length: 0` be checked by a range request? It's believed, so under `--overwrite` a store that says that wrongly empties the target. That's gap 11 in REVIEWS.md, which was to stay as it is, so rule 16 has an exception for it.
 
 ## Rules that must always hold
 1. If the restore says that it's done, each block that I asked for is in the target, at its own offset, just as the image has it.
-2. Every range request starts and ends on a cluster boundary, except that the last cluster stops at the image's end.
+2. Every range request starts and ends on a cluster boundary, except that the last cluster stops at the image's end. The probe always asks for a whole cluster, so it may reach past the end of an image that's smaller than one.
 3. Ranges never overlap, and none is larger than the maximum request size.
 4. A block that the restore is waiting for never queues behind a guess.
 5. The store never gets more requests in one second than its limit, retries included.
 6. The cache never holds more than I allowed.
 7. A restore that fails before it has one block for me leaves my target's contents as they were.
 8. Once the store has refused a range as too large, it's sent no new one of more than half that size.
-9. However the size changes, every range is aligned, none overlaps another, and the rate limit is kept.
+9. However the size changes, every range is aligned as rule 2 says, none overlaps another, and the rate limit is kept.
 10. The record never counts a byte that isn't safely on the disk in my target, wherever a run is cut off, and even if the disk fails. The exceptions are a record that can't be removed after a failed sync, as below, and README.md's limits on a target that something else changes.
 11. If a resumed restore says that it's done, every block that I asked for is in the target, and all of them come from one version of the image.
 12. A refusal to resume leaves my target and its record as they were.
@@ -54,7 +54,7 @@
 ### A store that refuses HEAD
 - After a 403, 405 or 501 for HEAD, the run goes on with no message, and sends no other HEAD. It sends a probe, which is a range request for the image's first cluster, even if that isn't listed or is already recorded. So that cluster has to be readable.
 - The probe's answer gives the image's size and version, and its bytes go in the cache. It has ten attempts of its own, and each counts as on demand in the closing line.
-- A 206 has to hold just that cluster, and give a total in its Content-Range. A 416 with `Content-Range: bytes */0` means that the image is empty.
+- A 206 has to hold just that cluster, and give a total in its Content-Range. Only a 416 with `Content-Range: bytes */0` means that the image is empty. Any other 416 ends the restore, as from a store that won't clip the probe to a small image.
 - A 200 is the whole image if its Content-Length is at most one cluster, and its Content-Range gives just those bytes and that total. The body of any other 200 isn't read.
 - Any other answer that isn't retried exits with 1, and the target and its record aren't created or changed.
 
