@@ -94,7 +94,7 @@ These hold for the record (src/progress.stet, src/recorder.stet and src/byte_set
 - A run only adds a byte to it after writing that byte, and then syncing the file, both with success.
 - Each of the regular saves holds just those bytes, and the ones that the run started with.
 
-Those are about the file that the run opened. `Restored.` is only printed if, after the target was finished, its name was looked up and led to that file (src/main.stet and src/recorder.stet).
+Those are about the file that the run opened. `Restored.` is only printed if, after the target was finished, its name was looked up and led to the device and inode that the run had noted (src/main.stet and src/recorder.stet). That those are the opened file's is only tested.
 
 These hold for the steps of a resume (src/record.stet, src/store.stet, src/byte_set.stet and src/target.stet). That a run takes each step, with the right record, and acts on its answer is only tested.
 - The first check only passes if the record has the same address, has a version, and counts no byte past the target's end.

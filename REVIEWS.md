@@ -1,4 +1,5 @@
 # Reviews
+Bugs 1 to 3 and gaps 1 and 10 have since been fixed. The other findings stand.
 
 ## 2027-01-07, of 217d67d
 I ran the built program against stores on the loopback address, and found two bugs. Unless a case says otherwise, the image is 16M of random bytes with an ETag, and the options are `--cluster-size 64K --rate 20`.
