@@ -1,25 +1,15 @@
 # Notes
 
-## Open questions
-1. Should a HEAD that says `Content-Length: 0` be checked by a range request? It's believed, so under `--overwrite` a store that says that wrongly empties the target. That's gap 11 in REVIEWS.md, which was to stay as it is, so rule 16 has an exception for it.
-
 ## Rules that must always hold
-1. If the restore says that it's done, each block that I asked for is in the target, at its own offset, just as the image has it.
-2. Every range request starts and ends on a cluster boundary, except that the last cluster stops at the image's end. The probe always asks for a whole cluster, so it may reach past the end of an image that's smaller than one.
-3. Ranges never overlap, and none is larger than the maximum request size.
-4. A block that the restore is waiting for never queues behind a guess.
-5. The store never gets more requests in one second than its limit, retries included.
-6. The cache never holds more than I allowed.
-7. A restore that fails before it has one block for me leaves my target's contents as they were.
-8. Once the store has refused a range as too large, it's sent no new one of more than half that size.
-9. However the size changes, every range is aligned as rule 2 says, none overlaps another, and the rate limit is kept.
-10. The record never counts a byte that isn't safely on the disk in my target, wherever a run is cut off, and even if the disk fails. The exceptions are a record that can't be removed after a failed sync, as below, and README.md's limits on a target that something else changes.
-11. If a resumed restore says that it's done, every block that I asked for is in the target, and all of them come from one version of the image.
-12. A refusal to resume leaves my target and its record as they were.
-13. Runs that succeed give me the same target, whether the store answers HEAD or refuses it.
-14. The size and every block come from one version of the image, as far as the store's answers show.
-15. If it says `Restored.`, my target's name leads to the file that it restored.
-16. An empty list, or an answer that isn't a range, never costs me my target's old contents. The exception is a HEAD's 200 or a probe's 416 that says that the image is empty.
+1. If a restore says `Restored.`, my target's name leads to the file that it restored, and each block that I asked for is in that file, at its own offset, just as the image has it. The size and all of the blocks come from one version of the image, as far as the store's answers show, however many runs it took.
+2. Runs that succeed give me the same target, whether the store answers HEAD or refuses it.
+3. A restore that fails before it has one block for me leaves my target's contents as they were, and a refusal to resume leaves its record as it was too. An empty list, or an answer that isn't a range, never costs me the old contents, unless that answer is a HEAD's 200 or a probe's 416 that says that the image is empty.
+4. The record never counts a byte that isn't safely on the disk in my target, wherever a run is cut off, and even if the disk fails. The exceptions are a record that can't be removed after a failed sync, as below, and README.md's limits on a target that's changed in another way.
+5. Every range request starts and ends on a cluster boundary, except that the last cluster stops at the image's end. The probe always asks for a whole cluster, so it may reach past the end of an image that's smaller than one.
+6. Ranges never overlap, and none is larger than the maximum request size. Once the store has refused a range as too large, it's sent no new one of more than half that size.
+7. A block that the restore is waiting for never queues behind a guess.
+8. The store never gets more requests in one second than its limit, retries included.
+9. The cache never holds more than I allowed.
 
 ## Other rules
 - The restore asks for every block from first to last, or for those in a list that the user gives. It takes the list one line at a time, and the guesses never look ahead in it.
@@ -67,7 +57,7 @@
 - Success removes it, unless both `--resume` and `--blocks` were given.
 - If it can't be saved, or removed after a success, the run says so once and goes on. So a complete restore still exits with 0.
 - After a failed sync, the target and the record are cut back to before the lowest byte that was being synced, since writing that byte again may not save it. If that drops recorded blocks, one line says from which byte they have to be restored again, and the record is removed until the cut is made. So a kill or a second failure just then leaves no record. The blocks that are dropped may be an earlier run's.
-- If the record can't be removed just then, the target is cut anyway. The record then counts too much, but a resume is refused as too short, which keeps rule 11.
+- If the record can't be removed just then, the target is cut anyway. The record then counts too much, but a resume is refused as too short, which keeps rule 1.
 
 ### Resuming
 - With no record, or a missing or empty target, `--resume` starts afresh. Otherwise it keeps the target, even with `--overwrite`, and says how many bytes are already restored.

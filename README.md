@@ -49,6 +49,7 @@ With no record, or a missing or empty target, `--resume` starts afresh. Otherwis
 If no record can be saved, as in a read-only folder, the restore says so once and goes on.
 
 ## Limits
+- A HEAD that says `Content-Length: 0` is believed. If the store says that wrongly, `--overwrite` leaves an empty target, and the restore says `Restored.`
 - A 200 with no Content-Range is never taken for the image, however small that is, since it could be a login page. So a store that ignores ranges can't be used, and the restore exits with 1.
 - A store that refuses HEAD has to give the image's size in the probe's Content-Range, so one that gives a total of `*` can't be used. For an empty image, it has to answer 416 with `Content-Range: bytes */0`.
 - Such a store has to serve the first cluster, even if you don't list it or it's already restored. If the image is smaller than a cluster, the probe reaches past its end, and the store has to clip that range.
