@@ -1,0 +1,70 @@
+"""Runs the built program, $PROGRAM, and checks the requests of every run against the store's rules."""
+import os
+import pathlib
+import random
+import subprocess
+
+BLOCK = 4 << 10
+CLUSTER = 64 << 10
+DEFAULT_MAX_REQUEST = 4 << 20
+IMAGE = random.Random(1).randbytes(16 << 20)
+OLD = b"old image"
+TARGET = pathlib.Path("disk.img")
+
+
+class Run:
+    """A restore, which starts at once. Its exit code and its output are there after `wait`."""
+
+    def __init__(
+        self, store, *arguments, target=TARGET, cluster=CLUSTER, max_request=None, rate=20
+    ):
+        self.store, self.cluster, self.rate = store, cluster, rate
+        self.max_request = max_request or DEFAULT_MAX_REQUEST
+        limits = ["--cluster-size", cluster, "--rate", rate]
+        if max_request:
+            limits += ["--max-request", max_request]
+
+        words = [os.environ["PROGRAM"], store.serve(), target, *limits, *arguments]
+        self.command = list(map(str, words))
+        pipe = subprocess.PIPE
+        self.process = subprocess.Popen(self.command, stdin=pipe, stdout=pipe, stderr=pipe, text=True)
+
+    def __repr__(self):
+        return f"{self.command[1:]} exited with {self.exit_code}: {self.stdout!r} {self.stderr!r}"
+
+    def wait(self, stdin="", timeout=120):
+        try:
+            self.stdout, self.stderr = self.process.communicate(stdin, timeout)
+        finally:
+            self.process.kill()
+
+        self.exit_code = self.process.returncode
+        self.check_requests()
+        return self
+
+    def check_requests(self):
+        store, size = self.store, len(self.store.image)
+        assert store.heads() == 1 or not store.arrivals, "it didn't send just one HEAD"
+
+        ranges = store.ranges
+        if store.head_status != 200 and ranges:
+            probe, *ranges = ranges
+            assert probe == range(self.cluster), probe
+
+        for asked in ranges:
+            assert asked.start % self.cluster == 0, asked
+            assert asked.stop % self.cluster == 0 or asked.stop == size, asked
+            assert asked.stop <= size and len(asked) <= self.max_request, asked
+
+        arrivals = sorted(store.arrivals)
+        assert all(b - a > 1 for a, b in zip(arrivals, arrivals[self.rate:])), "over the rate limit"
+
+
+def restore(store, *arguments, stdin="", **options):
+    return Run(store, *arguments, **options).wait(stdin)
+
+
+def check_no_overlap(store):
+    """This only holds for a run in which no request fails, and no cluster is needed twice."""
+    ranges = sorted(store.ranges, key=lambda asked: asked.start)
+    assert all(a.stop <= b.start for a, b in zip(ranges, ranges[1:])), "two ranges overlap"
