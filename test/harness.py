@@ -4,12 +4,15 @@ import pathlib
 import random
 import subprocess
 
+from fake_store import Store
+
 BLOCK = 4 << 10
 CLUSTER = 64 << 10
 DEFAULT_MAX_REQUEST = 4 << 20
 IMAGE = random.Random(1).randbytes(16 << 20)
 OLD = b"old image"
 TARGET = pathlib.Path("disk.img")
+RECORD = pathlib.Path("disk.img.resume")
 
 
 class Run:
@@ -62,6 +65,30 @@ class Run:
 
 def restore(store, *arguments, stdin="", **options):
     return Run(store, *arguments, **options).wait(stdin)
+
+
+def overwrite(store, *arguments, **options):
+    """Restores over an old target. Returns the run, and what the target then holds."""
+    TARGET.write_bytes(OLD)
+    return restore(store, "--overwrite", *arguments, **options), TARGET.read_bytes()
+
+
+def both_files():
+    return tuple(path.read_bytes() if path.exists() else None for path in (TARGET, RECORD))
+
+
+def start_over():
+    TARGET.unlink(missing_ok=True)
+    RECORD.unlink(missing_ok=True)
+
+
+def refusing_store(refusal):
+    """It explains each refusal by a page, and gives no version."""
+    return Store(IMAGE, etag=None, refusal=refusal, has_error_pages=True)
+
+
+def refuse_past_10m(asked):
+    return asked.stop > 10 << 20 and 403
 
 
 def check_no_overlap(store):
