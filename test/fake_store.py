@@ -34,11 +34,11 @@ class Store:
     def heads(self):
         return len(self.arrivals) - len(self.ranges)
 
-    def serve(self):
-        """Returns a signed URL for the image. Those of two stores differ only in their query."""
+    def serve(self, path):
+        """Returns a signed URL for the image. All stores share one port, so a run can be resumed."""
         query = f"sig=secret{len(stores)}"
         stores[query] = self
-        return f"http://127.0.0.1:{server().server_port}/image?{query}"
+        return f"http://127.0.0.1:{server().server_port}/{path}?{query}"
 
 
 @functools.cache

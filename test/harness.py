@@ -1,4 +1,5 @@
 """Runs the built program, $PROGRAM, and checks the requests of every run against the store's rules."""
+import atexit
 import os
 import pathlib
 import random
@@ -11,15 +12,28 @@ CLUSTER = 64 << 10
 DEFAULT_MAX_REQUEST = 4 << 20
 IMAGE = random.Random(1).randbytes(16 << 20)
 OLD = b"old image"
-TARGET = pathlib.Path("disk.img")
-RECORD = pathlib.Path("disk.img.resume")
+
+# The target isn't in the working folder, so that the limits have to allow a record beside it.
+TARGET = pathlib.Path("images/disk.img").absolute()
+RECORD = TARGET.with_name("disk.img.resume")
+TARGET.parent.mkdir()
+os.mkdir("elsewhere")
+os.chdir("elsewhere")
 
 
 class Run:
     """A restore, which starts at once. Its exit code and its output are there after `wait`."""
 
     def __init__(
-        self, store, *arguments, target=TARGET, cluster=CLUSTER, max_request=None, rate=20
+        self,
+        store,
+        *arguments,
+        target=TARGET,
+        cluster=CLUSTER,
+        max_request=None,
+        rate=20,
+        path="image",  # the image's, in its URL
+        preexec_fn=None,
     ):
         self.store, self.cluster, self.rate = store, cluster, rate
         self.max_request = max_request or DEFAULT_MAX_REQUEST
@@ -27,20 +41,17 @@ class Run:
         if max_request:
             limits += ["--max-request", max_request]
 
-        words = [os.environ["PROGRAM"], store.serve(), target, *limits, *arguments]
+        words = [os.environ["PROGRAM"], store.serve(path), target, *limits, *arguments]
         self.command = list(map(str, words))
-        pipe = subprocess.PIPE
-        self.process = subprocess.Popen(self.command, stdin=pipe, stdout=pipe, stderr=pipe, text=True)
+        pipes = dict.fromkeys(["stdin", "stdout", "stderr"], subprocess.PIPE)
+        self.process = subprocess.Popen(self.command, **pipes, text=True, preexec_fn=preexec_fn)
+        atexit.register(self.process.kill)  # A check that fails leaves no run behind.
 
     def __repr__(self):
         return f"{self.command[1:]} exited with {self.exit_code}: {self.stdout!r} {self.stderr!r}"
 
     def wait(self, stdin="", timeout=120):
-        try:
-            self.stdout, self.stderr = self.process.communicate(stdin, timeout)
-        finally:
-            self.process.kill()
-
+        self.stdout, self.stderr = self.process.communicate(stdin, timeout)
         self.exit_code = self.process.returncode
         self.check_requests()
         return self
