@@ -7,7 +7,7 @@ import threading
 import time
 import typing
 
-# By their URL's query. Each run has a store of its own, so a late request isn't taken for another's.
+# By their URL's query. Each run has its own store, so a late request isn't taken for another's.
 stores = {}
 
 
@@ -35,7 +35,7 @@ class Store:
         return len(self.arrivals) - len(self.ranges)
 
     def serve(self, path):
-        """Returns a signed URL for the image. All stores share one port, so a run can be resumed."""
+        """Returns a signed URL for the image. The stores share a port, so runs can be resumed."""
         query = f"sig=secret{len(stores)}"
         stores[query] = self
         return f"http://127.0.0.1:{server().server_port}/{path}?{query}"
@@ -66,7 +66,8 @@ class Handler(http.server.BaseHTTPRequestHandler):
 
     def answer(self, status, headers, body=b""):
         self.send_response(status)
-        for name, value in {"Content-Length": len(body), "ETag": self.store.etag, **headers}.items():
+        usual = {"Content-Length": len(body), "ETag": self.store.etag}
+        for name, value in {**usual, **headers}.items():
             if value is not None:
                 self.send_header(name, value)
         try:

@@ -1,4 +1,4 @@
-"""Runs the built program, $PROGRAM, and checks the requests of every run against the store's rules."""
+"""Runs the built program, $PROGRAM, and checks every run's requests against the store's rules."""
 import atexit
 import os
 import pathlib
@@ -33,6 +33,7 @@ class Run:
         max_request=None,
         rate=20,
         path="image",  # the image's, in its URL
+        shell=None,  # more of the command, as a shell takes it
         preexec_fn=None,
     ):
         self.store, self.cluster, self.rate = store, cluster, rate
@@ -43,12 +44,15 @@ class Run:
 
         words = [os.environ["PROGRAM"], store.serve(path), target, *limits, *arguments]
         self.command = list(map(str, words))
+        if shell:
+            self.command = ["sh", "-c", f'"$@" {shell}', "sh", *self.command]
+
         pipes = dict.fromkeys(["stdin", "stdout", "stderr"], subprocess.PIPE)
         self.process = subprocess.Popen(self.command, **pipes, text=True, preexec_fn=preexec_fn)
         atexit.register(self.process.kill)  # A check that fails leaves no run behind.
 
     def __repr__(self):
-        return f"{self.command[1:]} exited with {self.exit_code}: {self.stdout!r} {self.stderr!r}"
+        return f"{self.command} exited with {self.exit_code}: {self.stdout!r} {self.stderr!r}"
 
     def wait(self, stdin="", timeout=120):
         self.stdout, self.stderr = self.process.communicate(stdin, timeout)

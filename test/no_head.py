@@ -4,7 +4,8 @@ import re
 
 from fake_store import Store
 from harness import (
-    CLUSTER, IMAGE, OLD, both_files, check_no_overlap, overwrite, refuse_past_10m, restore, start_over
+    CLUSTER, IMAGE, OLD, both_files, check_no_overlap, overwrite, refuse_past_10m, restore,
+    start_over,
 )
 
 
