@@ -2,97 +2,18 @@
 import file_details
 import sim
 import server/scenarios {
-  CommandResult, FakeResponse, PeerRequest, Peers, peer_address, read_file, run_command,
-  start_command, wait, write_file,
+  CommandResult, Peers, read_file, run_command, start_command, wait, write_file,
+}
+import ./scenes/fake_store { FakeStore, alphabet, bounds_of }
+import ./scenes/helpers {
+  Offset, Runs, SmallSize, backward, both_files, command, empty_list, long_image, long_options,
+  make_folder_read_only, malformed, old_image, paged_image, past_end, recorded, resuming,
+  slow_options, stop_partway, with_url, wrong_line,
 }
 
-with scenarios
+with scenarios, Peers = FakeStore {}
 
-const alphabet = "abcdefghijklmnopqrstuvwxyz"
-const old_image = "the old image, which is longer than the new one"
-
-shared type FakeStore {
-  image: Text = alphabet,
-  head_status: Int = 200,
-  changes_after: Int? = none,  // after this many ranges, the image is in capitals
-  head_headers: List<Text> = ["etag"],  // the headers that give its version for a HEAD
-  range_headers: List<Text> = ["etag"],  // and for a range
-  max_range: Int? = none,  // it refuses a range of more bytes than this,
-  hole: Int? = none,  // or one that holds this byte,
-  refusal: Int = 403,  // with this status
-  throttles_after: Int? = none,  // after this many ranges, it asks for a minute's pause
-  errors: List<Int> = [],  // the statuses for the next requests, or 200 for the usual answer
-  ignores_ranges: Bool = false,  // it sends the bytes as a 200, with no Content-Range
-  ranges: List<Text> = [],
-  arrivals: List<Moment> = [],
-}
-
-fn FakeStore.version_headers(self, names: [Text]) -> List<(Text, Text)> {
-  names.map(name => (copy name, "\"{@image.first_bytes(1)}\""))
-}
-
-fn bounds_of(range: Str) -> List<Int> {
-  range.split('-').map(number => number.to_int() else panic("it isn't a number"))
-}
-
-fn FakeStore.refuses(self, first: Int, last: Int) -> Bool {
-  (@max_range is some(most) and last + 1 - first > most)
-    or (@hole is some(at) and first <= at <= last)
-}
-
-FakeStore is Peers {
-  fn respond(edit self, request: PeerRequest) -> FakeResponse {
-    @arrivals.push(request.at)
-    if request.route[1..] != ["disk.img"] { return FakeResponse { status: 404 } }
-    if @changes_after == @ranges.size { @image = @image.upper_ascii() }
-    error = if @errors.is_empty() { 200 } else { @errors.remove(0) }
-    if request.route[0] == "HEAD" {
-      if error != 200 { return FakeResponse { status: error } }
-      if @head_status != 200 { return FakeResponse { status: @head_status } }
-      return FakeResponse { headers: @version_headers(@head_headers), body: @image }
-    }
-
-    range = (request.header("range") else panic("it has no range")).trim_prefix("bytes=")
-    @ranges.push(range)
-    if error != 200 { return FakeResponse { status: error } }
-    if @throttles_after is some(most) and @ranges.size > most {
-      return FakeResponse { status: 429, headers: [("retry-after", "60")] }
-    }
-
-    bounds = bounds_of(range)
-    if @refuses(bounds[0], bounds[1]) { return FakeResponse { status: @refusal } }
-
-    // Only a probe may reach past the image's end.
-    is_probe = @head_status != 200 and bounds[0] == 0
-    end = if is_probe { min(bounds[1] + 1, @image.size) } else { bounds[1] + 1 }
-    if @ignores_ranges {
-      return FakeResponse {
-        headers: @version_headers(@range_headers),
-        body: @image[bounds[0]..end],
-      }
-    }
-
-    if end == 0 {
-      return FakeResponse { status: 416, headers: [("content-range", "bytes */0")] }
-    }
-
-    FakeResponse {
-      status: 206,
-      headers: @version_headers(@range_headers)
-        + [("content-range", "bytes {bounds[0]}-{end - 1}/{@image.size}")],
-      body: @image[bounds[0]..end],
-      delay_ms: 20,
-    }
-  }
-}
-
-with Peers = FakeStore {}
-
-fn with_tool(scene: fn()) { scenarios.run(main, autostart: false, scene) }
-
-fn command(options: Str = "") -> Text {
-  "{peer_address("store")}/disk.img out --cluster-size 4 --max-request 12 --rate 2 {options}".trim()
-}
+pub fn with_tool(scene: fn()) { scenarios.run(main, autostart: false, scene) }
 
 test "it restores an image" {
   with_tool(() => {
@@ -141,7 +62,6 @@ test "so does a wrong first line on standard input" {
   })
 }
 
-type Offset = Int where 0 <= it < 26
 type BlockSize = Int where 1 <= it <= 30
 
 // A block may be part of a cluster, or cover several, or be cut short by the image's end.
@@ -191,9 +111,6 @@ test "listed blocks go to their own offsets, and the rest of the target is zeros
   })
 }
 
-type Block = Int where 0 <= it <= 8
-type Runs = List<(Block, Block)> where it.size <= 6
-
 test "whatever the list, an overwritten target holds its blocks and nothing else" (runs: Runs) {
   with_tool(() => {
     var list = "", expected = List.filled(alphabet.size, u8(0))
@@ -241,10 +158,6 @@ test "guesses only go by themselves if --connections leaves one for a miss"
     expect run.exit_code == 0 and run.stdout.contains(" 0 speculative") == (connections == 1)
   })
 }
-
-// These stand for an image of 16M in clusters of 64K, with the default sizes of request and cache.
-const long_image = alphabet.repeat(40).first_bytes(1024)
-const long_options = "--rate 20 --max-request 256 --cache 8192 --block-size 4"
 
 test "a store that refuses large ranges is sent smaller ones, and the user is told" {
   refusal = each(400, 413, 416)
@@ -306,17 +219,6 @@ test "a mistake in the list is reported with its line" {
 
     expect read_file("out") == "abcd"  // Standard input isn't checked ahead.
   })
-}
-
-const malformed = "expected a block number, or FIRST-LAST"
-const backward = "the run ends before it begins"
-const past_end = "the block is past the image's end"
-
-fn wrong_line(number: Int, mistake: Str) -> CommandResult {
-  CommandResult {
-    exit_code: 2,
-    stderr: "restore: not finished: line {number} of the block list: {mistake}\n",
-  }
 }
 
 test "a file's malformed or backward line is reported before any request" {
@@ -578,31 +480,6 @@ test "whatever else has the record's name is left alone, and named before any re
   })
 }
 
-// What the record counts, as in "0-12 20-24", or none if there's no record.
-fn recorded() -> Text? {
-  found = try scenarios.main_host().run_function(() => record.beside("out").load())
-  found.restored.ranges.map(range => "{range.start}-{range.end}").join(" ")
-}
-
-fn both_files() -> (List<u8>?, List<u8>?) {
-  (scenarios.read_file_bytes("out"), scenarios.read_file_bytes("out.resume"))
-}
-
-fn with_url(ending: Str, options: Str = "") -> Text {
-  command("--block-size 4 {options}").replace("/disk.img", ending)
-}
-
-// Leaves the first 16 bytes in the target, and then lets the store serve the rest.
-fn stop_partway(options: Str = "") -> CommandResult {
-  Peers.hole = 16
-  run = run_command(with_url("/disk.img?sig=secret", options))
-  expect run.exit_code == 1 and recorded() == "0-16"
-  Peers.hole = none
-  Peers.ranges.clear()
-  Peers.arrivals.clear()
-  run
-}
-
 test "a restore that fails has recorded what it wrote, and not the URL's query" {
   with_tool(() => {
     _ = stop_partway()
@@ -653,10 +530,6 @@ test "a run that fails before it changes the target leaves the record as it was"
     expect run_command(command("--blocks - --block-size 4"), input: "200").exit_code == 3
     expect read_file("out") == "" and recorded() is none
   })
-}
-
-fn make_folder_read_only() {
-  scenarios.main_host().run_function(() => file_details.chmod(".", 0o555))
 }
 
 test "if no record can be saved, the restore says so once and goes on" {
@@ -719,8 +592,6 @@ test "a sync that fails during a pause ends the restore, and its bytes aren't co
     expect process.wait_for_exit(5s) == 3 and recorded() == ""
   })
 }
-
-fn resuming(bytes: Int) -> Text { "restore: resuming, with {bytes} bytes already restored\n" }
 
 test "--resume restores only the rest, even with a new query, other sizes or --overwrite" {
   with_tool(() => {
@@ -910,7 +781,6 @@ test "a failure names --resume just when the run wrote blocks and can be resumed
 }
 
 // A failed sync loses whole pages of 4K, and writing one again doesn't save it.
-const paged_image = alphabet.repeat(700).first_bytes(4 * 4096)
 const paged_options = "--cluster-size 4K --max-request 4K --rate 20 --resume"
 
 test "a resumed restore doesn't build on what a failed sync has lost"
@@ -960,9 +830,6 @@ fn check_record_is_true() {
     expect read_file("out")?.slice(range.start, range.end) == image[range.start..range.end]
   }
 }
-
-// With these options, a restore lasts long enough to make a checkpoint on the way.
-const slow_options = "--rate 1 --cluster-size 8 --max-request 8 --block-size 4"
 
 test "whatever fails as an old target is replaced, its record is true, and the rest can be resumed"
     with Peers = FakeStore { image: alphabet.upper_ascii() } {
@@ -1075,8 +942,6 @@ test "in a folder that has become read-only, a resumed run says so once and fini
     expect run.stderr.lines().count(line => line.contains("the record can't be")) == 1
   })
 }
-
-type SmallSize = Int where 1 <= it <= 9
 
 // One run, with its own options. The store refuses the cluster that holds `hole`.
 data Attempt { block_size: SmallSize, cluster_size: SmallSize, asks: Asks, hole: Offset? }
@@ -1480,11 +1345,6 @@ test "a login page, or a part that's sent as a 200, doesn't replace the target" 
   }
 }
 
-const empty_list = CommandResult {
-  exit_code: 2,
-  stderr: "restore: not finished: the block list is empty\n",
-}
-
 test "an empty list on standard input doesn't erase the target" {
   with_tool(() => {
     write_file("out", old_image)
@@ -1559,21 +1419,21 @@ test "whatever the options and the store, a list that names no block changes not
   })
 }
 
-// These stand for an image of 16M in clusters of 4K, with the default sizes of request and cache.
-const fine_image = alphabet.repeat(700).first_bytes(4096 * 4)
+// With `paged_image`, these stand for an image of 16M in clusters of 4K, with the default sizes of
+// request and cache.
 const fine_options = "--rate 20 --max-request 4K --cache 128K --block-size 4"
 
 test "the clusters before an unreadable one take few requests"
-    with Peers = FakeStore { image: fine_image, hole: 3840 * 4, refusal: 500 } {
+    with Peers = FakeStore { image: paged_image, hole: 3840 * 4, refusal: 500 } {
   with_tool(() => {
     process = start_command(command("{fine_options} --blocks -"), piped_input: "0-3839\n")
     expect process.wait_for_exit(15s) == 0 and Peers.ranges.size <= 100
-    expect read_file("out") == fine_image[..3840 * 4] + "\0".repeat(256 * 4)
+    expect read_file("out") == paged_image[..3840 * 4] + "\0".repeat(256 * 4)
   })
 }
 
 test "so do they if the restore then fails at that cluster"
-    with Peers = FakeStore { image: fine_image, hole: 3840 * 4, refusal: 404 } {
+    with Peers = FakeStore { image: paged_image, hole: 3840 * 4, refusal: 404 } {
   with_tool(() => {
     expect start_command(command(fine_options)).wait_for_exit(15s) == 1 and Peers.ranges.size <= 100
 
