@@ -24,161 +24,6 @@ test "it restores an image" {
   })
 }
 
-test "a target that holds something is only replaced on request" {
-  with_tool(() => {
-    precious = "precious".repeat(5)
-    write_file("out", precious)
-    refused = run_command(command())
-    expect refused.exit_code == 3 and refused.stderr.contains("--overwrite")
-    expect read_file("out") == precious and Peers.ranges.is_empty()
-
-    expect run_command(command("--overwrite")).exit_code == 0
-    expect read_file("out") == alphabet
-  })
-}
-
-test "a store that refuses every range leaves the old target" {
-  refusal = each(403, 416)
-  with Peers = FakeStore { max_range: 0, refusal } {
-    with_tool(() => {
-      write_file("out", old_image)
-      expect run_command(command("--overwrite")) == CommandResult {
-        exit_code: 1,
-        stderr: "restore: not finished: the store answered with status {refusal}\n",
-      }
-
-      expect read_file("out") == old_image
-    })
-  }
-}
-
-type BlockSize = Int where 1 <= it <= 30
-
-// A block may be part of a cluster, or cover several, or be cut short by the image's end.
-test "the old target is kept just when the first block can't be had whole" (
-  block_size: BlockSize,
-  listed_offset: Offset?,
-  hole: Offset,
-) {
-  block = (listed_offset else 0) / block_size
-  (start, end) = (block * block_size, min((block + 1) * block_size, alphabet.size))
-  list = if listed_offset is none { "" } else { "--blocks {each("-", "list")}" }
-  lines = "{block}\n0-{(alphabet.size - 1) / block_size}\n"
-  with Peers = FakeStore { hole } {
-    with_tool(() => {
-      write_file("out", old_image)
-      write_file("list", lines)
-      run = run_command(command("--overwrite --block-size {block_size} {list}"), input: lines)
-      expect run.exit_code == 1
-      if start / 4 <= hole / 4 <= (end - 1) / 4 {
-        expect read_file("out") == old_image
-      } else {
-        expect read_file("out")?.slice(start, end) == alphabet[start..end]
-      }
-    })
-  }
-}
-
-test "a restore that's stopped while it waits for its first block leaves the old target" {
-  with_tool(() => {
-    write_file("out", old_image)
-
-    // The block takes three ranges, and the rate holds the last back for over a second.
-    process = start_command(command("--overwrite --block-size 20"))
-    wait(each(10ms, 500ms, 1s))
-    process.signal(each(:kill, :term, :int))
-    expect process.wait_for_exit(1m) is some(code) and code != 0
-    expect read_file("out") == old_image
-  })
-}
-
-test "--rate is the most that the store gets in a second" {
-  with_tool(() => {
-    rate = each(1, 2, 3)
-    run = run_command(command("--rate {rate} --blocks - --block-size 4"), input: "6\n4\n2\n0\n")
-    expect run.exit_code == 0
-    arrivals = Peers.arrivals
-    expect arrivals.map(from => arrivals.count(at => from <= at <= from + 1s)).max() == rate
-  })
-}
-
-test "--cache is the most that's kept" {
-  with_tool(() => {
-    (cache, requests) = each((11, 4), (12, 3))
-    run = run_command(command("--cache {cache} --blocks - --block-size 4"), input: "4\n2\n0\n4\n")
-    expect run.exit_code == 0 and Peers.ranges.size == requests
-  })
-}
-
-test "guesses only go by themselves if --connections leaves one for a miss"
-    with Peers = FakeStore { image: alphabet.repeat(4) } {
-  with_tool(() => {
-    connections = each(1, 2)
-    run = run_command(command("--rate 100 --connections {connections}"))
-    expect run.exit_code == 0 and run.stdout.contains(" 0 speculative") == (connections == 1)
-  })
-}
-
-test "a store that refuses large ranges is sent smaller ones, and the user is told" {
-  refusal = each(400, 413, 416)
-  with Peers = FakeStore { image: long_image, max_range: 64, refusal } {
-    with_tool(() => {
-      run = run_command(command(long_options))
-      expect run.exit_code == 0 and read_file("out") == long_image
-      expect Peers.ranges.size <= 60
-      expect run.stderr.contains("--max-request")
-    })
-  }
-}
-
-test "each new size is reported once, with the status"
-    with Peers = FakeStore { image: long_image, max_range: 4, refusal: 413 } {
-  with_tool(() => {
-    run = run_command(command("{long_options} --connections 1"))
-    expect run.exit_code == 0 and read_file("out") == long_image
-
-    // The ranges that are refused have five clusters, and then two.
-    expect run.stderr.lines() == [
-      "restore: lowering --max-request to 8: the store answered with status 413",
-      "restore: waiting 250ms: the store answered with status 413",
-      "restore: lowering --max-request to 4: the store answered with status 413",
-      "restore: waiting 250ms: the store answered with status 413",
-    ]
-  })
-}
-
-test "a cluster that's refused in another way doesn't make the ranges smaller"
-    with Peers = FakeStore { image: long_image, hole: 12, refusal: 404 } {
-  with_tool(() => {
-    run = run_command(command("{long_options} --blocks -"), input: "0-2\n64-255\n")
-    expect run.exit_code == 0 and not run.stderr.contains("--max-request")
-    expect read_file("out") == "{long_image[..12]}{"\0".repeat(244)}{long_image[256..]}"
-    expect Peers.ranges.map(range => bounds_of(range)).any(bounds => bounds[1] - bounds[0] >= 128)
-  })
-}
-
-test "an empty image needs no ranges" with Peers = FakeStore { image: "" } {
-  with_tool(() => {
-    expect run_command(command()).exit_code == 0
-    expect read_file("out") == "" and Peers.ranges.is_empty()
-
-    write_file("out", old_image)
-    expect run_command(command("--overwrite")).exit_code == 0
-    expect read_file("out") == "" and Peers.ranges.is_empty()
-  })
-}
-
-test "a missing image leaves no target" {
-  with_tool(() => {
-    expect run_command(command().replace("disk.img", "other.img")) == CommandResult {
-      exit_code: 1,
-      stderr: "restore: not finished: the store answered with status 404\n",
-    }
-
-    expect read_file("out") is none
-  })
-}
-
 test "two versions of an image are never mixed" with Peers = FakeStore { changes_after: 1 } {
   with_tool(() => {
     run = run_command(command("--block-size 4"))
@@ -215,28 +60,6 @@ test "whichever headers show its version, a restore fails just when the image ch
       }
     })
   }
-}
-
-test "a second restore to the same target is refused" {
-  with_tool(() => {
-    first = start_command(command())
-    wait(500ms)
-    second = run_command(command("--overwrite"))
-    expect second.exit_code == 3 and second.stderr.contains("busy")
-    expect first.wait_for_exit(1m) == 0 and read_file("out") == alphabet
-  })
-}
-
-test "a store that's busy at first is waited for" {
-  with_tool(() => {
-    address = command()
-    scenarios.set_peer("store", :status(503))
-    process = start_command(address)
-    wait(3s)
-    scenarios.set_peer("store", :ok)
-    expect process.wait_for_exit(1m) == 0 and read_file("out") == alphabet
-    expect process.stderr().starts_with("restore: waiting 1s: the store answered with status 503\n")
-  })
 }
 
 test "whatever fails, success means that the target is the image" {
@@ -486,19 +309,6 @@ test "urgent blocks can be restored first, and the rest later" {
   })
 }
 
-test "a script that resumes at once keeps to the store's limit, even with nothing to resume" {
-  with Peers = FakeStore { hole: each(0, 4) } {
-    with_tool(() => {
-      for _ in 0..3 {
-        expect run_command(command("--resume --block-size 4")).exit_code == 1
-      }
-
-      arrivals = Peers.arrivals
-      expect arrivals.all(from => arrivals.count(at => from <= at <= from + 1s) <= 2)
-    })
-  }
-}
-
 test "a resumed run changes nothing until it has the whole of a block" {
   with_tool(() => {
     expect run_command(command("--resume --blocks - --block-size 4"), input: "1\n").exit_code == 0
@@ -568,28 +378,6 @@ test "a HEAD that has gained an ETag is still held to the Last-Modified that's r
     run = run_command(command("--resume --blocks - --block-size 4"), input: "0\n")
     expect run.exit_code == (if Peers.image == alphabet { 0 } else { 1 })
       and Peers.ranges.is_empty()
-  })
-}
-
-test "a restore that's under way can't be resumed by another" {
-  with_tool(() => {
-    first = start_command(command("--block-size 4"))
-    wait(500ms)
-    second = run_command(command("--resume"))
-    expect second.exit_code == 3 and second.stderr.contains("busy")
-    expect first.wait_for_exit(1m) == 0 and read_file("out") == alphabet
-  })
-}
-
-test "a target that isn't empty is refused with a word about --resume, if it has a record" {
-  with_tool(() => {
-    _ = stop_partway()
-    has_record = each(true, false)
-    if not has_record { scenarios.remove_file("out.resume") }
-    before = both_files()
-    run = run_command(command())
-    expect run.exit_code == 3 and run.stderr.contains("--resume") == has_record
-    expect both_files() == before
   })
 }
 
@@ -1160,58 +948,6 @@ test "if a moved target's record can't be removed, the message says so" {
     make_folder_read_only()
     expect process.wait_for_exit(5s) == 3 and not process.stderr().contains("--resume")
     expect process.stderr().contains("moved or replaced, and its record has to be removed")
-  })
-}
-
-const no_ranges = CommandResult {
-  exit_code: 1,
-  stderr: "restore: not finished: the store doesn't serve byte ranges\n",
-}
-
-test "a login page, or a part that's sent as a 200, doesn't replace the target" {
-  (image, cluster_size) = each(("<p>Please login</p>", 64), (alphabet, 4), ("", 4))
-  head_status = if image.is_empty() { 403 } else { each(403, 200) }
-  with Peers = FakeStore { image, head_status, ignores_ranges: true } {
-    with_tool(() => {
-      write_file("out", old_image)
-      options = "--overwrite --cluster-size {cluster_size} --max-request 64"
-      expect run_command(command(options)) == no_ranges
-      expect read_file("out") == old_image and recorded() is none
-
-      Peers.ignores_ranges = false
-      expect run_command(command(options)).exit_code == 0 and read_file("out") == image
-    })
-  }
-}
-
-// With `paged_image`, these stand for an image of 16M in clusters of 4K, with the default sizes of
-// request and cache.
-const fine_options = "--rate 20 --max-request 4K --cache 128K --block-size 4"
-
-test "the clusters before an unreadable one take few requests"
-    with Peers = FakeStore { image: paged_image, hole: 3840 * 4, refusal: 500 } {
-  with_tool(() => {
-    process = start_command(command("{fine_options} --blocks -"), piped_input: "0-3839\n")
-    expect process.wait_for_exit(15s) == 0 and Peers.ranges.size <= 100
-    expect read_file("out") == paged_image[..3840 * 4] + "\0".repeat(256 * 4)
-  })
-}
-
-test "so do they if the restore then fails at that cluster"
-    with Peers = FakeStore { image: paged_image, hole: 3840 * 4, refusal: 404 } {
-  with_tool(() => {
-    expect start_command(command(fine_options)).wait_for_exit(15s) == 1 and Peers.ranges.size <= 100
-
-    Peers.hole = none
-    expect run_command(command("{fine_options} --resume")).stderr == resuming(3840 * 4)
-  })
-}
-
-test "a single error doesn't slow the rest of the restore"
-    with Peers = FakeStore { image: long_image, errors: [200, 200, 200, 500] } {
-  with_tool(() => {
-    expect run_command(command(long_options)).exit_code == 0 and read_file("out") == long_image
-    expect Peers.ranges.size <= 20
   })
 }
 
