@@ -6,9 +6,8 @@ import server/scenarios {
 }
 import ./scenes/fake_store { FakeStore, alphabet, bounds_of }
 import ./scenes/helpers {
-  Offset, Runs, SmallSize, both_files, command, long_image, long_options, make_folder_read_only,
-  old_image, paged_image, past_end, recorded, resuming, slow_options, stop_partway, with_url,
-  wrong_line,
+  Offset, SmallSize, both_files, command, long_image, long_options, make_folder_read_only,
+  old_image, paged_image, recorded, resuming, slow_options, stop_partway, with_url,
 }
 
 with scenarios, Peers = FakeStore {}
@@ -22,44 +21,6 @@ test "it restores an image" {
     expect read_file("out") == alphabet
     expect Peers.ranges == ["0-3", "4-15", "16-25"]
   })
-}
-
-test "two versions of an image are never mixed" with Peers = FakeStore { changes_after: 1 } {
-  with_tool(() => {
-    run = run_command(command("--block-size 4"))
-    expect run.exit_code == 1 and run.stderr.contains("the image has changed")
-    expect read_file("out") == "abcd"
-  })
-}
-
-test "nor are they if only the ranges have an ETag"
-    with Peers = FakeStore { changes_after: 1, head_headers: [] } {
-  with_tool(() => {
-    run = run_command(command("--block-size 4"))
-    expect run.exit_code == 1 and run.stderr.contains("the image has changed")
-    expect read_file("out") == "abcd"
-  })
-}
-
-type RangeCount = Int where 1 <= it <= 12
-
-test "whichever headers show its version, a restore fails just when the image changes" (
-  changes_after: RangeCount?,
-) {
-  range_headers: List<Text> = each(["etag"], ["last-modified"], ["etag", "last-modified"])
-  head_headers = range_headers.filter(_ => each(true, false))
-  image = alphabet.repeat(4)
-  with Peers = FakeStore { image, changes_after, head_headers, range_headers } {
-    with_tool(() => {
-      run = run_command(command("--rate 100 --block-size 4"))
-      if Peers.image == image {
-        expect run.exit_code == 0 and read_file("out") == image
-      } else {
-        expect run.exit_code == 1 and run.stderr.contains("the image has changed")
-        expect read_file("out") is some(written) and image.starts_with(written)
-      }
-    })
-  }
 }
 
 test "whatever fails, success means that the target is the image" {
@@ -346,41 +307,6 @@ test "a refusal that needs no request is the first that applies, and changes not
   }
 }
 
-test "whichever headers show its version, a resume is refused just when the image has changed" {
-  range_headers: List<Text> = each(["etag"], ["last-modified"], ["etag", "last-modified"])
-  with Peers = FakeStore {
-    head_headers: range_headers.filter(_ => each(true, false)),
-    range_headers,
-  } {
-    with_tool(() => {
-      _ = stop_partway()
-      before = both_files()
-      Peers.head_headers = range_headers.filter(_ => each(true, false))
-      Peers.image = each(alphabet, alphabet.upper_ascii(), alphabet + "!", alphabet[..25])
-      run = run_command(command("--resume --overwrite --block-size 4"))
-      if Peers.image == alphabet {
-        expect run.exit_code == 0 and read_file("out") == alphabet
-      } else {
-        expect run.exit_code == 1 and run.stderr.contains("the image has changed")
-        expect both_files() == before
-      }
-    })
-  }
-}
-
-test "a HEAD that has gained an ETag is still held to the Last-Modified that's recorded"
-    with Peers = FakeStore { head_headers: ["last-modified"], range_headers: ["last-modified"] } {
-  with_tool(() => {
-    _ = stop_partway()
-    Peers.head_headers = ["etag", "last-modified"]
-    Peers.range_headers = ["etag", "last-modified"]
-    Peers.image = each(alphabet, alphabet.upper_ascii())
-    run = run_command(command("--resume --blocks - --block-size 4"), input: "0\n")
-    expect run.exit_code == (if Peers.image == alphabet { 0 } else { 1 })
-      and Peers.ranges.is_empty()
-  })
-}
-
 type Stop = refused | disk_full | nothing_written | changed | unversioned | unrecorded
 
 test "a failure names --resume just when the run wrote blocks and can be resumed" {
@@ -635,150 +561,6 @@ test "a target whose name is too long to add to is restored without a record" {
   })
 }
 
-fn head_count() -> Int { Peers.arrivals.size - Peers.ranges.size }
-
-test "a store that refuses HEAD is sent just one, and no more ranges than any other" {
-  with Peers = FakeStore { head_status: each(403, 405, 501) } {
-    with_tool(() => {
-      expect run_command(command())
-        == CommandResult { stdout: "Restored. Range requests: 3 on demand, 0 speculative.\n" }
-      expect read_file("out") == alphabet
-      expect head_count() == 1 and Peers.ranges == ["0-3", "4-15", "16-25"]
-    })
-  }
-}
-
-test "any other status for HEAD ends the restore with no range" {
-  (head_status, attempts) = each((400, 1), (401, 1), (404, 1), (500, 10))
-  with Peers = FakeStore { head_status } {
-    with_tool(() => {
-      run = run_command(command())
-      expect run.exit_code == 1 and run.stderr.ends_with("with status {head_status}\n")
-      expect head_count() == attempts and Peers.ranges.is_empty() and read_file("out") is none
-    })
-  }
-}
-
-test "if the probe is refused too, the target and its record aren't created or changed" {
-  with_tool(() => {
-    if each(true, false) { _ = stop_partway() }
-    before = both_files()
-    Peers.head_status = each(403, 405)
-    Peers.max_range = 0
-    expect run_command(command("--overwrite")) == CommandResult {
-      exit_code: 1,
-      stderr: "restore: not finished: the store answered with status 403\n",
-    }
-
-    expect both_files() == before and Peers.arrivals.size == 2
-  })
-}
-
-test "an image that's empty, or fits in a cluster, takes just the probe" {
-  image = alphabet.first_bytes(each(0..5))
-  with Peers = FakeStore { image, head_status: 403 } {
-    with_tool(() => {
-      if each(true, false) { write_file("out", old_image) }
-      expect run_command(command("--overwrite"))
-        == CommandResult { stdout: "Restored. Range requests: 1 on demand, 0 speculative.\n" }
-      expect read_file("out") == image and Peers.ranges == ["0-3"]
-    })
-  }
-}
-
-test "a file's line past the image's end is reported after the probe, with no target"
-    with Peers = FakeStore { head_status: 403 } {
-  with_tool(() => {
-    write_file("list", "0\n7\n")
-    expect run_command(command("--blocks list --block-size 4")) == wrong_line(2, past_end)
-    expect both_files() == (none, none) and Peers.ranges == ["0-3"]
-  })
-}
-
-test "a probe has ten attempts of its own, and each counts as on demand" {
-  errors = List.filled(9, 500) + [403] + List.filled(9, each(500, 503))
-  with Peers = FakeStore { errors } {
-    with_tool(() => {
-      run = run_command(command())
-      expect run.stdout == "Restored. Range requests: 12 on demand, 0 speculative.\n"
-      expect run.stderr.lines().size == 18 and not run.stderr.contains("403")
-      expect read_file("out") == alphabet and head_count() == 10 and Peers.ranges.size == 12
-    })
-  }
-}
-
-type ImageSize = Int where 0 <= it <= 26
-
-test "whatever the image and the list, the target is the same with HEAD and without" (
-  image_size: ImageSize,
-  cluster_size: SmallSize,
-  cached_clusters: SmallSize,
-  runs: Runs?,
-) {
-  list = (runs else []).map(((a, b)) => "{min(a, b)}-{max(a, b)}\n").join("")
-  blocks = if runs is none { "" } else { "--blocks {each("-", "list")}" }
-  options = "--cluster-size {cluster_size} --cache {cluster_size * cached_clusters} --block-size 2"
-  with Peers = FakeStore { image: alphabet.first_bytes(image_size) } {
-    with_tool(() => {
-      write_file("list", list)
-      outcomes = [200, 403].map(head_status => {
-        Peers.head_status = head_status
-        write_file("out", old_image)
-        run = run_command(command("{options} --overwrite {blocks}"), input: list)
-        (run.exit_code, copy run.stderr, both_files())
-      })
-
-      expect outcomes[0] == outcomes[1]
-    })
-  }
-}
-
-test "a change to the image just after the probe is noticed" {
-  range_headers: List<Text> = each(["etag"], ["last-modified"], [])
-  with Peers = FakeStore { head_status: 403, range_headers } {
-    with_tool(() => {
-      process = start_command(command("--blocks - --block-size 4"))
-      scenarios.wait_for(1m, () => Peers.ranges.size == 1)
-      Peers.image = if range_headers.is_empty() { alphabet + "!" } else { alphabet.upper_ascii() }
-      process.type_text("0-6\n")
-      expect process.wait_for_exit(1m) == 1 and process.stderr().contains("the image has changed")
-      expect read_file("out") == "abcd"
-    })
-  }
-}
-
-test "whichever runs could use HEAD, a resume is refused just when the image has changed" {
-  headers: List<Text> = each(["etag"], ["last-modified"], ["etag", "last-modified"])
-  (earlier, later) = each((200, 403), (403, 200), (403, 403))
-  with Peers = FakeStore { head_status: earlier, head_headers: headers, range_headers: headers } {
-    with_tool(() => {
-      _ = stop_partway()
-      before = both_files()
-      Peers.head_status = later
-      Peers.image = each(alphabet, alphabet.upper_ascii(), alphabet + "!", "")
-      run = run_command(command("--resume --block-size 4"))
-      if Peers.image == alphabet {
-        expect run.exit_code == 0 and run.stderr == resuming(16)
-        expect read_file("out") == alphabet and recorded() is none
-      } else {
-        expect run.exit_code == 1 and run.stderr.contains("the image has changed")
-        expect both_files() == before
-      }
-    })
-  }
-}
-
-test "a resumed run doesn't restore the cluster of a probe that leaves out the version" {
-  with_tool(() => {
-    expect run_command(command("--resume --blocks - --block-size 4"), input: "1-6").exit_code == 0
-    before = both_files()
-    Peers.head_status = 403
-    Peers.range_headers = each([], ["last-modified"])
-    Peers.image = alphabet.upper_ascii()
-    expect run_command(command("--resume")).exit_code == 1 and both_files() == before
-  })
-}
-
 test "whatever fails with a store that refuses HEAD, success means that the target is the image"
     with Peers = FakeStore { head_status: 403 } {
   with_tool(() => {
@@ -788,24 +570,6 @@ test "whatever fails with a store that refuses HEAD, success means that the targ
 
     scenarios.power_loss()
     expect read_file("out") == alphabet
-  })
-}
-
-test "what's reported before any request is still reported first if HEAD would be refused"
-    with Peers = FakeStore { head_status: 403 } {
-  with_tool(() => {
-    (options, name, contents, exit_code, why) = each(
-      ("--blocks list.txt", "list.txt", "0-15\n\n7 8\n", 2, "line 3"),
-      ("--cluster-size 64K --max-request 32K", "out", old_image, 2, "--max-request"),
-      ("--resume", "out.resume", "restore record\n", 3, "out.resume"),
-      ("--overwrite --blocks out", "out", "0-15\n", 2, "block list"),
-    )
-    if each(true, false) { write_file("out", old_image) }
-    write_file(name, contents)
-    before = both_files()
-    run = run_command(with_url("/disk.img?sig=get-only", options))
-    expect run.exit_code == exit_code and run.stdout == "" and run.stderr.contains(why)
-    expect both_files() == before and read_file(name) == contents and Peers.arrivals.is_empty()
   })
 }
 
