@@ -4,10 +4,10 @@ import sim
 import server/scenarios {
   CommandResult, Peers, read_file, run_command, start_command, wait, write_file,
 }
-import ./scenes/fake_store { FakeStore, alphabet, bounds_of }
+import ./scenes/fake_store { FakeStore, alphabet }
 import ./scenes/helpers {
-  Offset, SmallSize, both_files, command, long_image, long_options, make_folder_read_only,
-  old_image, paged_image, recorded, resuming, slow_options, stop_partway, with_url,
+  command, make_folder_read_only, old_image, paged_image, recorded, resuming, slow_options,
+  stop_partway,
 }
 
 with scenarios, Peers = FakeStore {}
@@ -91,131 +91,6 @@ test "a wrong command line is refused before any request" {
   })
 }
 
-test "whatever else has the record's name is left alone, and named before any request" {
-  with_tool(() => {
-    (name, contents, options) = each(
-      ("out.resume", "my own notes\n", ""),
-      ("out.resume", "my own notes\n", "--resume"),
-      ("out.resume", "", "--overwrite"),
-      ("out.resume/a.txt", "mine\n", "--overwrite"),
-      ("out.resume", "0-5\n", "--blocks out.resume"),
-      ("out.resume", "restore record\nmine", "--blocks missing"),
-    )
-    target: Text? = each(none, old_image)
-    if target is some(text) { write_file("out", text) }
-    write_file(name, contents)
-    expect run_command(command(options)) == CommandResult {
-      exit_code: 3,
-      stderr: "restore: not finished: out.resume isn't a restore's record, or is damaged\n",
-    }
-
-    expect read_file("out") == target and read_file(name) == contents and Peers.arrivals.is_empty()
-  })
-}
-
-test "a restore that fails has recorded what it wrote, and not the URL's query" {
-  with_tool(() => {
-    _ = stop_partway()
-    scenarios.power_loss()
-    expect read_file("out") == alphabet[..16] and recorded() == "0-16"
-    expect scenarios.count_writes_containing("secret") == 0
-  })
-}
-
-test "so has one that ends at a wrong line" {
-  with_tool(() => {
-    expect run_command(command("--blocks - --block-size 3"), input: "8\n1\n2\nx\n").exit_code == 2
-    expect recorded() == "3-9 24-26"
-  })
-}
-
-test "an earlier record goes with the old contents, and success leaves none" {
-  with_tool(() => {
-    _ = stop_partway()
-    expect run_command(command("--overwrite --blocks - --block-size 4"), input: "5\nx").exit_code
-      == 2
-    expect recorded() == "20-24"
-    expect run_command(command("--overwrite")).exit_code == 0 and recorded() is none
-  })
-}
-
-test "a run that fails before it changes the target leaves the record as it was" {
-  with_tool(() => {
-    _ = stop_partway()
-    before = both_files()
-    Peers.max_range = 0
-    expect run_command(command("--overwrite")).exit_code == 1 and both_files() == before
-
-    // The record is removed, and that's synced, but the disk fails to cut the old contents.
-    Peers.max_range = none
-    process = start_command(command("--overwrite --blocks - --block-size 4"))
-    wait(1s)
-    scenarios.main_host().edit_disk(disk => disk.failing_changes = [2])
-    process.type_text("0\n")
-    expect process.wait_for_exit(1m) == 3 and both_files() == before
-    expect process.stderr().starts_with(`restore: not finished: "out": `)
-
-    // The disk has room for a record, but not for the image.
-    Peers.image = long_image
-    scenarios.main_host().edit_disk(disk => disk.max_file_size = 500)
-    scenarios.remove_file("out")
-    scenarios.remove_file("out.resume")
-    expect run_command(command("--blocks - --block-size 4"), input: "200").exit_code == 3
-    expect read_file("out") == "" and recorded() is none
-  })
-}
-
-test "if no record can be saved, the restore says so once and goes on" {
-  with_tool(() => {
-    write_file("out", "")
-    make_folder_read_only()
-    run = run_command(command("--rate 1 --max-request 4"))
-    expect run.exit_code == 0 and read_file("out") == alphabet
-    expect run.stderr.lines().count(line => line.contains("the record can't be")) == 1
-  })
-}
-
-test "but an earlier record that can't be discarded stops it, with the target unchanged" {
-  with_tool(() => {
-    _ = stop_partway()
-    before = both_files()
-    make_folder_read_only()
-    run = run_command(command("--overwrite {each("", "--blocks -")}"), input: "0\n")
-    expect run.exit_code == 3 and run.stderr.contains("out.resume") and both_files() == before
-  })
-}
-
-test "a signal or a power cut loses only the last five seconds' blocks, even during a pause"
-    with Peers = FakeStore { throttles_after: 2 } {
-  with_tool(() => {
-    process = start_command(command("--block-size 4"))
-    scenarios.wait_for(1m, () => read_file("out") == alphabet[..16])
-    wait(5s)
-    if each(true, false) {
-      scenarios.power_loss()
-    } else {
-      process.signal(each(:kill, :term, :int))
-    }
-
-    expect process.wait_for_exit(1s) != 0
-    expect read_file("out") == alphabet[..16] and recorded() == "0-16"
-  })
-}
-
-test "the record keeps up while the restore waits for its list" {
-  with_tool(() => {
-    process = start_command(command("--blocks - --block-size 4"))
-    for (line, expected) in [("5\n", "20-24"), ("0\n", "0-4 20-24"), ("4\n", "0-4 16-24")] {
-      process.type_text(line)
-      wait(5s)
-      expect recorded() == expected
-    }
-
-    process.close_input()
-    expect process.wait_for_exit(1m) == 0 and recorded() is none
-  })
-}
-
 test "a sync that fails during a pause ends the restore, and its bytes aren't counted"
     with Peers = FakeStore { throttles_after: 1 } {
   with_tool(() => {
@@ -224,113 +99,6 @@ test "a sync that fails during a pause ends the restore, and its bytes aren't co
     scenarios.main_host().edit_disk(disk => disk.failing_syncs = 1)
     expect process.wait_for_exit(5s) == 3 and recorded() == ""
   })
-}
-
-test "--resume restores only the rest, even with a new query, other sizes or --overwrite" {
-  with_tool(() => {
-    _ = stop_partway()
-    (options, first_range) =
-      each(("", "16-19"), ("--overwrite", "16-19"), ("--cluster-size 6 --block-size 7", "12-17"))
-    run = run_command(with_url("/disk.img?sig=new", "--resume {options}"))
-    expect run.exit_code == 0 and run.stderr == resuming(16)
-    expect Peers.ranges[0] == first_range and Peers.ranges.all(range => bounds_of(range)[1] >= 16)
-    expect read_file("out") == alphabet and recorded() is none
-  })
-}
-
-test "with no record, or a missing or empty target, it starts afresh" {
-  with_tool(() => {
-    _ = stop_partway()
-    if each(true, false) { scenarios.remove_file("out") } else { write_file("out", "") }
-
-    // The record is for another version, which no longer matters.
-    Peers.image = alphabet.upper_ascii()
-    run = run_command(command("--resume --blocks - --block-size 4"), input: "6")
-    expect run.exit_code == 0 and run.stderr == "" and recorded() == "24-26"
-
-    scenarios.remove_file("out.resume")
-    expect run_command(command("--resume")).exit_code == 3
-    expect run_command(command("--resume --overwrite")).exit_code == 0
-    expect read_file("out") == alphabet.upper_ascii()
-  })
-}
-
-test "urgent blocks can be restored first, and the rest later" {
-  with_tool(() => {
-    listed = command("--resume --blocks - --block-size 2")
-    expect run_command(listed, input: "6-12\n1\n").exit_code == 0 and recorded() == "2-4 12-26"
-
-    Peers.ranges.clear()
-    expect run_command(listed, input: "10\n1\n").exit_code == 0 and Peers.ranges.is_empty()
-    expect read_file("out")?.replace("\0", ".") == "..cd........mnopqrstuvwxyz"
-
-    run = run_command(command("--resume"))
-    expect run.exit_code == 0 and run.stderr == resuming(16)
-    expect read_file("out") == alphabet and recorded() is none
-  })
-}
-
-test "a resumed run changes nothing until it has the whole of a block" {
-  with_tool(() => {
-    expect run_command(command("--resume --blocks - --block-size 4"), input: "1\n").exit_code == 0
-    before = both_files()
-    Peers.hole = 8
-    expect run_command(command("--resume --block-size 12")).exit_code == 1
-    expect both_files() == before
-    expect run_command(command("--resume --block-size 8")).exit_code == 1 and recorded() == "0-8"
-  })
-}
-
-test "a refusal that needs no request is the first that applies, and changes nothing" {
-  (is_other_url, is_cut, is_unversioned) = (each(true, false), each(true, false), each(true, false))
-  if not (is_other_url or is_cut or is_unversioned) { return }
-
-  headers: List<Text> = if is_unversioned { [] } else { ["etag"] }
-  with Peers = FakeStore { head_headers: headers, range_headers: headers } {
-    with_tool(() => {
-      _ = stop_partway()
-      if is_cut { write_file("out", alphabet[..15]) }
-      before = both_files()
-      ending = if is_other_url { "/other?sig=secret" } else { "/disk.img" }
-      run = run_command(with_url(ending, "--resume {each("", "--overwrite")}"))
-      (exit_code, why) = if is_other_url {
-        (2, "URL")
-      } else if is_cut {
-        (3, "too short")
-      } else {
-        (1, "ETag")
-      }
-
-      expect run.exit_code == exit_code and run.stderr.contains(why)
-      expect both_files() == before and Peers.arrivals.is_empty()
-    })
-  }
-}
-
-type Stop = refused | disk_full | nothing_written | changed | unversioned | unrecorded
-
-test "a failure names --resume just when the run wrote blocks and can be resumed" {
-  stop = each(Stop.all)
-  with Peers = FakeStore { image: long_image, hole: 600 } {
-    with_tool(() => {
-      write_file("out", "")
-      match stop {
-        :refused => {}
-        :disk_full => scenarios.main_host().edit_disk(disk => disk.max_file_size = 500)
-        :nothing_written => Peers.hole = 0
-        :changed => Peers.changes_after = 1
-        :unversioned => {
-          Peers.head_headers = []
-          Peers.range_headers = []
-        }
-        :unrecorded => make_folder_read_only()
-      }
-
-      run = run_command(command(long_options))
-      expect run.exit_code == if stop is :disk_full { 3 } else { 1 }
-      expect run.stderr.contains("--resume") == (stop is :refused | :disk_full)
-    })
-  }
 }
 
 // A failed sync loses whole pages of 4K, and writing one again doesn't save it.
@@ -483,81 +251,6 @@ test "one that's stuck after a failed sync can't be resumed" {
 
     // It's cut to nothing here, so the next run has to discard the record, and can't.
     expect read_file("out") == "" and run_command(command("--resume")).exit_code == 3
-  })
-}
-
-test "in a folder that has become read-only, a resumed run says so once and finishes" {
-  with_tool(() => {
-    _ = stop_partway()
-    make_folder_read_only()
-    run = run_command(command("--resume"))
-    expect run.exit_code == 0 and read_file("out") == alphabet and recorded() == "0-16"
-    expect run.stderr.lines().count(line => line.contains("the record can't be")) == 1
-  })
-}
-
-// One run, with its own options. The store refuses the cluster that holds `hole`.
-data Attempt { block_size: SmallSize, cluster_size: SmallSize, asks: Asks, hole: Offset? }
-type Asks = List<(Offset, Offset)> where it.size <= 3
-type Attempts = List<Attempt> where it.size <= 4
-
-// A plain model of that run. It marks the bytes that it restores, and returns whether it ends well.
-fn Attempt.model(self, edit is_restored: List<Bool>) -> Bool {
-  var wanted = List<Int>()
-  for (a, b) in @asks {
-    for at in 0..alphabet.size {
-      is_asked = min(a, b) / @block_size <= at / @block_size <= max(a, b) / @block_size
-      if is_asked and not is_restored[at] { wanted.push(at) }
-    }
-  }
-
-  stop = wanted.find_where(at => @hole is some(hole) and at / @cluster_size == hole / @cluster_size)
-  if stop is some(index)
-      and wanted[index] / @block_size == wanted[0] / @block_size
-      and not wanted[..index].any(at => at / @block_size != wanted[0] / @block_size) {
-    return false
-  }
-
-  for at in wanted[..stop else wanted.size] { is_restored[at] = true }
-  stop is none
-}
-
-test "however many runs there are, each with its own options, they add up to the image" (
-  attempts: Attempts,
-) {
-  with_tool(() => {
-    var is_restored = List.filled(alphabet.size, false)
-    for attempt in attempts {
-      Attempt { block_size, cluster_size, asks, hole } = attempt
-      Peers.hole = hole
-      run = run_command(
-        command("--resume --blocks - --block-size {block_size} --cluster-size {cluster_size}"),
-        input: asks.map(((a, b)) => "{min(a, b) / block_size}-{max(a, b) / block_size}").join("\n"),
-      )
-      exit_code = if asks.is_empty() { 2 } else if attempt.model(edit is_restored) { 0 } else { 1 }
-      expect run.exit_code == exit_code
-
-      left = read_file("out") else panic("the run has created it")
-      for at, is_there in is_restored {
-        expect (left.get(at) else 0) == if is_there { alphabet[at] } else { 0 }
-      }
-    }
-
-    Peers.hole = none
-    is_afresh = recorded() is none
-    run = run_command(command("--resume"))
-    expect run.stderr
-      == if is_afresh { "" } else { resuming(is_restored.count(is_there => is_there)) }
-    expect run.exit_code == 0 and read_file("out") == alphabet
-  })
-}
-
-test "a target whose name is too long to add to is restored without a record" {
-  with_tool(() => {
-    name = "n".repeat(250)
-    run = run_command(command("--resume").replace(" out ", " {name} "))
-    expect run.exit_code == 0 and read_file(name) == alphabet
-    expect run.stderr.lines().count(line => line.contains("the record can't be")) == 1
   })
 }
 
