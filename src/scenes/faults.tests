@@ -10,20 +10,9 @@ import ./helpers {
 
 with scenarios, Peers = FakeStore {}
 
-test "whatever fails, success means that the target is the image" {
+test "whatever fails, with HEAD or without, success means that the target is the image" {
   with_tool(() => {
-    if simulate(() => run_command(command())).exit_code != 0 {
-      expect run_command(command("--overwrite")).exit_code == 0
-    }
-
-    scenarios.power_loss()
-    expect read_file("out") == alphabet
-  })
-}
-
-test "whatever fails with a store that refuses HEAD, success means that the target is the image"
-    with Peers = FakeStore { head_status: 403 } {
-  with_tool(() => {
+    Peers.head_status = each(200, 403)
     if simulate(() => run_command(command())).exit_code != 0 {
       expect run_command(command("--overwrite")).exit_code == 0
     }

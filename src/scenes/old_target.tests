@@ -131,21 +131,12 @@ test "a missing image leaves no target" {
   })
 }
 
-test "a second restore to the same target is refused" {
+test "a second restore can't overwrite or resume a target that's being written" {
+  (first_options, second_options) = each(("", "--overwrite"), ("--block-size 4", "--resume"))
   with_tool(() => {
-    first = start_command(command())
+    first = start_command(command(first_options))
     wait(500ms)
-    second = run_command(command("--overwrite"))
-    expect second.exit_code == 3 and second.stderr.contains("busy")
-    expect first.wait_for_exit(1m) == 0 and read_file("out") == alphabet
-  })
-}
-
-test "a restore that's under way can't be resumed by another" {
-  with_tool(() => {
-    first = start_command(command("--block-size 4"))
-    wait(500ms)
-    second = run_command(command("--resume"))
+    second = run_command(command(second_options))
     expect second.exit_code == 3 and second.stderr.contains("busy")
     expect first.wait_for_exit(1m) == 0 and read_file("out") == alphabet
   })

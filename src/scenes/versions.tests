@@ -6,28 +6,8 @@ import ./helpers { both_files, command, recorded, resuming, stop_partway }
 
 with scenarios, Peers = FakeStore {}
 
-test "two versions of an image are never mixed" with Peers = FakeStore { changes_after: 1 } {
-  with_tool(() => {
-    run = run_command(command("--block-size 4"))
-    expect run.exit_code == 1 and run.stderr.contains("the image has changed")
-    expect read_file("out") == "abcd"
-  })
-}
-
-test "nor are they if only the ranges have an ETag"
-    with Peers = FakeStore { changes_after: 1, head_headers: [] } {
-  with_tool(() => {
-    run = run_command(command("--block-size 4"))
-    expect run.exit_code == 1 and run.stderr.contains("the image has changed")
-    expect read_file("out") == "abcd"
-  })
-}
-
-type RangeCount = Int where 1 <= it <= 12
-
-test "whichever headers show its version, a restore fails just when the image changes" (
-  changes_after: RangeCount?,
-) {
+test "whichever headers show its version, a restore fails just when the image changes" {
+  changes_after: Int? = each(none, each(1..=12))
   range_headers: List<Text> = each(["etag"], ["last-modified"], ["etag", "last-modified"])
   head_headers = range_headers.filter(_ => each(true, false))
   image = alphabet.repeat(4)
@@ -40,6 +20,9 @@ test "whichever headers show its version, a restore fails just when the image ch
         expect run.exit_code == 1 and run.stderr.contains("the image has changed")
         expect read_file("out") is some(written) and image.starts_with(written)
       }
+
+      // The first range has one cluster, which is kept.
+      if changes_after == 1 { expect run.exit_code == 1 and read_file("out") == "abcd" }
     })
   }
 }
