@@ -22,12 +22,12 @@ test "a set has just the bytes that it was given" (pairs: Pairs) {
   expect set.size() == expected.size and set.end() == (expected.last() else -1) + 1
 }
 
-test "it can be cut at any byte" (pairs: Pairs, limit: Offset) {
+test "a set can be cut at any byte" (pairs: Pairs, limit: Offset) {
   expect bytes_in(ByteSet.of(ranges_of(pairs)).below(limit).ranges)
     == bytes_in(ranges_of(pairs)).filter(byte => byte < limit)
 }
 
-test "its gaps are the other bytes, in order" (pairs: Pairs, start: Offset, end: Offset) {
+test "a set's gaps are the other bytes, in order" (pairs: Pairs, start: Offset, end: Offset) {
   set = ByteSet.of(ranges_of(pairs))
   var at: Size = start, found = List<Int>()
   while set.first_gap(at, end) is some(gap) {

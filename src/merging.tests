@@ -12,7 +12,7 @@ test "windows that touch or are near each other merge" {
   expect merged_size("ee..e.e.") == 7
 }
 
-test "windows that are far apart don't" { expect merged_size("ee...ee.") == 2 }
+test "windows that are far apart don't merge" { expect merged_size("ee...ee.") == 2 }
 
 test "a request stops before a held cluster, and doesn't end in a gap" {
   expect merged_size("ee#ee") == 2

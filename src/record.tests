@@ -16,12 +16,12 @@ test "a record is read from beside its target" {
   expect beside("images/out").load() == sample
 }
 
-test "its version reads back byte for byte" (value: List<u8>) {
+test "a record's version reads back byte for byte" (value: List<u8>) {
   saved = Record { ..sample, version: Header { name: "etag", value } }
   expect decode(encode(saved)) == saved
 }
 
-test "one that was saved when a version had to be text is still read" {
+test "a record that was saved when a version had to be text is still read" {
   contents = codec.from_hex(
     "726573746f7265207265636f72640a8439051468de87e6e85818687474703a2f2f3132372e302e302e313a3138"
       + "3736352f69a102241ff461190040001a00001082df309491446574616744227631225737ae6c"
@@ -34,7 +34,7 @@ test "one that was saved when a version had to be text is still read" {
   }
 }
 
-test "one that's damaged, cut short or added to isn't a record" {
+test "a file that's damaged, cut short or added to isn't a record" {
   whole = encode(sample)
   for at in 0..whole.size {
     expect decode(whole[..at]) is none
@@ -48,11 +48,11 @@ test "one that's damaged, cut short or added to isn't a record" {
   expect decode(concat([whole, "\n"])) is none
 }
 
-test "nor is one that counts bytes past its image's end" {
+test "a file that counts bytes past its image's end isn't a record" {
   expect decode(encode(Record { ..sample, image_size: 99 })) is none
 }
 
-test "nor is a link, even to a record or to nothing" {
+test "a link isn't a record, even if it leads to one or to nothing" {
   Fs.files["other.resume"] = encode(sample)
   file_details.make_symlink(if each(true, false) { "other.resume" } else { "gone" }, "out.resume")
   expect beside("out").load() fails NotARecord { name: "out.resume" }

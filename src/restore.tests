@@ -233,7 +233,7 @@ test "a whole image takes few requests, and no byte is fetched twice" {
   expect seen.size <= 30  // At least 26 are needed.
 }
 
-test "interleaved and strided reads are merged too" {
+test "interleaved and strided reads are merged" {
   interleaved = List.filled_by(400, i => i / 2 + i % 2 * 200)
   strided = List.filled_by(130, i => i * 3)
   seen = restore_well(Setup {}, clusters(if each(true, false) { interleaved } else { strided }))
@@ -374,7 +374,7 @@ test "an unreadable cluster that was only guessed doesn't fail the restore" {
   expect run.failure is none and run.seen.any(request => request.range.end > 300)
 }
 
-test "nor does one that's refused, or is always unavailable, when it goes with a miss" {
+test "a refused or unavailable cluster that only goes along with a miss doesn't fail the restore" {
   status = each(403, 404, 503)
   run = restore_with(Setup {}, clusters([0, 1, 2]), (range, _) => {
     if range.start <= 30 < range.end { test_peers.response_steps(20, status, "") } else { none }

@@ -216,7 +216,7 @@ test "a probe's answer gives the image's size, its version and its first cluster
   expect probed(placed(206, "0-0/1", "0", "last-modified: Mon\r\netag: a\r\n")) == "1 a [0]"
 }
 
-test "it has to give the size" {
+test "a probe's answer has to give the size" {
   no_size = "give_up: the store didn't give the image's size"
   for place in ["0-3/*", "0-3", "0-3/", "0-3/-4", "0-3/ten"] {
     expect probed(placed(206, place, "0123")) == no_size
@@ -229,7 +229,7 @@ test "it has to give the size" {
   expect probed([test_peers.send(5, chunked)]) == no_size
 }
 
-test "it has to hold just the first cluster" {
+test "a probe's answer has to hold just the first cluster" {
   for place in ["4-7/10", "0-2/10", "0-9/10", "0-3/3", "0-3/0", "*/10"] {
     expect probed(placed(206, place, "0123")) == "give_up: the store sent the wrong range"
   }

@@ -5,11 +5,16 @@ import server/scenarios {
 import /src/main { with_tool }
 import ./fake_store { FakeStore, alphabet }
 import ./helpers {
-  Runs, backward, both_files, command, empty_list, malformed, old_image, past_end, recorded,
-  resuming, stop_partway, wrong_line,
+  Runs, backward, both_files, command, malformed, old_image, past_end, recorded, resuming,
+  stop_partway, wrong_line,
 }
 
 with scenarios, Peers = FakeStore {}
+
+const empty_list = CommandResult {
+  exit_code: 2,
+  stderr: "restore: not finished: the block list is empty\n",
+}
 
 test "listed blocks go to their own offsets, and the rest of the target is zeros" {
   with_tool(() => {
@@ -112,7 +117,7 @@ test "a file's line past the image's end is reported before any range" {
 
 test "with --resume, a list file is checked before any request" {
   with_tool(() => {
-    if each(true, false) { _ = stop_partway() } else { write_file("out", old_image) }
+    if each(true, false) { stop_partway() } else { write_file("out", old_image) }
     write_file("list", "0-15\n9-4\n")
     before = both_files()
     expect run_command(command("--resume --overwrite --blocks list")) == wrong_line(2, backward)
@@ -235,7 +240,7 @@ test "whatever the options and the store, a list that names no block changes not
   list = mark + lines.map(line => blank_text(line)).join("\n")
   mode = if has_record { each("--overwrite", "--resume") } else { "--overwrite" }
   with_tool(() => {
-    if has_record { _ = stop_partway() } else { write_file("out", old_image) }
+    if has_record { stop_partway() } else { write_file("out", old_image) }
     if refuses_head { Peers.head_status = 403 }
     if is_image_empty and mode != "--resume" { Peers.image = "" }
     write_file("list", list)

@@ -71,7 +71,7 @@ test "whatever fails as an old target is replaced, its record is true, and the r
     with Peers = FakeStore { image: alphabet.upper_ascii() } {
   set_time_limit(120s)
   with_tool(() => {
-    _ = stop_partway()
+    stop_partway()
     Peers.image = alphabet
     run = simulate(() => run_command(command("{slow_options} --overwrite")))
     if each(true, false) { scenarios.power_loss() }
@@ -174,7 +174,7 @@ test "a resumed restore doesn't build on what a failed sync has lost"
   })
 }
 
-test "a resume of the whole image doesn't build on a failed sync, even if that run was killed just then"
+test "a resume of the whole image doesn't build on a failed sync, even if a kill came just then"
     with Peers = FakeStore { image: paged_image } {
   with_tool(() => {
     expect run_command(command("{paged_options} --blocks -"), input: "0\n").exit_code == 0

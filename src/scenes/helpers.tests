@@ -17,6 +17,7 @@ pub const paged_image = alphabet.repeat(700).first_bytes(4 * 4096)
 
 // With these options, a restore lasts long enough to make a checkpoint on the way.
 pub const slow_options = "--rate 1 --cluster-size 8 --max-request 8 --block-size 4"
+
 pub type Offset = Int where 0 <= it < 26
 pub type SmallSize = Int where 1 <= it <= 9
 pub type Block = Int where 0 <= it <= 8
@@ -41,11 +42,6 @@ pub fn wrong_line(number: Int, mistake: Str) -> CommandResult {
   }
 }
 
-pub const empty_list = CommandResult {
-  exit_code: 2,
-  stderr: "restore: not finished: the block list is empty\n",
-}
-
 pub fn resuming(bytes: Int) -> Text { "restore: resuming, with {bytes} bytes already restored\n" }
 
 // What the record counts, as in "0-12 20-24", or none if there's no record.
@@ -59,14 +55,13 @@ pub fn both_files() -> (List<u8>?, List<u8>?) {
 }
 
 // Leaves the first 16 bytes in the target, and then lets the store serve the rest.
-pub fn stop_partway(options: Str = "") -> CommandResult {
+pub fn stop_partway() {
   Peers.hole = 16
-  run = run_command(with_url("/disk.img?sig=secret", options))
+  run = run_command(with_url("/disk.img?sig=secret"))
   expect run.exit_code == 1 and recorded() == "0-16"
   Peers.hole = none
   Peers.ranges.clear()
   Peers.arrivals.clear()
-  run
 }
 
 pub fn make_folder_read_only() {

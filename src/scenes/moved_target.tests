@@ -76,7 +76,7 @@ table Start   | options: Str {
 }
 
 fn Start.prepare(self) {
-  if self is not :afresh { _ = stop_partway() }
+  if self is not :afresh { stop_partway() }
   write_file("list", "6\n4\n0\n5\n")
 }
 
@@ -102,7 +102,7 @@ type Stall = paused | waiting_for_list | waiting_for_head
 test "whatever a run is waiting for, it notices a moved target within five seconds" {
   (stall, move) = (each(Stall.all), each(Move.all))
   with_tool(() => {
-    _ = stop_partway()
+    stop_partway()
     mode = if stall is :waiting_for_head { "--resume" } else { each("--resume", "--overwrite") }
     match stall {
       :paused => Peers.throttles_after = each(0, 1)

@@ -34,7 +34,7 @@ test "a status for HEAD other than 403, 405 or 501 ends the restore with no rang
 
 test "if HEAD and the probe are both refused, the target and its record aren't created or changed" {
   with_tool(() => {
-    if each(true, false) { _ = stop_partway() }
+    if each(true, false) { stop_partway() }
     before = both_files()
     Peers.head_status = each(403, 405)
     Peers.max_range = 0

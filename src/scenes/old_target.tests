@@ -23,7 +23,7 @@ test "a target that holds something is only replaced on request" {
 
 test "a target that isn't empty is refused with a word about --resume, if it has a record" {
   with_tool(() => {
-    _ = stop_partway()
+    stop_partway()
     has_record = each(true, false)
     if not has_record { scenarios.remove_file("out.resume") }
     before = both_files()

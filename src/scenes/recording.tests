@@ -34,7 +34,7 @@ test "whatever else has the record's name is left alone, and named before any re
 
 test "a restore that fails has recorded what it wrote, and not the URL's query" {
   with_tool(() => {
-    _ = stop_partway()
+    stop_partway()
     scenarios.power_loss()
     expect read_file("out") == alphabet[..16] and recorded() == "0-16"
     expect scenarios.count_writes_containing("secret") == 0
@@ -50,7 +50,7 @@ test "a restore that ends at a wrong line has recorded what it wrote" {
 
 test "an earlier record goes with the old contents, and success leaves none" {
   with_tool(() => {
-    _ = stop_partway()
+    stop_partway()
     expect run_command(command("--overwrite --blocks - --block-size 4"), input: "5\nx").exit_code
       == 2
     expect recorded() == "20-24"
@@ -60,7 +60,7 @@ test "an earlier record goes with the old contents, and success leaves none" {
 
 test "a run that fails before it changes the target leaves the record as it was" {
   with_tool(() => {
-    _ = stop_partway()
+    stop_partway()
     before = both_files()
     Peers.max_range = 0
     expect run_command(command("--overwrite")).exit_code == 1 and both_files() == before
@@ -127,7 +127,7 @@ test "if no record can be saved, the restore says so once and goes on" {
 
 test "in a folder that has become read-only, a resumed run says so once and finishes" {
   with_tool(() => {
-    _ = stop_partway()
+    stop_partway()
     make_folder_read_only()
     run = run_command(command("--resume"))
     expect run.exit_code == 0 and read_file("out") == alphabet and recorded() == "0-16"
@@ -146,7 +146,7 @@ test "a target whose name is too long to add to is restored without a record" {
 
 test "an earlier record that can't be discarded stops the restore, with the target unchanged" {
   with_tool(() => {
-    _ = stop_partway()
+    stop_partway()
     before = both_files()
     make_folder_read_only()
     run = run_command(command("--overwrite {each("", "--blocks -")}"), input: "0\n")

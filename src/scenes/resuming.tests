@@ -11,7 +11,7 @@ with scenarios, Peers = FakeStore {}
 
 test "--resume restores only the rest, even with a new query, other sizes or --overwrite" {
   with_tool(() => {
-    _ = stop_partway()
+    stop_partway()
     (options, first_range) =
       each(("", "16-19"), ("--overwrite", "16-19"), ("--cluster-size 6 --block-size 7", "12-17"))
     run = run_command(with_url("/disk.img?sig=new", "--resume {options}"))
@@ -23,7 +23,7 @@ test "--resume restores only the rest, even with a new query, other sizes or --o
 
 test "with no record, or a missing or empty target, --resume starts afresh" {
   with_tool(() => {
-    _ = stop_partway()
+    stop_partway()
     if each(true, false) { scenarios.remove_file("out") } else { write_file("out", "") }
 
     // The record is for another version, which no longer matters.
@@ -71,7 +71,7 @@ test "a refusal to resume that needs no request is the first that applies, and c
   headers: List<Text> = if is_unversioned { [] } else { ["etag"] }
   with Peers = FakeStore { head_headers: headers, range_headers: headers } {
     with_tool(() => {
-      _ = stop_partway()
+      stop_partway()
       if is_cut { write_file("out", alphabet[..15]) }
       before = both_files()
       ending = if is_other_url { "/other?sig=secret" } else { "/disk.img" }

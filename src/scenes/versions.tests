@@ -48,7 +48,7 @@ test "whichever headers show its version, a resume is refused just when the imag
     range_headers,
   } {
     with_tool(() => {
-      _ = stop_partway()
+      stop_partway()
       before = both_files()
       Peers.head_headers = range_headers.filter(_ => each(true, false))
       Peers.image = each(alphabet, alphabet.upper_ascii(), alphabet + "!", alphabet[..25])
@@ -66,7 +66,7 @@ test "whichever headers show its version, a resume is refused just when the imag
 test "a HEAD that has gained an ETag is still held to the Last-Modified that's recorded"
     with Peers = FakeStore { head_headers: ["last-modified"], range_headers: ["last-modified"] } {
   with_tool(() => {
-    _ = stop_partway()
+    stop_partway()
     Peers.head_headers = ["etag", "last-modified"]
     Peers.range_headers = ["etag", "last-modified"]
     Peers.image = each(alphabet, alphabet.upper_ascii())
@@ -81,7 +81,7 @@ test "whichever runs could use HEAD, a resume is refused just when the image has
   (earlier, later) = each((200, 403), (403, 200), (403, 403))
   with Peers = FakeStore { head_status: earlier, head_headers: headers, range_headers: headers } {
     with_tool(() => {
-      _ = stop_partway()
+      stop_partway()
       before = both_files()
       Peers.head_status = later
       Peers.image = each(alphabet, alphabet.upper_ascii(), alphabet + "!", "")
