@@ -21,6 +21,25 @@ test "a record's version reads back byte for byte" (value: List<u8>) {
   expect decode(encode(saved)) == saved
 }
 
+test "a record's bytes stay the same from one release to the next" {
+  contents = codec.from_hex(
+    "726573746f7265207265636f72640a8439051468de87e6e8581c687474703a2f2f3132372e302e302e313a33"
+      + "383730312f696d616765a202241ff461190040001900a01900901b00000001830000df309491024465746167"
+      + "4622636166e922966fe657"
+  ) else panic("it's hex")
+  saved = Record {
+    address: "http://127.0.0.1:38701/image",
+    image_size: 16 << 20,
+    version: Header { name: "etag", value: concat([`"caf`, [0xe9], `"`]) },
+    restored: ByteSet.of([
+      ByteRange { start: 0, end: 16384 },
+      ByteRange { start: 36864, end: 40960 },
+    ]),
+  }
+
+  expect decode(contents) == saved and encode(saved) == contents
+}
+
 test "a record that was saved when a version had to be text is still read" {
   contents = codec.from_hex(
     "726573746f7265207265636f72640a8439051468de87e6e85818687474703a2f2f3132372e302e302e313a3138"

@@ -1,5 +1,5 @@
 // What --resume restores, when it refuses, and when it's advised.
-import server/scenarios { Peers, read_file, run_command, write_file }
+import server/scenarios { Peers, read_file, run_command, start_command, wait, write_file }
 import /src/main { with_tool }
 import ./fake_store { FakeStore, alphabet, bounds_of }
 import ./helpers {
@@ -114,6 +114,31 @@ test "a failure names --resume just when the run wrote blocks and can be resumed
       expect run.stderr.contains("--resume") == (stop is :refused | :disk_full)
     })
   }
+}
+
+test "a resumed run that can't save its record names --resume, since the earlier record stays" {
+  with_tool(() => {
+    stop_partway()
+    make_folder_read_only()
+    Peers.hole = 20
+    run = run_command(command("--resume --block-size 4"))
+    expect run.exit_code == 1 and run.stderr.ends_with("use --resume\n") and recorded() == "0-16"
+  })
+}
+
+test "a last sync that fails is reported, and names --resume unless the image has changed" {
+  has_changed = each(true, false)
+  with_tool(() => {
+    process = start_command(command("--blocks - --block-size 4"))
+    process.type_text("0\n")
+    wait(1500ms)
+    if has_changed { Peers.image = alphabet.upper_ascii() } else { Peers.hole = 24 }
+    scenarios.main_host().edit_disk(disk => disk.failing_syncs = 1)
+    process.type_text("6\n")
+    expect process.wait_for_exit(1m) == 3
+    expect process.stderr().starts_with(`restore: not finished: "out": `)
+    expect process.stderr().contains("--resume") == not has_changed
+  })
 }
 
 // One run, with its own options. The store refuses the cluster that holds `hole`.
