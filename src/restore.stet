@@ -6,7 +6,7 @@ import web
 import ./layout { ByteCount, ByteRange, Layout, Shape, Span, size_text }
 import ./pacer { Pacer, period }
 import ./retries
-import ./scheduler { Bytes, Limits, Probed, Request, Scheduler, Totals }
+import ./scheduler { Contents, Limits, Probed, Request, Scheduler, Totals }
 import ./store { Failure, Image, Store }
 
 shared port Schedule = Scheduler {
@@ -103,7 +103,7 @@ fn with_retries<T>(edit pacer: Pacer, request: fn() -> T fails Failure) -> (T, S
     attempts += 1
     answer = request() catch failure {
       pacer.note_answer(Clock.monotonic())
-      pause = retries.delay_after(failure, attempts) else fail failure
+      pause = retries.delay_or_give_up(failure, attempts) else fail failure
       pacer.pause(Clock.monotonic() + pause)
       log_pause(failure, pause)
       continue
@@ -164,7 +164,7 @@ fn copy_range<E>(layout: Layout, range: ByteRange, write: fn(Size, [u8]) fails E
   }
 }
 
-fn read_cluster(cluster: Size) -> Bytes {
+fn read_cluster(cluster: Size) -> Contents {
   // A long run of cache hits never waits, and would otherwise keep guesses from being sent.
   if not tasks.yield_now() { fail interrupted() }
 

@@ -1,6 +1,6 @@
 fn failure(remedy: store.Remedy) -> Failure { Failure { message: "", remedy } }
 
-test delay_after {
+test delay_or_give_up {
   failure(:retry), 1           => 250ms
   failure(:retry), 2           => 500ms
   failure(:retry), 9           => 30s

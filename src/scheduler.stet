@@ -17,8 +17,9 @@ pub type Kind = demand | speculative
 pub data Request { kind: Kind, span: Span, range: ByteRange }
 pub type Next = send(Request) | wait(Duration)
 
-pub type Bytes = Frozen<List<u8>>
-pub type Fetched = ok(Bytes) | failed(Failure)
+// The bytes of a cluster, or of an answer. They're shared, so handing them on copies nothing.
+pub type Contents = Frozen<List<u8>>
+pub type Fetched = ok(Contents) | failed(Failure)
 
 // What a failure has changed: how long all requests are now paused, and the maximum request size if
 // that's been lowered.
@@ -28,7 +29,7 @@ pub data Setback { pause: Duration?, max_request: ByteCount? }
 type Flight { request: Request, is_answered: Bool = false }
 
 // What the store sent for a range.
-data Answer { range: ByteRange, body: Bytes } where body.value.size == range.size()
+data Answer { range: ByteRange, body: Contents } where body.value.size == range.size()
 
 // The restore asks for one cluster at a time. Its bytes wait here and not just in the cache, where
 // other arrivals could evict them before the restore has run.
@@ -45,14 +46,14 @@ const max_merged_attempts = 3
 pub data Totals { demand: Size = 0, speculative: Size = 0 }
 
 // What a probe has left: its number of attempts, and the first cluster unless the image is empty.
-pub data Probed { requests: Size, first_cluster: Bytes }
+pub data Probed { requests: Size, first_cluster: Contents }
 
 pub type Scheduler {
   layout: Layout,
   limits: Limits,
   pacer: Pacer,
   readahead: Readahead,
-  cache: Lru<Int, Bytes>,
+  cache: Lru<Int, Contents>,
   flights: List<Flight> = [],
   need: Need = :nothing,
   attempts: Attempts = Attempts {},
@@ -125,14 +126,14 @@ spec fn Scheduler.is_cached(self, cluster: Int) -> Bool {
 }
 
 // Whether `bytes` are just what `answer` has for the whole of `cluster`.
-spec fn Answer.gives(self, layout: Layout, cluster: Int, bytes: Bytes) -> Bool {
+spec fn Answer.gives(self, layout: Layout, cluster: Int, bytes: Contents) -> Bool {
   start = cluster * layout.shape.cluster_size
   end = min(start + layout.shape.cluster_size, layout.image_size)
   @range.start <= start < end <= @range.end
     and bytes.value == @body.value[start - @range.start..end - @range.start]
 }
 
-spec fn Scheduler.was_sent(self, cluster: Int, bytes: Bytes) -> Bool {
+spec fn Scheduler.was_sent(self, cluster: Int, bytes: Contents) -> Bool {
   any answer in @answers { answer.gives(@layout, cluster, bytes) }
 }
 
@@ -222,7 +223,7 @@ fn is_in_flight(flights: [Flight], cluster: Int) -> Bool {
   flights.any(flight => flight.request.span.has(cluster))
 }
 
-fn is_held(cache: Lru<Int, Bytes>, flights: [Flight], cluster: Int) -> Bool {
+fn is_held(cache: Lru<Int, Contents>, flights: [Flight], cluster: Int) -> Bool {
   is_in_flight(flights, cluster) or cache.peek_index(cluster) is not none
 }
 
@@ -349,7 +350,7 @@ fn Scheduler.end_flight(edit self, request: Request, now: MonotonicTime) {
   _ = @flights.remove(@index_of(request))
 }
 
-pub fn Scheduler.note_success(edit self, request: Request, body: Bytes, now: MonotonicTime) {
+pub fn Scheduler.note_success(edit self, request: Request, body: Contents, now: MonotonicTime) {
   require body.value.size == request.range.size()
   claim @answers == old @answers + [Answer { range: request.range, body }]
   claim @flights == others(old @flights, request)
@@ -447,10 +448,10 @@ fn Scheduler.retry_miss(edit self, span: Span, failure: Failure) -> Duration? {
   // However lasting the failure, it may belong to one of the guesses.
   if span.size() > 1 {
     if @attempts.goes_alone and not failure.means_too_large() { @suspects.note_failure(span) }
-    return retries.wait_after(failure, @attempts.failed)
+    return retries.delay(failure, @attempts.failed)
   }
 
-  delay = retries.delay_after(failure, @attempts.failed)
+  delay = retries.delay_or_give_up(failure, @attempts.failed)
   if delay is none { @need = :settled(:failed(failure)) }
   delay
 }
