@@ -6,7 +6,7 @@ import web
 import ./layout { ByteCount, ByteRange, Layout, Shape, Span, size_text }
 import ./pacer { Pacer, period }
 import ./retries
-import ./scheduler { Contents, Limits, Probed, Request, Scheduler, Totals }
+import ./scheduler { Contents, Limits, Probe, Request, Scheduler, Totals }
 import ./store { Failure, Image, Store }
 
 shared port Schedule = Scheduler {
@@ -23,7 +23,7 @@ shared port Schedule = Scheduler {
 const changed = tasks.Notify.new()
 
 // An image that the store has described. The pacer has counted those requests.
-pub type Source { store: Store, pub readonly image: Image, pacer: Pacer, probed: Probed? = none }
+pub type Source { store: Store, pub readonly image: Image, pacer: Pacer, probe: Probe? = none }
   claim @pacer.unanswered == 0
 
 // With `follows_a_run`, it first waits until that run's requests no longer count toward the limit.
@@ -53,11 +53,11 @@ pub fn open(
 
   // The size, the version and the first cluster come from one answer, and each attempt is counted.
   claim if succeeds {
-    if result.probed is some(kept) {
-      last Store.probe returned answer
-        and result.image == answer.image
-        and kept.first_cluster.value == answer.first_cluster
-        and kept.requests == Store.probe.calls.size
+    if result.probe is some(kept) {
+      last Store.probe returned (image, first_cluster)
+        and result.image == image
+        and kept.first_cluster.value == first_cluster
+        and kept.attempts == Store.probe.calls.size
     } else {
       Store.probe never called
     }
@@ -67,8 +67,8 @@ pub fn open(
   if follows_a_run { pacer.pause(Clock.monotonic() + period) }
   if ask_by_head(store, edit pacer) is some(image) { return Source { store, image, pacer } }
 
-  (image, probed) = ask_by_probe(store, cluster_size, edit pacer)
-  Source { store, image, pacer, probed }
+  (image, probe) = ask_by_probe(store, cluster_size, edit pacer)
+  Source { store, image, pacer, probe }
 }
 
 // Returns none if the store refuses HEAD.
@@ -84,12 +84,12 @@ fn ask_by_head(store: Store, edit pacer: Pacer) -> Image? {
   image
 }
 
-fn ask_by_probe(store: Store, cluster_size: ByteCount, edit pacer: Pacer) -> (Image, Probed) {
+fn ask_by_probe(store: Store, cluster_size: ByteCount, edit pacer: Pacer) -> (Image, Probe) {
   claim pacer.unanswered == old pacer.unanswered and pacer.rate == old pacer.rate
   claim pacer.answer_times.size == old pacer.answer_times.size + Store.probe.calls.size
 
-  (probe, requests) = with_retries(edit pacer, () => store.probe(cluster_size))
-  (probe.image, Probed { requests, first_cluster: Frozen.of(take probe.first_cluster) })
+  ((image, first_cluster), attempts) = with_retries(edit pacer, () => store.probe(cluster_size))
+  (image, Probe { attempts, first_cluster: Frozen.of(first_cluster) })
 }
 
 // Sends a request until it succeeds or it's time to give up. Also returns the number of attempts.
@@ -131,14 +131,14 @@ pub fn Source.restore<E>(
   }
 
   // It's given the probe, if there was one, before any range is handed out.
-  claim before Scheduler.note_probe(_, given) { old @probed == given }
-  claim before send_requests(_, _) { old @probed is none or Scheduler.note_probe returned _ }
+  claim before Scheduler.note_probe(_, given) { old @probe == given }
+  claim before send_requests(_, _) { old @probe is none or Scheduler.note_probe returned _ }
 
   layout = Layout { shape, image_size: @image.size }
   var scheduler = Scheduler.new(layout, limits, @pacer)
 
   // The cluster is moved, so that nothing holds it once it's evicted.
-  if @probed.take() is some(probed) { scheduler.note_probe(probed) }
+  if @probe.take() is some(probe) { scheduler.note_probe(probe) }
   with Schedule = take scheduler {
     // Guesses that are still under way at the end are canceled.
     tasks.cancel_when(

@@ -46,7 +46,7 @@ const max_merged_attempts = 3
 pub data Totals { demand: Size = 0, speculative: Size = 0 }
 
 // What a probe has left: its number of attempts, and the first cluster unless the image is empty.
-pub data Probed { requests: Size, first_cluster: Contents }
+pub data Probe { attempts: Size, first_cluster: Contents }
 
 pub type Scheduler {
   layout: Layout,
@@ -161,24 +161,24 @@ pub fn Scheduler.new(layout: Layout, limits: Limits, take pacer: Pacer) -> Sched
 }
 
 // Counts a probe as a miss, and keeps its cluster so that it isn't asked for again.
-pub fn Scheduler.note_probe(edit self, take probed: Probed) {
+pub fn Scheduler.note_probe(edit self, take probe: Probe) {
   require @need is :nothing
-  require probed.first_cluster.value.size == min(@layout.shape.cluster_size, @layout.image_size)
-  claim @sent == Totals { ..old @sent, demand: old @sent.demand + probed.requests }
+  require probe.first_cluster.value.size == min(@layout.shape.cluster_size, @layout.image_size)
+  claim @sent == Totals { ..old @sent, demand: old @sent.demand + probe.attempts }
   claim @flights == old @flights and identical(@pacer, old @pacer) and @need is :nothing
   claim if @layout.image_size == 0 {
     @answers == old @answers
   } else {
-    range = ByteRange { start: 0, end: probed.first_cluster.value.size }
-    @answers == old @answers + [Answer { range, body: probed.first_cluster }]
+    range = ByteRange { start: 0, end: probe.first_cluster.value.size }
+    @answers == old @answers + [Answer { range, body: probe.first_cluster }]
   }
 
-  @sent.demand += probed.requests
+  @sent.demand += probe.attempts
   if @layout.image_size == 0 { return }
 
   range = @layout.bytes_of(Span { first: 0, end: 1 })
-  @answers = proof_only(@answers + [Answer { range, body: probed.first_cluster }])
-  _ = @cache.put(0, probed.first_cluster, weight: range.size())
+  @answers = proof_only(@answers + [Answer { range, body: probe.first_cluster }])
+  _ = @cache.put(0, probe.first_cluster, weight: range.size())
 }
 
 pub fn Scheduler.totals(self) -> Totals { @sent }

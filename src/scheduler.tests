@@ -69,7 +69,7 @@ test "the cluster that was used longest ago is evicted" {
 
 test "a probe counts as on demand, and its cluster is only asked for again once it's evicted" {
   var run = bench(cache_size: 4)
-  run.scheduler.note_probe(Probed { requests: 3, first_cluster: Frozen.of(bytes_between(0, 2)) })
+  run.scheduler.note_probe(Probe { attempts: 3, first_cluster: Frozen.of(bytes_between(0, 2)) })
   run.scheduler.ask(0)
   expect run.received() == [0, 1] and run.try_send() is none
   expect run.scheduler.totals() == Totals { demand: 3 }

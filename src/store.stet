@@ -28,9 +28,6 @@ pub Header is Bytes {
 data HeaderV1 { name: Text, value: Text }
 pub HeaderV1 is Bytes
 
-// What one answer has shown. `first_cluster` is empty if the image is.
-pub data Probe { image: Image, first_cluster: List<u8> }
-
 // The version that the answers have shown so far. It starts as the HEAD's, but a store may give a
 // header with its ranges that it leaves out for a HEAD.
 pub shared port KnownVersion = Version { admit, current }
@@ -95,17 +92,18 @@ pub fn Store.describe_image(self) -> Image fails Failure {
 }
 
 // Describes the image without a HEAD, by asking for its first cluster. That's the smallest range
-// that's aligned, and the only one that every image has, unless it's empty.
-pub fn Store.probe(self, cluster_size: ByteCount) -> Probe fails Failure {
+// that's aligned, and the only one that every image has, unless it's empty. Also returns the
+// bytes that came.
+pub fn Store.probe(self, cluster_size: ByteCount) -> (Image, List<u8>) fails Failure {
   claim if succeeds {
-    result.first_cluster.size == min(cluster_size, result.image.size)
+    (image, first_cluster) = result
+    image.is_probed and first_cluster.size == min(cluster_size, image.size)
   }
 
-  claim if succeeds { result.image.is_probed }
-  claim if succeeds and result.image.size > 0 {
-    any web.Client.open(_) returned call {
-      call.response.header("content-range")
-        == "bytes 0-{result.first_cluster.size - 1}/{result.image.size}"
+  claim if succeeds {
+    (image, first_cluster) = result
+    image.size == 0 or any web.Client.open(_) returned call {
+      call.response.header("content-range") == "bytes 0-{first_cluster.size - 1}/{image.size}"
     }
   }
 
@@ -120,14 +118,14 @@ pub fn Store.probe(self, cluster_size: ByteCount) -> Probe fails Failure {
 
   var call = @open_range(ByteRange { start: 0, end: cluster_size }) catch sent {
     if sent is :response(response) and means_empty(response) {
-      return Probe { image: image_of(response, 0, is_probed: true), first_cluster: [] }
+      return (image_of(response, 0, is_probed: true), [])
     }
 
     fail failure_of(sent)
   }
 
   image = image_of(call.response, probed_size(call.response, cluster_size), is_probed: true)
-  Probe { image, first_cluster: read_body(edit call, min(cluster_size, image.size)) }
+  (image, read_body(edit call, min(cluster_size, image.size)))
 }
 
 fn means_empty(response: web.Response) -> Bool {

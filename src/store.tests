@@ -197,7 +197,7 @@ test "a request isn't sent again unseen when its kept connection closes" {
 // Probes a store whose clusters have 4 bytes.
 fn probed(script: List<Step>) -> Text {
   (result, requests) = against([script], store => {
-    Probe { image: found, first_cluster } = store.probe(4)
+    (found, first_cluster) = store.probe(4)
     "{found.size} {found.version?.value.utf8_lossy() else "unversioned"} [{first_cluster.utf8_lossy()}]"
   })
 
@@ -289,7 +289,7 @@ test "a resumed restore's probe has to show the version that's recorded" {
   )
   (result, _) = against(
     [placed(206, "0-3/10", "0123", headers)],
-    store => store.probe(4).image.version_after(10, known).value.utf8_lossy(),
+    store => store.probe(4).0.version_after(10, known).value.utf8_lossy(),
   )
   expect result == expected
 }
@@ -340,7 +340,7 @@ fn tagged(name: Str, value: [u8], status: Int = 206) -> List<Step> {
 // Describes an image whose version is `first`, and then fetches a range whose version is `second`.
 fn fetched_after(name: Str, first: [u8], second: [u8], by_head: Bool) -> Text? {
   against([tagged(name, first, if by_head { 200 } else { 206 }), tagged(name, second)], store => {
-    found = if by_head { store.describe_image() } else { store.probe(4).image }
+    found = if by_head { store.describe_image() } else { store.probe(4).0 }
     fetch_first(store, found, ByteRange { start: 0, end: 4 })
   }).0
 }
@@ -373,8 +373,8 @@ test "whatever bytes a version has, it's the same just when all of them are" (
   (resumed, _) = against(
     [tagged(name, first), tagged(name, second, if by_head { 200 } else { 206 })],
     store => {
-      known = store.probe(4).image.version else return "unversioned"
-      found = if by_head { store.describe_image() } else { store.probe(4).image }
+      known = store.probe(4).0.version else return "unversioned"
+      found = if by_head { store.describe_image() } else { store.probe(4).0 }
       found.version_after(4, known).name
     },
   )
