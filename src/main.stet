@@ -16,8 +16,9 @@ import ./record { NotARecord, Record, Refusal }
 import ./recorder { Moved }
 import ./restore { Source }
 import ./scheduler { Limits, Totals }
-import ./store { Image, KnownVersion, Store, Version }
+import ./store { Image, Store }
 import ./target { NotEmpty, Target }
+import ./version { KnownVersion, VersionKeeper }
 
 // Every request to the store goes through the code that takes a turn for it.
 claim never uses network except [Store.describe_image, Store.probe, Store.fetch]
@@ -176,12 +177,11 @@ fn first_record(address: Str, image: Image, earlier: read Record?) -> Record {
   some(record) = earlier else return Record {
     address,
     image_size: image.size,
-    version: image.version,
+    version: image.sighting.best(),
     restored: ByteSet.of([]),
   }
 
-  known = record.version else fail Refusal.unversioned
-  Record { ..record, version: image.version_after(record.image_size, known) }
+  Record { ..record, version: image.version_after(record.image_size, record.version) }
 }
 
 fn open_source(options: Options, image_store: Store) -> Source {
@@ -220,7 +220,8 @@ fn run(options: Options, image_store: Store, edit can_resume: Bool) -> Totals {
     target.open(files, options.overwrite, start.image_size, options.block_size.bytes)
   }
 
-  with KnownVersion = Version { header: start.version }, Progress = Tracker.new(start, is_resumed) {
+  with KnownVersion = VersionKeeper { known: start.version },
+      Progress = Tracker.new(start, is_resumed) {
     files.while_in_place(
       () => {
         totals = tasks.cancel_when(

@@ -4,7 +4,7 @@ import io
 import ./byte_set { ByteSet, covers }
 import ./layout { ByteRange }
 import ./record { Record }
-import ./store { Header }
+import ./version { Version }
 
 pub shared port Progress = Tracker {
   note_written,
@@ -84,7 +84,7 @@ pub fn Tracker.note_failure(edit self, take error: io.Error) -> Bool {
 
 pub fn Tracker.failed_sync(self) -> io.Error? { @failure }
 
-pub fn Tracker.record(self, version: Header?) -> Record {
+pub fn Tracker.record(self, version: Version?) -> Record {
   claim result.restored == @synced.restored
 
   Record { ..@synced, version }

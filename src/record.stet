@@ -7,10 +7,10 @@ import system { Setting }
 import unix { FileInfo }
 import ./byte_set { ByteSet }
 import ./layout { ByteRange }
-import ./store { Header }
+import ./version { Version }
 
 // `address` is the image's URL without its query, which may be a secret.
-pub data Record { address: Text, image_size: Size, version: Header?, restored: ByteSet }
+pub data Record { address: Text, image_size: Size, version: Version?, restored: ByteSet }
 
 // Why a restore can't be resumed, as far as that's known before any request.
 pub table Refusal | exit_code: u8 | reason: Str {
@@ -33,7 +33,7 @@ pub fn Record.refusal(self, address: Str, target_size: Size) -> Refusal? {
 }
 
 // The file holds the signature, these fields, and a checksum of both.
-data Saved { address: Text, image_size: Size, version: Header?, ranges: List<ByteRange> }
+data Saved { address: Text, image_size: Size, version: Version?, ranges: List<ByteRange> }
 Saved is Bytes { is_saved = true }
 
 const signature = "restore record\n"

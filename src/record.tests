@@ -6,7 +6,7 @@ with Fs, Disk, FileInfo, FileControl = FakeDisk.new()
 const sample = Record {
   address: "http://store/image",
   image_size: 100,
-  version: Header { name: "etag", value: `"v1"` },
+  version: Version { name: "etag", value: `"v1"` },
   restored: ByteSet.of([ByteRange { start: 0, end: 10 }, ByteRange { start: 90, end: 100 }]),
 }
 
@@ -17,7 +17,7 @@ test "a record is read from beside its target" {
 }
 
 test "a record's version reads back byte for byte" (value: List<u8>) {
-  saved = Record { ..sample, version: Header { name: "etag", value } }
+  saved = Record { ..sample, version: Version { name: "etag", value } }
   expect decode(encode(saved)) == saved
 }
 
@@ -30,7 +30,7 @@ test "a record's bytes stay the same from one release to the next" {
   saved = Record {
     address: "http://127.0.0.1:38701/image",
     image_size: 16 << 20,
-    version: Header { name: "etag", value: concat([`"caf`, [0xe9], `"`]) },
+    version: Version { name: "etag", value: concat([`"caf`, [0xe9], `"`]) },
     restored: ByteSet.of([
       ByteRange { start: 0, end: 16384 },
       ByteRange { start: 36864, end: 40960 },
@@ -48,7 +48,7 @@ test "a record that was saved when a version had to be text is still read" {
   expect decode(contents) == Record {
     address: "http://127.0.0.1:18765/i",
     image_size: 1 << 20,
-    version: Header { name: "etag", value: `"v1"` },
+    version: Version { name: "etag", value: `"v1"` },
     restored: ByteSet.of([ByteRange { start: 0, end: 16384 }]),
   }
 }

@@ -6,7 +6,7 @@ import tasks
 import ./layout { ByteRange }
 import ./progress { Progress }
 import ./record { Record, RecordFile }
-import ./store { KnownVersion }
+import ./version { KnownVersion }
 
 // With the time that a checkpoint takes, a crash loses about five seconds' blocks at most.
 const checkpoint_interval = 3s

@@ -3,9 +3,9 @@
 import client
 import fake_net
 import test_peers { Step, with_peers }
-import ./store { KnownVersion, Version }
+import ./version { KnownVersion, VersionKeeper }
 
-with fake_net, Http = client.new_pool(quiet: true), KnownVersion = Version { header: none }
+with fake_net, Http = client.new_pool(quiet: true), KnownVersion = VersionKeeper { known: none }
 
 // A request holds 16 clusters. The image has 401, and the last is short.
 const shape = Shape { cluster_size: 10, max_request: 165 }

@@ -1,8 +1,8 @@
 // Asks the block store about one image, and checks its answers. Each function here sends exactly
 // one request, and leaves pacing and retries to its caller.
-import bytes { Bytes }
 import web
 import ./layout { ByteCount, ByteRange }
+import ./version { Changed, KnownVersion, Sighting, Version, sighting_in }
 
 // How long the store may stay silent, before or during an answer.
 const timeout = 30s
@@ -12,51 +12,18 @@ const default_pause = 1s
 
 pub type Store { api: web.Client }
 
-// `version` is the header by which a change to the image can be noticed, if the store sends one.
-// `modified` is its Last-Modified, even if that isn't the version.
-pub data Image { size: Size, version: Header?, modified: Header? = none, is_probed: Bool = false }
-pub data Header { name: Text, value: List<u8> }  // An ETag needn't be UTF-8.
-
-pub Header is Bytes {
-  version = 2
-  fn upgrade(take old: HeaderV1) -> Header {
-    Header { name: old.name, value: copy old.value.bytes }
-  }
-}
-
-// A header as earlier records have it.
-data HeaderV1 { name: Text, value: Text }
-pub HeaderV1 is Bytes
-
-// The version that the answers have shown so far. It starts as the HEAD's, but a store may give a
-// header with its ranges that it leaves out for a HEAD.
-pub shared port KnownVersion = Version { admit, current }
-pub data Version { header: Header? }
-
-pub fn Version.current(self) -> Header? { @header }
-
-// Returns false if `response` is of another version.
-pub fn Version.admit(edit self, response: web.Response) -> Bool {
-  if @header is some(known) and header_of(response, known.name) != known { return false }
-  @header = version_of(response)
-  true
-}
+// The image, as the answer to a HEAD or a probe shows it.
+pub data Image { size: Size, sighting: Sighting }
 
 // Returns the version that a resumed restore holds its ranges to, given what the earlier runs saw.
-pub fn Image.version_after(self, size: Size, known: Header) -> Header fails Failure {
-  claim if succeeds and @is_probed { @size == size and (@version == known or @modified == known) }
+pub fn Image.version_after(self, size: Size, known: Version?) -> Version? fails Failure {
+  claim if succeeds { @size == size }
+  claim if succeeds and not @sighting.is_from_head and known is some(earlier) {
+    @sighting.versions.has(earlier)
+  }
 
   if @size != size { fail image_changed() }
-
-  // A probe's bytes may be restored, so it has to show the known version, as any range does.
-  if @is_probed and @version != known and @modified != known { fail image_changed() }
-
-  latest = @version else return known
-  if latest == known or @modified == known { return latest }
-  if latest.name == known.name or @modified?.name == known.name { fail image_changed() }
-
-  // The HEAD has left out the header that's known, so only a range can show a change.
-  known
+  @sighting.version_after(known) catch Changed {} { fail image_changed() }
 }
 
 pub type Remedy = retry | retry_after(Duration) | give_up
@@ -88,7 +55,8 @@ pub fn Store.describe_image(self) -> Image fails Failure {
   if response.status != 200 { fail failure_of(sent) }
 
   // `content_length` would cap a huge size, and not report it.
-  image_of(response, parse_size(response.header("content-length")), is_probed: false)
+  size = parse_size(response.header("content-length"))
+  Image { size, sighting: sighting_in(response, is_from_head: true) }
 }
 
 // Describes the image without a HEAD, by asking for its first cluster. That's the smallest range
@@ -97,7 +65,7 @@ pub fn Store.describe_image(self) -> Image fails Failure {
 pub fn Store.probe(self, cluster_size: ByteCount) -> (Image, List<u8>) fails Failure {
   claim if succeeds {
     (image, first_cluster) = result
-    image.is_probed and first_cluster.size == min(cluster_size, image.size)
+    not image.sighting.is_from_head and first_cluster.size == min(cluster_size, image.size)
   }
 
   claim if succeeds {
@@ -118,14 +86,15 @@ pub fn Store.probe(self, cluster_size: ByteCount) -> (Image, List<u8>) fails Fai
 
   var call = @open_range(ByteRange { start: 0, end: cluster_size }) catch sent {
     if sent is :response(response) and means_empty(response) {
-      return (image_of(response, 0, is_probed: true), [])
+      return (Image { size: 0, sighting: sighting_in(response) }, [])
     }
 
     fail failure_of(sent)
   }
 
-  image = image_of(call.response, probed_size(call.response, cluster_size), is_probed: true)
-  (image, read_body(edit call, min(cluster_size, image.size)))
+  size = probed_size(call.response, cluster_size)
+  image = Image { size, sighting: sighting_in(call.response) }
+  (image, read_body(edit call, min(cluster_size, size)))
 }
 
 fn means_empty(response: web.Response) -> Bool {
@@ -180,7 +149,7 @@ pub fn Store.fetch(self, image: Image, range: ByteRange, on_answer: fn()) -> Lis
 
   var call = @open_range(range) catch sent { fail failure_of(sent) }
   check_range(call.response, image, range)
-  if not KnownVersion.admit(call.response) { fail image_changed() }
+  KnownVersion.admit(sighting_in(call.response)) catch Changed {} { fail image_changed() }
   on_answer()
   read_body(edit call, range.size())
 }
@@ -222,19 +191,6 @@ fn check_range(response: web.Response, image: Image, range: ByteRange) fails Fai
 fn parse_size(digits: Str?) -> Size fails Failure {
   number = digits?.parse_digits(10) else fail lasting("the store didn't give the image's size")
   Size.of(number) else fail lasting("the image is too large")
-}
-
-fn image_of(response: web.Response, size: Size, is_probed: Bool) -> Image {
-  modified = header_of(response, "last-modified")
-  Image { size, version: version_of(response), modified, is_probed }
-}
-
-fn version_of(response: web.Response) -> Header? {
-  header_of(response, "etag") else header_of(response, "last-modified")
-}
-
-fn header_of(response: web.Response, name: Str) -> Header? {
-  Header { name, value: try response.headers.bytes(name) }
 }
 
 fn lasting(message: Str) -> Failure { Failure { message, remedy: :give_up } }

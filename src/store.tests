@@ -1,10 +1,15 @@
 import client
 import fake_net
 import test_peers { Step, with_peers }
+import ./version { VersionKeeper }
 
 with fake_net, Http = client.new_pool(quiet: true)
 
-const image = Image { size: 10, version: Header { name: "etag", value: `"v1"` } }
+fn image_of(size: Size, versions: [Version] = []) -> Image {
+  Image { size, sighting: Sighting { versions } }
+}
+
+const image = image_of(10, [Version { name: "etag", value: `"v1"` }])
 const good_headers = "etag: \"v1\"\r\ncontent-range: bytes 4-7/10\r\n"
 
 fn reply(status: Int, headers: Str, body: Str) -> Step {
@@ -34,7 +39,7 @@ fn against(
 
 // Fetches a restore's first range.
 fn fetch_first(store: Store, from: Image, range: ByteRange) -> Text {
-  with KnownVersion = Version { header: from.version } {
+  with KnownVersion = VersionKeeper { known: from.sighting.best() } {
     store.fetch(from, range, () => {}).utf8_lossy()
   }
 }
@@ -49,7 +54,7 @@ fn described(status: Int, headers: Str) -> Text? {
   script = [test_peers.send(5, "HTTP/1.1 {status} X\r\n{headers}\r\n")]
   against([script], store => {
     found = store.describe_image()
-    "{found.size} {found.version?.value.utf8_lossy() else "unversioned"}"
+    "{found.size} {found.sighting.best()?.value.utf8_lossy() else "unversioned"}"
   }).0
 }
 
@@ -86,7 +91,7 @@ test "an answer that doesn't say which range or version it holds is refused" {
 }
 
 test "without an ETag, a change shows in Last-Modified" {
-  dated = Image { size: 10, version: Header { name: "last-modified", value: "Mon" } }
+  dated = image_of(10, [Version { name: "last-modified", value: "Mon" }])
   day = each("Mon", "Tue")
   (result, _) = against(
     [[reply(206, "last-modified: {day}\r\ncontent-range: bytes 4-7/10\r\n", "4567")]],
@@ -97,11 +102,11 @@ test "without an ETag, a change shows in Last-Modified" {
 }
 
 test "a page that isn't the range doesn't become the image's version" {
-  unversioned = Image { size: 10, version: none }
+  unversioned = image_of(10)
   range = ByteRange { start: 4, end: 8 }
   (result, _) = against(
     [[reply(200, "etag: \"page\"\r\n", "sign in")], [reply(206, good_headers, "4567")]],
-    store => with KnownVersion = Version { header: none } {
+    store => with KnownVersion = VersionKeeper { known: none } {
       expect store.fetch(unversioned, range, () => {}) fails Failure { remedy: :give_up, .. }
       store.fetch(unversioned, range, () => {}).utf8_lossy()
     },
@@ -133,7 +138,7 @@ test "a body of the wrong size, a hang-up and a silence can be retried" {
 }
 
 test "a large body that's too long isn't cut to fit" {
-  large = Image { size: 1 << 20, version: none }
+  large = image_of(1 << 20)
   (result, _) = against(
     [placed(206, "0-{large.size - 1}/{large.size}", "x".repeat(large.size + 1))],
     store => "{fetch_first(store, large, ByteRange { start: 0, end: large.size }).size} bytes",
@@ -198,7 +203,7 @@ test "a request isn't sent again unseen when its kept connection closes" {
 fn probed(script: List<Step>) -> Text {
   (result, requests) = against([script], store => {
     (found, first_cluster) = store.probe(4)
-    "{found.size} {found.version?.value.utf8_lossy() else "unversioned"} [{first_cluster.utf8_lossy()}]"
+    "{found.size} {found.sighting.best()?.value.utf8_lossy() else "unversioned"} [{first_cluster.utf8_lossy()}]"
   })
 
   expect requests.size == 1
@@ -276,7 +281,7 @@ test "a probe can be retried after the same failures as any range" {
 
 test "a resumed restore's probe has to show the version that's recorded" {
   (etag, date) =
-    (Header { name: "etag", value: "a" }, Header { name: "last-modified", value: "Mon" })
+    (Version { name: "etag", value: "a" }, Version { name: "last-modified", value: "Mon" })
   changed = "give_up: the image has changed since the restore began"
   (known, headers, expected) = each(
     (etag, "etag: a\r\n", "a"),
@@ -289,7 +294,7 @@ test "a resumed restore's probe has to show the version that's recorded" {
   )
   (result, _) = against(
     [placed(206, "0-3/10", "0123", headers)],
-    store => store.probe(4).0.version_after(10, known).value.utf8_lossy(),
+    store => store.probe(4).0.version_after(10, known)?.value.utf8_lossy() else "unversioned",
   )
   expect result == expected
 }
@@ -314,7 +319,7 @@ fn check_taken_only_as_range(status: Int, place: Place?, length: Small) {
 
   // A HEAD has said that the image is as long as this answer.
   whole = ByteRange { start: 0, end: max(length, 1) }
-  described = Image { size: whole.end, version: none }
+  described = image_of(whole.end)
   if against([script], store => fetch_first(store, described, whole)).0 == body {
     expect says_where and (place?.total else length) == length
   }
@@ -373,9 +378,9 @@ test "whatever bytes a version has, it's the same just when all of them are" (
   (resumed, _) = against(
     [tagged(name, first), tagged(name, second, if by_head { 200 } else { 206 })],
     store => {
-      known = store.probe(4).0.version else return "unversioned"
+      known = store.probe(4).0.sighting.best() else return "unversioned"
       found = if by_head { store.describe_image() } else { store.probe(4).0 }
-      found.version_after(4, known).name
+      found.version_after(4, known)?.name else "unversioned"
     },
   )
 
