@@ -44,11 +44,11 @@ pub fn open(
   // A probe only follows a HEAD that was refused, and no HEAD follows that.
   claim before Store.probe(_, size) {
     size == cluster_size
-      and any Store.describe_image(_) failed refusal { refusal.status is some(403 | 405 | 501) }
+      and any Store.describe_image(_) failed refusal { refusal.cause is :status(403 | 405 | 501) }
   }
 
   claim before Store.describe_image(_) {
-    every Store.describe_image(_) failed refusal { refusal.status is not some(403 | 405 | 501) }
+    every Store.describe_image(_) failed refusal { refusal.cause is not :status(403 | 405 | 501) }
   }
 
   // The size, the version and the first cluster come from one answer, and each attempt is counted.

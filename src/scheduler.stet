@@ -407,7 +407,7 @@ pub fn Scheduler.note_failure(
 
   // A range that's refused as too large limits all later ones to half its size. Nothing else does.
   claim @layout.shape.max_clusters()
-    == if failure.status is some(400 | 413 | 416) and request.span.size() > 1 {
+    == if failure.cause is :status(400 | 413 | 416) and request.span.size() > 1 {
       min((old @layout).shape.max_clusters(), request.span.size() / 2)
     } else {
       (old @layout).shape.max_clusters()

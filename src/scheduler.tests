@@ -159,7 +159,9 @@ test "a throttled guess pauses misses too" {
   expect run.scheduler.next(run.now) == :wait(3s)
 }
 
-fn refusal(status: u16) -> Failure { Failure { message: "{status}", remedy: :give_up, status } }
+fn refusal(status: u16) -> Failure {
+  Failure { message: "{status}", remedy: :give_up, cause: :status(status) }
+}
 
 test "each refusal halves the size of the range that was refused, down to one cluster" {
   var run = bench()
@@ -315,7 +317,7 @@ fn Reading.cost(self, skipped: Int?, trouble: fn(Span, Int) -> Failure?) -> Int 
 
 type WideCluster = Int where 0 <= it < 4096
 
-const unavailable = Failure { message: "503", remedy: :retry_after(1s), status: 503 }
+const unavailable = Failure { message: "503", remedy: :retry_after(1s), cause: :status(503) }
 
 test "wherever a bad cluster is, and however it fails, it costs a few dozen requests" (
   reading: Reading,

@@ -28,16 +28,18 @@ pub fn Image.version_after(self, size: Size, known: Version?) -> Version? fails 
 
 pub type Remedy = retry | retry_after(Duration) | give_up
 
-// `status` is the one that the store refused the request with, if it did.
-pub data Failure { message: Text, remedy: Remedy, status: u16? = none }
+// What went wrong, for the callers that have to tell. `status` is one that refused the request.
+pub type Cause = status(u16) | image_changed | other
 
-// A refusal can't show its cause, so these statuses are taken to be about the range's size.
-pub fn Failure.means_too_large(self) -> Bool { @status is some(400 | 413 | 416) }
+pub data Failure { message: Text, remedy: Remedy, cause: Cause = :other }
+
+// A refusal can't show its reason, so these statuses are taken to be about the range's size.
+pub fn Failure.means_too_large(self) -> Bool { @cause is :status(400 | 413 | 416) }
 
 // For a HEAD, these statuses leave open that ranges will be served.
-pub fn Failure.means_no_head(self) -> Bool { @status is some(403 | 405 | 501) }
+pub fn Failure.means_no_head(self) -> Bool { @cause is :status(403 | 405 | 501) }
 
-pub fn Failure.means_changed(self) -> Bool { self == image_changed() }
+pub fn Failure.means_changed(self) -> Bool { @cause is :image_changed }
 
 pub fn at(url: Url) -> Store {
   headers: List<(Text, Text)> = [("accept-encoding", "identity")]
@@ -199,19 +201,21 @@ fn no_ranges() -> Failure { lasting("the store doesn't serve byte ranges") }
 
 fn wrong_range() -> Failure { lasting("the store sent the wrong range") }
 
-fn image_changed() -> Failure { lasting("the image has changed since the restore began") }
+fn image_changed() -> Failure {
+  Failure { ..lasting("the image has changed since the restore began"), cause: :image_changed }
+}
 
 fn failure_of(sent: web.SendResult) -> Failure {
   match sent {
     :response(response) => Failure {
       message: "the store answered with status {response.status}",
       remedy: remedy_for(response.status, response.retry_after(Clock.now())),
-      status: response.status,
+      cause: :status(response.status),
     }
     :too_large(status, _) | :truncated(status, _) => if 200 <= status < 300 {
       Failure { message: sent.describe(), remedy: :retry }
     } else {
-      Failure { message: sent.describe(), remedy: remedy_for(status, none), status }
+      Failure { message: sent.describe(), remedy: remedy_for(status, none), cause: :status(status) }
     }
     :not_sent(cause) if cause.is_lasting() => lasting(sent.describe())
     :invalid(_) => lasting(sent.describe())
