@@ -99,23 +99,41 @@ pub fn Store.probe(self, cluster_size: ByteCount) -> (Image, List<u8>) fails Fai
   (image, read_body(edit call, min(cluster_size, size)))
 }
 
+// A Content-Range, cut at its slash. The parts stay text, since they have to be spelled just so.
+data ContentRange { span: Str, total: Str? }
+
+fn content_range(response: web.Response) -> ContentRange? {
+  (span, total) = (try response.header("content-range")).cut('/')
+  ContentRange { span, total }
+}
+
+// Returns the total, which may be `*`, if the answer holds just these bytes.
+fn ContentRange.total_for(self, range: ByteRange) -> Str? {
+  if @span == "bytes {range.start}-{range.end - 1}" { @total } else { none }
+}
+
+fn ContentRange.is_first_cluster(self, cluster_size: ByteCount, image_size: Size) -> Bool {
+  image_size > 0
+    and @total_for(ByteRange { start: 0, end: min(cluster_size, image_size) }) == "{image_size}"
+}
+
 fn means_empty(response: web.Response) -> Bool {
-  response.status == 416 and response.header("content-range") == "bytes */0"
+  response.status == 416 and content_range(response) == ContentRange { span: "bytes *", total: "0" }
 }
 
 // Returns the image's size, if `response` holds just its first cluster.
 fn probed_size(response: web.Response, cluster_size: ByteCount) -> Size fails Failure {
-  place = response.header("content-range")
+  place = content_range(response)
   if response.status == 206 {
-    size = parse_size(place?.cut('/').1)
-    if size == 0 or place != "bytes 0-{min(cluster_size, size) - 1}/{size}" { fail wrong_range() }
+    size = parse_size(place?.total)
+    if place?.is_first_cluster(cluster_size, size) != true { fail wrong_range() }
     return size
   }
 
   if not is_ranged_200(response) { fail no_ranges() }
 
   length = parse_size(response.header("content-length"))
-  if not (0 < length <= cluster_size) or place != "bytes 0-{length - 1}/{length}" {
+  if length > cluster_size or place?.is_first_cluster(cluster_size, length) != true {
     fail no_ranges()
   }
 
@@ -125,7 +143,7 @@ fn probed_size(response: web.Response, cluster_size: ByteCount) -> Size fails Fa
 // A range that covers the whole image may come as a 200. But with no Content-Range, that could be
 // anything, such as a login page.
 fn is_ranged_200(response: web.Response) -> Bool {
-  response.status == 200 and response.header("content-range") is not none
+  response.status == 200 and content_range(response) is not none
 }
 
 // Returns the bytes in `range`. It calls `on_answer` if a good answer begins, before its body
@@ -183,10 +201,8 @@ fn check_range(response: web.Response, image: Image, range: ByteRange) fails Fai
   is_whole_image = is_ranged_200(response) and range.size() == image.size
   if response.status != 206 and not is_whole_image { fail no_ranges() }
 
-  wanted = "bytes {range.start}-{range.end - 1}/"
-  given =
-    response.header("content-range") else fail lasting("the store didn't say which range it sent")
-  total = given.strip_prefix(wanted) else fail wrong_range()
+  place = content_range(response) else fail lasting("the store didn't say which range it sent")
+  total = place.total_for(range) else fail wrong_range()
   if total != "*" and total != "{image.size}" { fail image_changed() }
 }
 
