@@ -5,4 +5,4 @@ limits src/main.stet
   may connect to $1
   // It edits just $2 and $2.resume, but no narrower line can name a file beside an argument.
   may edit anything
-  only src/main, src/blocks, src/record, src/recorder, src/target may use files
+  only src/main, src/blocks, src/record, src/recorder, src/target, src/watch may use files

@@ -13,12 +13,13 @@ import ./layout { ByteCount, ByteRange, Shape, size_text }
 import ./pacer
 import ./progress { Progress, Tracker }
 import ./record { NotARecord, Record, Refusal }
-import ./recorder { Moved }
+import ./recorder
 import ./restore { Source }
 import ./scheduler { Limits, Totals }
 import ./store { Image, Store }
 import ./target { NotEmpty, Target }
 import ./version { KnownVersion, VersionKeeper }
+import ./watch { Moved }
 
 // Every request to the store goes through the code that takes a turn for it.
 claim never uses network except [Store.describe_image, Store.probe, Store.fetch]
@@ -52,7 +53,7 @@ claim before system.Disk.truncate_and_reopen(_, _) { io.File.sync failed _ }
 // Success is only reported if the target's name led to it after it was finished.
 claim before Console.print(_) {
   Target.finish returned _
-    and after Target.finish(_, _) returned _ { recorder.Recorder.confirm_name returned _ }
+    and after Target.finish(_, _) returned _ { watch.Watch.confirm_name returned _ }
 }
 
 // Only the record is saved or removed, and only the recorder says what's been written and synced.
@@ -197,14 +198,14 @@ fn run(options: Options, image_store: Store, edit can_resume: Bool) -> Totals {
 
   resumed = if options.resume and has_record { recorder.open_to_resume(name) } else { none }
   if resumed is some(files) and files.earlier is some(earlier) {
-    if earlier.refusal(options.address(), files.target.size()) is some(refusal) { fail refusal }
+    if earlier.refusal(options.address(), files.file.size()) is some(refusal) { fail refusal }
     Log.line("restore: resuming, with {earlier.restored.size()} bytes already restored")
   }
 
   // The target isn't created until the list is checked, and the store has shown that it has the
   // image.
   var source = if resumed is some(files) {
-    files.while_in_place(() => open_source(options, image_store))
+    files.watch.while_in_place(() => open_source(options, image_store))
   } else {
     open_source(options, image_store)
   }
@@ -222,7 +223,7 @@ fn run(options: Options, image_store: Store, edit can_resume: Bool) -> Totals {
 
   with KnownVersion = VersionKeeper { known: start.version },
       Progress = Tracker.new(start, is_resumed) {
-    files.while_in_place(
+    files.watch.while_in_place(
       () => {
         totals = tasks.cancel_when(
           () => copy_blocks(options, edit source, start, edit order, edit output),

@@ -7,21 +7,14 @@ import ./layout { ByteRange }
 import ./progress { Progress }
 import ./record { Record, RecordFile }
 import ./version { KnownVersion }
+import ./watch { Moved, Watch }
 
 // With the time that a checkpoint takes, a crash loses about five seconds' blocks at most.
 const checkpoint_interval = 3s
 
-// How often to look whether the target still has its name.
-const watch_interval = 1s
-
-// The target's name no longer leads to the file that's being written. `stuck_record` is why that
-// file's record is still there, if it is.
-pub data Moved { stuck_record: io.Error? = none }
-
 pub type Recorder {
-  pub readonly target: io.File,
-  path: Path,
-  identity: io.Stat,  // the target's, which can't be asked for once a failed sync has closed it
+  pub readonly file: io.File,  // the target
+  pub readonly watch: Watch,
   record_file: RecordFile,
   pub readonly earlier: Record?,  // the record as this run found it
 }
@@ -31,84 +24,29 @@ pub fn open(name: Setting) -> Recorder { lock(io.open_to_write("{name}"), name) 
 
 // Returns none unless the target holds something, and has a record.
 pub fn open_to_resume(name: Setting) -> Recorder? {
-  target = io.open_to_write("{name}", create: false) catch io.Error { reason: :missing, .. } {
+  file = io.open_to_write("{name}", create: false) catch io.Error { reason: :missing, .. } {
     return none
   }
 
-  recorder = lock(target, name)
-  if recorder.earlier is not none and recorder.target.size() > 0 { recorder } else { none }
+  recorder = lock(file, name)
+  if recorder.earlier is not none and recorder.file.size() > 0 { recorder } else { none }
 }
 
-fn lock(take target: io.File, name: Setting) -> Recorder {
-  target.lock(wait: 0s)  // Two restores at once would leave a mix of their images.
+fn lock(take file: io.File, name: Setting) -> Recorder {
+  file.lock(wait: 0s)  // Two restores at once would leave a mix of their images.
 
   // Until the lock was held, another restore could change the record.
   record_file = record.beside(name)
-  Recorder {
-    identity: target.stat(),
-    target,
-    path: "{name}",
-    earlier: record_file.load(),
-    record_file,
-  }
-}
-
-fn Recorder.has_its_name(self) -> Bool {
-  // A name that's become a loop of links is `invalid`.
-  found = io.stat(@path) catch io.Error { reason: :invalid, .. } { none }
-  found is some(file) and file.is_same_file(@identity)
-}
-
-// A look that fails shows nothing, and is left to the next.
-pub fn Recorder.is_moved(self) -> Bool {
-  not (@has_its_name() catch _ { true })
-}
-
-// Runs `work`, and cancels it if the target is moved or replaced. That outranks any other failure.
-pub fn Recorder.while_in_place<R, E>(self, work: fn() -> R fails E) -> R
-    fails E | Moved | io.Error {
-  var was_moved = false
-  done = tasks.cancel_when_with(edit was_moved, work, (edit seen) => {
-    while not seen and tasks.sleep(watch_interval) is :woke { seen = @is_moved() }
-  }) catch e {
-    if was_moved or @is_moved() { fail @disown() }
-    fail e
-  }
-
-  if was_moved { fail @disown() }
-  @confirm_name()
-  done
-}
-
-// The last look, which has to succeed.
-fn Recorder.confirm_name(self) {
-  claim if succeeds {
-    last io.stat(path) returned some(file)
-      and path == @path
-      and (file.device, file.inode) == (@identity.device, @identity.inode)
-  }
-
-  if not @has_its_name() { fail @disown() }
-}
-
-// The record goes even if a later restore has saved it, since that may have resumed from this
-// one's.
-fn Recorder.disown(self) -> Moved {
-  @record_file.remove() catch error {
-    // A name that's too long is `invalid`, and can have no record.
-    if error.reason is not :invalid and @record_file.may_exist() {
-      return Moved { stuck_record: error }
-    }
-  }
-
-  Moved {}
+  watch = Watch.new("{name}", file, record_file)
+  Recorder { file, watch, earlier: record_file.load(), record_file }
 }
 
 // This has to come before any change to the old contents, which that record counts.
 pub fn Recorder.discard_earlier(self) {
   claim if succeeds and @earlier is not none { io.remove returned _ }
 
-  if @is_moved() { fail Moved {} }  // The old contents may have been put aside to be kept.
+  // The old contents may have been put aside to be kept.
+  if @watch.is_moved() { fail Moved {} }
   if @earlier is not none { @record_file.remove() }
 }
 
@@ -123,7 +61,7 @@ pub fn Recorder.write(self, at: Size, bytes: [u8]) {
       and range.end == offset + written.size
   }
 
-  @target.write_at(at, bytes)
+  @file.write_at(at, bytes)
   Progress.note_written(ByteRange { start: at, end: at + bytes.size })
 }
 
@@ -140,7 +78,7 @@ pub fn Recorder.sync(self) {
   Progress.begin_sync()
 
   // A canceled sync would go on running, and the next could be answered with its result.
-  tasks.uncanceled(forever, () => @target.sync()) catch error {
+  tasks.uncanceled(forever, () => @file.sync()) catch error {
     @cut_back(error)
     fail error
   }
@@ -169,12 +107,12 @@ fn Recorder.cut_back(self, error: io.Error) {
     }
   }
 
-  :ok(_locked) = Disk.truncate_and_reopen(@target.handle, rest.restored.end()) else return
+  :ok(_locked) = Disk.truncate_and_reopen(@file.handle, rest.restored.end()) else return
   if has_shrunk { @save(rest) }
 }
 
 fn Recorder.save(self, latest: Record) {
-  if @is_moved() { return }
+  if @watch.is_moved() { return }  // The record would be saved beside another file.
 
   {
     @record_file.check_writable()
@@ -199,7 +137,8 @@ pub fn Recorder.checkpoint(self) {
 // Runs until it's canceled or a sync fails, which the next `sync` then reports.
 pub fn Recorder.make_checkpoints(self) {
   while tasks.sleep(checkpoint_interval) is :woke {
-    if not Progress.has_unsynced() or @is_moved() { continue }
+    // Syncing a file that has lost its last name fails, and would be reported as the disk's fault.
+    if not Progress.has_unsynced() or @watch.is_moved() { continue }
 
     // A canceled save would be reported as a failure.
     tasks.uncanceled(forever, () => @checkpoint()) catch _ { return }

@@ -32,7 +32,7 @@ pub fn open(
 ) -> Target {
   claim if succeeds and result.has_old_contents { overwrite }
 
-  old_size = recorder.target.size()
+  old_size = recorder.file.size()
   has_old_contents = old_size > 0
   if has_old_contents and not overwrite {
     fail NotEmpty { has_record: recorder.earlier is not none }
@@ -51,7 +51,7 @@ pub fn resume(
 ) -> Target {
   claim if succeeds { result.kept == earlier.restored }
 
-  old_size = recorder.target.size()
+  old_size = recorder.file.size()
   Target {
     recorder,
     image_size: earlier.image_size,
@@ -93,7 +93,7 @@ fn Target.start_recording(edit self) {
   // Writing over the old bytes isn't enough. If an earlier restore's sync failed, the space that it
   // added can stay lost, even after a good sync, until it's truncated away.
   if @has_old_contents {
-    @recorder.target.resize(@kept.end())
+    @recorder.file.resize(@kept.end())
     @has_old_contents = false
     @old_size = none
   }
@@ -109,7 +109,7 @@ pub fn Target.finish(edit self, keeps_record: Bool) {
     @start_recording()
   }
 
-  @recorder.target.resize(@image_size)
+  @recorder.file.resize(@image_size)
   if keeps_record { return @recorder.checkpoint() }
 
   @recorder.sync()
@@ -119,7 +119,8 @@ pub fn Target.finish(edit self, keeps_record: Bool) {
 // Ends a restore that has failed. If the target is as it was, then so is its record. Returns
 // the disk's failure if what was written can't be synced, and so isn't recorded.
 pub fn Target.stop(self) -> io.Error? {
-  if @recorder.is_moved() { return none }
+  // A moved target's record is about to be removed, so there's nothing to sync for or put back.
+  if @recorder.watch.is_moved() { return none }
 
   if @has_written {
     @recorder.checkpoint() catch error { return error }
@@ -131,5 +132,5 @@ pub fn Target.stop(self) -> io.Error? {
 }
 
 fn Target.put_back_record_if_unchanged(self) {
-  if @old_size == @recorder.target.size() { @recorder.put_back_earlier() }
+  if @old_size == @recorder.file.size() { @recorder.put_back_earlier() }
 }
