@@ -218,7 +218,7 @@ fn run(options: Options, image_store: Store, edit can_resume: Bool) -> Totals {
   var output = if is_resumed {
     target.resume(files, start, options.block_size.bytes, is_whole_image: options.blocks is none)
   } else {
-    target.open(files, options.overwrite, start.image_size, options.block_size.bytes)
+    target.start_afresh(files, start, options.block_size.bytes, options.overwrite)
   }
 
   with KnownVersion = VersionKeeper { known: start.version },
@@ -234,7 +234,7 @@ fn run(options: Options, image_store: Store, edit can_resume: Bool) -> Totals {
       } catch e {
         sync_failure = output.stop()
         has_changed = e is store.Failure(failure) and failure.means_changed()
-        can_resume = output.has_written and Progress.is_resumable() and not has_changed
+        can_resume = output.has_written() and Progress.is_resumable() and not has_changed
         if sync_failure is some(error) { fail error }
         fail e
       }

@@ -2,114 +2,120 @@
 // an image may be too large to keep twice. It and its record are left as they are until there's a
 // whole block for it.
 import io
-import ./byte_set { ByteSet }
 import ./layout { ByteCount }
 import ./record { Record }
 import ./recorder { Recorder }
 
 pub data NotEmpty { has_record: Bool }
 
+// What a run does with what it finds.
+type Mode =
+  | afresh         // It discards the earlier record and the old contents.
+  | resume_whole   // It asks for every byte, so it can cut off what lies past the record.
+  | resume_listed  // It keeps everything.
+
+// How far the changes have got. A run goes through these in order, though it may skip some.
+type Stage =
+  | untouched(List<Piece>)  // with as much of the first block as has come
+  | begun                   // The record may have been discarded or replaced.
+  | cut                     // The old contents are gone.
+  | written                 // The target has bytes from this run.
+
 data Piece { at: Size, bytes: List<u8> }
 
 pub type Target {
   recorder: read Recorder,
-  image_size: Size,
+  start: read Record,  // the record that this run starts with
   block_size: ByteCount,
-  is_resumed: Bool = false,
-  kept: ByteSet = ByteSet.of([]),  // what earlier runs restored, if it's resumed
-  has_old_contents: Bool,          // whether what lies past that is still to be cut off
-  old_size: Size?,                 // none once its old contents have been cut
-  first_block: List<Piece>? = [],  // as much of it as has come, or none once the changes have begun
-  pub readonly has_written: Bool = false,
+  mode: Mode,
+  old_size: Size,
+  stage: Stage = :untouched([]),
 }
-  claim every method { old @has_old_contents or not @has_old_contents }
+  claim every method { (old self).has_old_contents() or not @has_old_contents() }
 
-pub fn open(
+// Whether something past the bytes that earlier runs restored is still to be cut off.
+spec fn Target.has_old_contents(self) -> Bool {
+  @stage is :untouched(_) | :begun
+    and @mode is :afresh | :resume_whole
+    and @old_size > @start.restored.end()
+}
+
+pub fn start_afresh(
   recorder: Recorder,
-  overwrite: Bool,
-  image_size: Size,
+  start: Record,
   block_size: ByteCount,
+  overwrite: Bool,
 ) -> Target {
-  claim if succeeds and result.has_old_contents { overwrite }
+  require start.restored.ranges.is_empty()
+  claim if succeeds and result.has_old_contents() { overwrite }
 
   old_size = recorder.file.size()
-  has_old_contents = old_size > 0
-  if has_old_contents and not overwrite {
-    fail NotEmpty { has_record: recorder.earlier is not none }
-  }
-
-  Target { recorder, image_size, block_size, has_old_contents, old_size }
+  if old_size > 0 and not overwrite { fail NotEmpty { has_record: recorder.earlier is not none } }
+  Target { recorder, start, block_size, mode: :afresh, old_size }
 }
 
-// `is_whole_image` says that this run asks for every byte, so it loses nothing by cutting off what
-// isn't recorded.
 pub fn resume(
   recorder: Recorder,
-  earlier: Record,
+  start: Record,
   block_size: ByteCount,
   is_whole_image: Bool,
 ) -> Target {
-  claim if succeeds { result.kept == earlier.restored }
+  claim if succeeds { result.start.restored == start.restored }
 
-  old_size = recorder.file.size()
-  Target {
-    recorder,
-    image_size: earlier.image_size,
-    block_size,
-    is_resumed: true,
-    kept: earlier.restored,
-    has_old_contents: is_whole_image and old_size > earlier.restored.end(),
-    old_size,
-  }
+  mode: Mode = if is_whole_image { :resume_whole } else { :resume_listed }
+  Target { recorder, start, block_size, mode, old_size: recorder.file.size() }
 }
+
+pub fn Target.has_written(self) -> Bool { @stage is :written }
 
 // A block may come in several pieces, which have to be in order.
 pub fn Target.write(edit self, at: Size, bytes: [u8]) {
-  claim before io.File.resize(_, _) { old @has_old_contents }
+  claim before io.File.resize(_, _) { (old self).has_old_contents() }
 
   // A cut keeps what earlier runs restored, or else comes after their record has been discarded.
   claim before io.File.resize(_, size) {
-    size == (old @kept).end() and (old @is_resumed or Recorder.discard_earlier returned _)
+    size == (old self).start.restored.end()
+      and (old @mode is not :afresh or Recorder.discard_earlier returned _)
   }
 
-  var pieces = @first_block.take() else return @recorder.write(at, bytes)
+  :untouched(pieces) = edit @stage else return @recorder.write(at, bytes)
   pieces.push(Piece { at, bytes })
-  block_end = min((at / @block_size + 1) * @block_size, @image_size)
-  if @kept.first_gap(at + bytes.size, block_end) is not none {
-    @first_block = pieces
-    return
-  }
+  block_end = min((at / @block_size + 1) * @block_size, @start.image_size)
+  if @start.restored.first_gap(at + bytes.size, block_end) is not none { return }
 
-  if not @is_resumed { @recorder.discard_earlier() }
-  @start_recording()
-  for piece in pieces {
+  first_block = replace(edit pieces, [])
+  @begin_changes()
+  for piece in first_block {
     @recorder.write(piece.at, piece.bytes)
-    @has_written = true
+    @stage = :written
   }
 }
 
-// A record is saved before the first write, so that the restore can be resumed from any point.
-fn Target.start_recording(edit self) {
+fn Target.begin_changes(edit self) {
+  proved require @stage is :untouched(_)
+
+  @stage = :begun
+  if @mode is :afresh { @recorder.discard_earlier() }
+
   // Writing over the old bytes isn't enough. If an earlier restore's sync failed, the space that it
   // added can stay lost, even after a good sync, until it's truncated away.
-  if @has_old_contents {
-    @recorder.file.resize(@kept.end())
-    @has_old_contents = false
-    @old_size = none
+  kept_size = @start.restored.end()
+  if @mode is not :resume_listed and @old_size > kept_size {
+    @recorder.file.resize(kept_size)
+    @stage = :cut
   }
 
+  // A record is saved before the first write, so that the restore can be resumed from any point.
   @recorder.checkpoint()
 }
 
 pub fn Target.finish(edit self, keeps_record: Bool) {
-  claim before io.File.resize(_, size) { size == old @image_size or old @has_old_contents }
-
-  if @first_block.take() is not none {
-    if not @is_resumed { @recorder.discard_earlier() }
-    @start_recording()
+  claim before io.File.resize(_, size) {
+    size == (old self).start.image_size or (old self).has_old_contents()
   }
 
-  @recorder.file.resize(@image_size)
+  if @stage is :untouched(_) { @begin_changes() }
+  @recorder.file.resize(@start.image_size)
   if keeps_record { return @recorder.checkpoint() }
 
   @recorder.sync()
@@ -122,15 +128,16 @@ pub fn Target.stop(self) -> io.Error? {
   // A moved target's record is about to be removed, so there's nothing to sync for or put back.
   if @recorder.watch.is_moved() { return none }
 
-  if @has_written {
-    @recorder.checkpoint() catch error { return error }
-  } else if @first_block is none {
-    @put_back_record_if_unchanged() catch _ {}  // The first failure is the one to report.
+  match @stage {
+    :untouched(_) | :cut => {}
+    :begun => @put_back_record_if_unchanged() catch _ {}  // The first failure is the one to report.
+    :written => @recorder.checkpoint() catch error { return error }
   }
 
   none
 }
 
+// Even a write or a resize that failed may have changed the size.
 fn Target.put_back_record_if_unchanged(self) {
-  if @old_size == @recorder.file.size() { @recorder.put_back_earlier() }
+  if @recorder.file.size() == @old_size { @recorder.put_back_earlier() }
 }
