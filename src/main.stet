@@ -13,10 +13,10 @@ import ./layout { ByteCount, ByteRange, Shape, size_text }
 import ./pacer
 import ./progress { Progress, Tracker }
 import ./record { NotARecord, Record, Refusal }
-import ./recorder
+import ./recorder { Recorder }
 import ./restore { Source }
 import ./scheduler { Limits, Totals }
-import ./store { Image, Store }
+import ./store { Store }
 import ./target { NotEmpty, Target }
 import ./version { KnownVersion, VersionKeeper }
 import ./watch { Moved }
@@ -59,9 +59,9 @@ claim before Console.print(_) {
 // Only the record is saved or removed, and only the recorder says what's been written and synced.
 claim never uses io.save except [record.RecordFile.save]
 claim never uses io.remove except [record.RecordFile.remove]
-claim never uses Progress.note_written except [recorder.Recorder.write]
-claim never uses Progress.begin_sync except [recorder.Recorder.sync]
-claim never uses Progress.end_sync except [recorder.Recorder.sync]
+claim never uses Progress.note_written except [Recorder.write]
+claim never uses Progress.begin_sync except [Recorder.sync]
+claim never uses Progress.end_sync except [Recorder.sync]
 
 // Restores a disk image from a block store that serves byte ranges over HTTP.
 data Options {
@@ -124,6 +124,10 @@ fn Order.next_range(edit self, image_size: Size) -> ByteRange? {
   }
 }
 
+fn Order.check_within(edit self, image_size: Size) {
+  if edit self is :listed(list) { list.check_within(image_size) }
+}
+
 fn open_order(options: Options) -> Order {
   list = options.blocks else return :whole_image
   :listed(blocks.open(list.path(), options.block_size.bytes))
@@ -153,7 +157,7 @@ fn copy_blocks(
   edit source: Source,
   start: Record,
   edit order: Order,
-  edit output: Target,
+  edit target: Target,
 ) -> Totals {
   var at: Size = 0, end: Size = 0  // what's left of the range that was asked for last
   source.restore(
@@ -169,72 +173,96 @@ fn copy_blocks(
       range = try order.next_range(start.image_size)
       (at, end) = (range.start, range.end)
     },
-    (offset, bytes) => output.write(offset, bytes),
+    (offset, bytes) => target.write(offset, bytes),
   )
-}
-
-// Returns the record that this run starts with. `earlier` is the one that it resumes, if any.
-fn first_record(address: Str, image: Image, earlier: read Record?) -> Record {
-  some(record) = earlier else return Record {
-    address,
-    image_size: image.size,
-    version: image.sighting.best(),
-    restored: ByteSet.of([]),
-  }
-
-  Record { ..record, version: image.version_after(record.image_size, record.version) }
 }
 
 fn open_source(options: Options, image_store: Store) -> Source {
   restore.open(image_store, options.rate, options.cluster_size.bytes, follows_a_run: options.resume)
 }
 
-// Sets `can_resume` if it fails after it has written blocks, and --resume could go on from there.
 fn run(options: Options, image_store: Store, edit can_resume: Bool) -> Totals {
   name = options.target.setting()
   has_record = record.beside(name).load() is not none
   check_target_has_no_other_use(options)
   var order = open_order(options)
 
-  resumed = if options.resume and has_record { recorder.open_to_resume(name) } else { none }
-  if resumed is some(files) and files.earlier is some(earlier) {
-    if earlier.refusal(options.address(), files.file.size()) is some(refusal) { fail refusal }
-    Log.line("restore: resuming, with {earlier.restored.size()} bytes already restored")
-  }
-
-  // The target isn't created until the list is checked, and the store has shown that it has the
-  // image.
-  var source = if resumed is some(files) {
-    files.watch.while_in_place(() => open_source(options, image_store))
+  held = if options.resume and has_record { Recorder.open_to_resume(name) } else { none }
+  if held is some(recorder) and recorder.earlier is some(earlier) {
+    resume(options, image_store, edit order, recorder, earlier, edit can_resume)
   } else {
-    open_source(options, image_store)
+    start_afresh(options, image_store, edit order, edit can_resume)
+  }
+}
+
+// The target isn't created until the list is checked, and the store has shown that it has the
+// image.
+fn start_afresh(
+  options: Options,
+  image_store: Store,
+  edit order: Order,
+  edit can_resume: Bool,
+) -> Totals {
+  var source = open_source(options, image_store)
+  start = Record {
+    address: options.address(),
+    image_size: source.image.size,
+    version: source.image.sighting.best(),
+    restored: ByteSet.of([]),
   }
 
-  start = first_record(options.address(), source.image, resumed?.earlier)
-  if edit order is :listed(list) { list.check_within(start.image_size) }
+  order.check_within(start.image_size)
+  recorder = Recorder.open(options.target.setting())
+  var target = Target.start_afresh(recorder, start, options.block_size.bytes, options.overwrite)
+  fill(options, edit source, edit order, edit target, false, edit can_resume)
+}
 
-  is_resumed = resumed is not none
-  files = take resumed else recorder.open(name)
-  var output = if is_resumed {
-    target.resume(files, start, options.block_size.bytes, is_whole_image: options.blocks is none)
-  } else {
-    target.start_afresh(files, start, options.block_size.bytes, options.overwrite)
-  }
+fn resume(
+  options: Options,
+  image_store: Store,
+  edit order: Order,
+  recorder: Recorder,
+  earlier: Record,
+  edit can_resume: Bool,
+) -> Totals {
+  if earlier.refusal(options.address(), recorder.file.size()) is some(refusal) { fail refusal }
+  Log.line("restore: resuming, with {earlier.restored.size()} bytes already restored")
 
+  var source = recorder.watch.while_in_place(() => open_source(options, image_store))
+  version = source.image.version_after(earlier.image_size, earlier.version)
+  start = Record { ..earlier, version }
+
+  order.check_within(start.image_size)
+  is_whole_image = options.blocks is none
+  var target = Target.resume(recorder, start, options.block_size.bytes, is_whole_image)
+  fill(options, edit source, edit order, edit target, true, edit can_resume)
+}
+
+// Copies the blocks and finishes the target, with checkpoints on the way.
+fn fill(
+  options: Options,
+  edit source: Source,
+  edit order: Order,
+  edit target: Target,
+  is_resumed: Bool,
+  edit can_resume: Bool,
+) -> Totals {
+  recorder = target.recorder
+  start = target.start
   with KnownVersion = VersionKeeper { known: start.version },
       Progress = Tracker.new(start, is_resumed) {
-    files.watch.while_in_place(
+    recorder.watch.while_in_place(
       () => {
         totals = tasks.cancel_when(
-          () => copy_blocks(options, edit source, start, edit order, edit output),
-          () => files.make_checkpoints(),
+          () => copy_blocks(options, edit source, start, edit order, edit target),
+          () => recorder.make_checkpoints(),
         )
-        output.finish(keeps_record: options.resume and options.blocks is not none)
+        target.finish(keeps_record: options.resume and options.blocks is not none)
         totals
       } catch e {
-        sync_failure = output.stop()
+        sync_failure = target.stop()
         has_changed = e is store.Failure(failure) and failure.means_changed()
-        can_resume = output.has_written() and Progress.is_resumable() and not has_changed
+        can_resume = target.has_written() and Progress.is_resumable() and not has_changed
         if sync_failure is some(error) { fail error }
         fail e
       }

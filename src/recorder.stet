@@ -20,10 +20,10 @@ pub type Recorder {
 }
 
 // Creates the target if it's missing.
-pub fn open(name: Setting) -> Recorder { lock(io.open_to_write("{name}"), name) }
+pub fn Recorder.open(name: Setting) -> Recorder { lock(io.open_to_write("{name}"), name) }
 
 // Returns none unless the target holds something, and has a record.
-pub fn open_to_resume(name: Setting) -> Recorder? {
+pub fn Recorder.open_to_resume(name: Setting) -> Recorder? {
   file = io.open_to_write("{name}", create: false) catch io.Error { reason: :missing, .. } {
     return none
   }

@@ -24,8 +24,8 @@ type Stage =
 data Piece { at: Size, bytes: List<u8> }
 
 pub type Target {
-  recorder: read Recorder,
-  start: read Record,  // the record that this run starts with
+  pub readonly recorder: read Recorder,
+  pub readonly start: read Record,  // the record that this run starts with
   block_size: ByteCount,
   mode: Mode,
   old_size: Size,
@@ -40,7 +40,7 @@ spec fn Target.has_old_contents(self) -> Bool {
     and @old_size > @start.restored.end()
 }
 
-pub fn start_afresh(
+pub fn Target.start_afresh(
   recorder: Recorder,
   start: Record,
   block_size: ByteCount,
@@ -54,7 +54,7 @@ pub fn start_afresh(
   Target { recorder, start, block_size, mode: :afresh, old_size }
 }
 
-pub fn resume(
+pub fn Target.resume(
   recorder: Recorder,
   start: Record,
   block_size: ByteCount,
