@@ -7,19 +7,20 @@ import io
 import settings
 import system
 import tasks
-import ./blocks { BadList, BlockList }
+import ./blocks { BlockList }
 import ./byte_set { ByteSet }
+import ./ending { explaining_failures, wind_up }
 import ./layout { ByteCount, ByteRange, Shape, size_text }
 import ./pacer
 import ./progress { Progress, Tracker }
-import ./record { NotARecord, Record, Refusal }
+import ./record { Record }
 import ./recorder { Recorder }
 import ./restore { Source }
 import ./scheduler { Limits, Totals }
 import ./store { Store }
-import ./target { NotEmpty, Target }
+import ./target { Clash, Target }
 import ./version { KnownVersion, VersionKeeper }
-import ./watch { Moved }
+import ./watch
 
 // Every request to the store goes through the code that takes a turn for it.
 claim never uses network except [Store.describe_image, Store.probe, Store.fetch]
@@ -133,13 +134,6 @@ fn open_order(options: Options) -> Order {
   :listed(blocks.open(list.path(), options.block_size.bytes))
 }
 
-// What else the target is being used as.
-table Clash | role: Str {
-  list      | "the block list"
-  output    | "standard output"
-  errors    | "standard error"
-}
-
 // A list in the target would be destroyed, and a message printed to it would spoil the image.
 fn check_target_has_no_other_use(options: Options) {
   path = options.target.path()
@@ -181,7 +175,7 @@ fn open_source(options: Options, image_store: Store) -> Source {
   restore.open(image_store, options.rate, options.cluster_size.bytes, follows_a_run: options.resume)
 }
 
-fn run(options: Options, image_store: Store, edit can_resume: Bool) -> Totals {
+fn run(options: Options, image_store: Store) -> Totals {
   name = options.target.setting()
   has_record = record.beside(name).load() is not none
   check_target_has_no_other_use(options)
@@ -189,20 +183,15 @@ fn run(options: Options, image_store: Store, edit can_resume: Bool) -> Totals {
 
   held = if options.resume and has_record { Recorder.open_to_resume(name) } else { none }
   if held is some(recorder) and recorder.earlier is some(earlier) {
-    resume(options, image_store, edit order, recorder, earlier, edit can_resume)
+    resume(options, image_store, edit order, recorder, earlier)
   } else {
-    start_afresh(options, image_store, edit order, edit can_resume)
+    start_afresh(options, image_store, edit order)
   }
 }
 
 // The target isn't created until the list is checked, and the store has shown that it has the
 // image.
-fn start_afresh(
-  options: Options,
-  image_store: Store,
-  edit order: Order,
-  edit can_resume: Bool,
-) -> Totals {
+fn start_afresh(options: Options, image_store: Store, edit order: Order) -> Totals {
   var source = open_source(options, image_store)
   start = Record {
     address: options.address(),
@@ -214,7 +203,7 @@ fn start_afresh(
   order.check_within(start.image_size)
   recorder = Recorder.open(options.target.setting())
   var target = Target.start_afresh(recorder, start, options.block_size.bytes, options.overwrite)
-  fill(options, edit source, edit order, edit target, false, edit can_resume)
+  fill(options, edit source, edit order, edit target)
 }
 
 fn resume(
@@ -223,7 +212,6 @@ fn resume(
   edit order: Order,
   recorder: Recorder,
   earlier: Record,
-  edit can_resume: Bool,
 ) -> Totals {
   if earlier.refusal(options.address(), recorder.file.size()) is some(refusal) { fail refusal }
   Log.line("restore: resuming, with {earlier.restored.size()} bytes already restored")
@@ -235,36 +223,24 @@ fn resume(
   order.check_within(start.image_size)
   is_whole_image = options.blocks is none
   var target = Target.resume(recorder, start, options.block_size.bytes, is_whole_image)
-  fill(options, edit source, edit order, edit target, true, edit can_resume)
+  fill(options, edit source, edit order, edit target)
 }
 
 // Copies the blocks and finishes the target, with checkpoints on the way.
-fn fill(
-  options: Options,
-  edit source: Source,
-  edit order: Order,
-  edit target: Target,
-  is_resumed: Bool,
-  edit can_resume: Bool,
-) -> Totals {
+fn fill(options: Options, edit source: Source, edit order: Order, edit target: Target) -> Totals {
   recorder = target.recorder
   start = target.start
-  with KnownVersion = VersionKeeper { known: start.version },
-      Progress = Tracker.new(start, is_resumed) {
+  with KnownVersion = VersionKeeper { known: start.version }, Progress = Tracker.new(start) {
     recorder.watch.while_in_place(
-      () => {
+      () => explaining_failures(() => {
         totals = tasks.cancel_when(
           () => copy_blocks(options, edit source, start, edit order, edit target),
           () => recorder.make_checkpoints(),
         )
         target.finish(keeps_record: options.resume and options.blocks is not none)
         totals
-      } catch e {
-        sync_failure = target.stop()
-        has_changed = e is store.Failure(failure) and failure.means_changed()
-        can_resume = target.has_written() and Progress.is_resumable() and not has_changed
-        if sync_failure is some(error) { fail error }
-        fail e
+      }) catch failure {
+        fail wind_up(target, failure)
       }
     )
   }
@@ -277,35 +253,7 @@ fn main() -> u8 {
   image_store = store.at(url) catch e { return cli.report(cli.invalid("restore", "{e}")) }
 
   with Http = client.new_pool(quiet: true) {
-    var can_resume = false
-    totals = run(options, image_store, edit can_resume) catch e {
-      (exit_code, message): (u8, Text) = match e {
-        store.Failure(failure) => (1, failure.message)
-        BadList(list) => (2, list.message)
-        Clash(clash) => (2, "{clash.role} is the target")
-        Refusal(refusal) => (refusal.exit_code, "can't resume: {refusal.reason}")
-        NotARecord(file) => (3, "{file.name} isn't a restore's record, or is damaged")
-        NotEmpty { has_record: true } =>
-          (3, "the target isn't empty, and neither --resume nor --overwrite was given")
-        NotEmpty(_) => (3, "the target isn't empty, and --overwrite wasn't given")
-        Moved { stuck_record: some(error) } =>
-          (3, "the target was moved or replaced, and its record has to be removed: {error}")
-        Moved(_) => (3, "the target was moved or replaced")
-        io.Error(reason) => (3, "{reason}")
-      }
-
-      advice = if can_resume and e is not Moved(_) {
-        ". To go on from there, use --resume"
-      } else {
-        ""
-      }
-
-      return io.report(
-        exit_code,
-        "restore: not finished: {system.unquoted_line(message)}{system.unquoted_line(advice)}",
-      )
-    }
-
+    totals = explaining_failures(() => run(options, image_store)) catch e { return e.report() }
     Console.print(
       "Restored. Range requests: {totals.demand} on demand, {totals.speculative} speculative."
     )

@@ -14,17 +14,21 @@ pub shared port Progress = Tracker {
   begin_sync,
   end_sync,
   record,
-  note_resumable,
-  is_resumable,
+  note_record_state,
+  record_state,
   should_warn,
 }
+
+// What this run has done with the record on the disk. One that's discarded is of no use, even if it
+// couldn't be removed.
+pub type RecordState = as_found | discarded | saved(Version?)
 
 pub type Tracker {
   synced: Record,
   syncing: List<ByteRange> = [],  // written before the latest sync began
   written: List<ByteRange> = [],  // written since
   failure: io.Error? = none,      // After a sync has failed, a later one can't make up for it.
-  can_resume: Bool,               // whether the disk has a record of this restore, with a version
+  on_disk: RecordState = :as_found,
   has_warned: Bool = false,
 }
   // Only the end of a sync adds to what's counted, and only a write to what a sync may add.
@@ -32,9 +36,7 @@ pub type Tracker {
   claim every method except [begin_sync, end_sync] { @syncing == old @syncing }
   claim every method except [note_written, begin_sync] { @written == old @written }
 
-pub fn Tracker.new(take start: Record, is_resumed: Bool) -> Tracker {
-  Tracker { synced: start, can_resume: is_resumed }
-}
+pub fn Tracker.new(take start: Record) -> Tracker { Tracker { synced: start } }
 
 pub fn Tracker.note_written(edit self, range: ByteRange) {
   claim every byte: Int {
@@ -90,9 +92,9 @@ pub fn Tracker.record(self, version: Version?) -> Record {
   Record { ..@synced, version }
 }
 
-pub fn Tracker.note_resumable(edit self, can_resume: Bool) { @can_resume = can_resume }
+pub fn Tracker.note_record_state(edit self, take state: RecordState) { @on_disk = state }
 
-pub fn Tracker.is_resumable(self) -> Bool { @can_resume }
+pub fn Tracker.record_state(self) -> RecordState { @on_disk }
 
 // Trouble with the record is only reported once.
 pub fn Tracker.should_warn(edit self) -> Bool { not replace(edit @has_warned, true) }

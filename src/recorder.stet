@@ -48,10 +48,12 @@ pub fn Recorder.discard_earlier(self) {
   // The old contents may have been put aside to be kept.
   if @watch.is_moved() { fail Moved {} }
   if @earlier is not none { @record_file.remove() }
+  Progress.note_record_state(:discarded)
 }
 
 pub fn Recorder.put_back_earlier(self) {
   if @earlier is some(earlier) { @record_file.save(earlier) } else { @record_file.remove() }
+  Progress.note_record_state(:as_found)
 }
 
 pub fn Recorder.write(self, at: Size, bytes: [u8]) {
@@ -97,7 +99,7 @@ fn Recorder.cut_back(self, error: io.Error) {
     )
 
     // A save takes longer, and a kill meanwhile would leave a record that a resume could build on.
-    Progress.note_resumable(false)
+    Progress.note_record_state(:discarded)
     @record_file.remove() catch e {
       warn("removed", e)
 
@@ -121,7 +123,7 @@ fn Recorder.save(self, latest: Record) {
     return warn("saved", e)
   }
 
-  Progress.note_resumable(latest.version is not none)
+  Progress.note_record_state(:saved(latest.version))
 }
 
 // Records all that has been written so far.

@@ -8,6 +8,13 @@ import ./recorder { Recorder }
 
 pub data NotEmpty { has_record: Bool }
 
+// What else the target is being used as.
+pub table Clash | role: Str {
+  list          | "the block list"
+  output        | "standard output"
+  errors        | "standard error"
+}
+
 // What a run does with what it finds.
 type Mode =
   | afresh         // It discards the earlier record and the old contents.
