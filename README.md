@@ -1,42 +1,60 @@
 # restore
 
-Restores a disk image from a block store that serves byte ranges over HTTP and limits its requests per second. It guesses which blocks come next, merges those guesses into large cluster-aligned requests, and keeps what comes back in a bounded cache. A block that's needed now goes ahead of every guess that's still waiting.
+This program copies a disk image from a remote *store* to a local file, which is called the *target*. It's for a store that serves byte ranges over HTTP, and limits how many requests it takes each second.
 
-Build it with `stet release -o out/restore`, and keep the folder out/ together. Then give it the image's URL, a target file, and the store's cluster size and rate limit:
+The store keeps the image in pieces of one size, called *clusters*, and the program only asks for whole ones. To make the most of each request, it fetches the clusters that it expects to need next, many at a time, and keeps them in a cache. A request that fetches ahead like that is a *guess*. A request for a cluster that's needed now, and isn't cached or on its way, is a *miss*. A miss goes ahead of every guess that's still waiting.
 
-    out/restore "$IMAGE_URL" disk.img --cluster-size 64K --rate 20
+## Restoring an image
+You need Stet and Python 3.10 or later. From the top of a fresh checkout, these commands build the program as tmp/main, make an image of 16M, restore it, and compare the two.
 
-To restore some blocks, or to choose their order, list them in a file or on standard input. Each goes to its own offset, and the rest of the target is zeros.
+    stet build
+    head -c 16777216 /dev/urandom > tmp/sample.img
+    python3 test/with_store.py tmp/sample.img tmp/main {url} tmp/disk.img --cluster-size 64K --rate 20
+    cmp tmp/sample.img tmp/disk.img && echo "They match."
 
-    printf '4096-8191\n0-15\n70\n' | out/restore "$IMAGE_URL" part.img --cluster-size 64K --rate 20 --blocks -
+After the build's own messages, they print:
 
-| Option | Default | |
+    Restored. Range requests: 4 on demand, 3 speculative.
+    They match.
+
+The requests "on demand" are the misses, and the "speculative" ones are the guesses. Their numbers vary a little from run to run.
+
+test/with_store.py stands in for a real store. It serves the image on the loopback address until the restore ends, and puts the image's URL in place of `{url}`. With a real store, run just the part from `tmp/main` on, with your own URL and target. Give the store's cluster size as `--cluster-size`, and its limit of requests per second as `--rate`.
+
+To run the example again, add `--overwrite`, since a target that isn't empty is refused. To build the program for real use, run `stet release -o out/restore`, and keep the folder out/ together.
+
+The exit code says how a restore ended.
+
+| Code | Meaning |
+|-|-|
+| 0 | The target is complete and on the disk. |
+| 1 | The store failed. |
+| 2 | The command line or the block list has a mistake. |
+| 3 | The target couldn't be written, was moved or replaced, or something else has the name of its record (see Resuming). |
+
+## Restoring some blocks
+A *block* is 4K of the image, unless `--block-size` says otherwise. To restore only some blocks, or to choose their order, list them in a file or on standard input. Each line has a block's number, counting from 0, or a run that includes both of its ends. Each block goes to its own offset, and the rest of the target is zeros.
+
+    printf '2048-4095\n0-15\n70\n' | python3 test/with_store.py tmp/sample.img tmp/main {url} tmp/part.img --cluster-size 64K --rate 20 --blocks -
+
+A list in a regular file that `--blocks` names is checked whole before the target is opened. A list on standard input or from a pipe is restored a line at a time, as it comes, so a wrong line after its first block leaves the target incomplete. A list with no lines, or only blank ones, exits with 2, and changes nothing that was there.
+
+## Other options
+In a size, K, M and G are powers of 1,024.
+
+| Option | Default | Meaning |
 |-|-|-|
-| `--max-request SIZE` | 4M | The most to ask for in one request |
-| `--cache SIZE` | 128M | The most image data to cache. Guesses reach up to a quarter of this ahead |
-| `--connections N` | 4 | The most requests to have under way. Each holds its answer in memory, outside the cache |
-| `--block-size SIZE` | 4K | The size of a block in the list. The first block is held in memory, outside the cache, until it's whole |
-| `--overwrite` | | Discard what the target holds, once the first block has come. Without this, a target that isn't empty is refused |
-| `--resume` | | Go on with a restore that stopped. If there's one to go on with, it keeps the target, even with `--overwrite` |
-
-It exits with 0 once the target is complete and on the disk, 1 if the store failed, 2 for a mistake in the command line or the block list, and 3 if the target couldn't be written, was moved or replaced, or something else has its record's name.
-
-A restore that fails or is stopped before its first block has come leaves the target as it was. After that, it leaves the target incomplete, and you can resume it.
-
-If the target's name stops leading to the file that's being written, the restore notices within about a second, removes the record, and exits with 3. It doesn't touch a file that has taken the name.
-
-A list in a regular file that `--blocks` names is checked whole before any block is restored, and before the target is opened. A list on standard input or from a pipe is restored a line at a time, as it comes, so a wrong line after its first block leaves the target incomplete. A list with no lines, or only blank ones, exits with 2, and leaves the target's contents and its record as they were.
-
-If the store answers 400, 413 or 416 to a range of several clusters, the restore lowers `--max-request` to half of that range for the rest of the run, and says so. With a store that refuses large ranges in another way, you have to set `--max-request` yourself.
-
-A cluster that the store can't serve only fails the restore if it's asked for. Finding it among the guesses costs a few dozen requests.
-
-If the store answers HEAD with 403, 405 or 501, as it may for a URL that's signed only for GET, the restore goes on without it. It sends a probe, which is a range request for the first cluster, and takes the image's size and version from the answer. That request counts as on demand, and is retried as a miss is. If it fails, the restore exits with 1, and the target and its record aren't created or changed.
+| `--max-request SIZE` | 4M | This is the most to ask for in one request. |
+| `--cache SIZE` | 128M | This is the most image data to cache. Guesses reach up to a quarter of it ahead. |
+| `--connections N` | 4 | This is the most requests to have under way. Each holds its answer in memory, outside the cache. |
+| `--block-size SIZE` | 4K | This is the size of a block. The first one is held in memory, outside the cache, until it's whole. |
+| `--overwrite` | | This discards what the target holds, once the first block has come. |
+| `--resume` | | This goes on with a restore that stopped. If there's one to go on with, it keeps the target, even with `--overwrite`. |
 
 ## Resuming
-Every restore keeps a record of which bytes it has restored, and from which image. It's named as the target with `.resume` added, and never holds the URL's query. A run that exits with 1 or 2 has recorded all that it wrote, and a signal or a power cut loses about the last five seconds' blocks. To go on, add `--resume`. The URL's query and any option may differ, and so may whether the store answers HEAD.
+A restore that fails or is stopped before its first block has come leaves the target as it was. After that, it leaves the target incomplete. To go on from there, run the command again with `--resume`. The URL's query and any option may differ, and so may whether the store answers HEAD.
 
-    out/restore "$NEW_IMAGE_URL" disk.img --cluster-size 64K --rate 20 --resume
+That works because every restore keeps a *record* of which bytes it has restored, and from which *version* of the image. The version is the store's ETag header, or its Last-Modified if it has no ETag. The record is named as the target with `.resume` added, and never holds the URL's query. A run that exits with 1 or 2 has recorded all that it wrote, and a signal or a power cut loses about the last five seconds' blocks.
 
 Success removes the record, unless both `--resume` and `--blocks` were given. So you can restore urgent blocks with both, and the rest later with `--resume` alone.
 
@@ -47,6 +65,15 @@ With no record, or a missing or empty target, `--resume` starts afresh. Otherwis
 - the image's size or version has changed (exit 1).
 
 If no record can be saved, as in a read-only folder, the restore says so once and goes on.
+
+## Rarer cases
+If the store answers 400, 413 or 416 to a range of several clusters, the restore lowers `--max-request` to half of that range for the rest of the run, and says so. With a store that refuses large ranges in another way, you have to set `--max-request` yourself.
+
+A cluster that the store can't serve only fails the restore if it's asked for. Finding it among the guesses costs a few dozen requests.
+
+A restore learns the image's size and version from a HEAD request. If the store answers that with 403, 405 or 501, as it may for a URL that's signed only for GET, the restore sends a *probe* instead, which is a range request for the first cluster. The probe counts as on demand, and is retried as a miss is. If it fails, the restore exits with 1, and the target and its record aren't created or changed.
+
+If the target's name stops leading to the file that's being written, the restore notices within about a second, removes the record, and exits with 3. It doesn't touch a file that has taken the name.
 
 ## Limits
 - A HEAD that says `Content-Length: 0` is believed. If the store says that wrongly, `--overwrite` leaves an empty target, and the restore says `Restored.`
