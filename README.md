@@ -76,18 +76,36 @@ A restore learns the image's size and version from a HEAD request. If the store 
 If the target's name stops leading to the file that's being written, the restore notices within about a second, removes the record, and exits with 3. It doesn't touch a file that has taken the name.
 
 ## Limits
-- A HEAD that says `Content-Length: 0` is believed. If the store says that wrongly, `--overwrite` leaves an empty target, and the restore says `Restored.`
-- A 200 with no Content-Range is never taken for the image, however small that is, since it could be a login page. So a store that ignores ranges can't be used, and the restore exits with 1.
-- A store that refuses HEAD has to give the image's size in the probe's Content-Range, so one that gives a total of `*` can't be used. For an empty image, it has to answer 416 with `Content-Range: bytes */0`.
-- Such a store has to serve the first cluster, even if you don't list it or it's already restored. If the image is smaller than a cluster, the probe reaches past its end, and the store has to clip that range.
+These can end in `Restored.` with a wrong image, or lose data:
+- A HEAD that says `Content-Length: 0` is believed. If the store says that wrongly, `--overwrite` leaves an empty target.
+- `--overwrite` discards the old contents before it finds out whether the image fits on the disk.
+- If the store sends neither an ETag nor a Last-Modified, an image that changes during a run gives a mix of both versions, with no warning. So does one whose ETag is empty or weak and stays the same, even if its Last-Modified changes.
+- A resume ignores the URL's query. So it can mix two images that differ only there, if they have the same size and version.
+- If the store only sends the version with its ranges, a resume that needs no range doesn't notice that the image has changed.
 - Changes that are made to the target in place, such as truncating it or copying over it, can't be seen, during a run or between runs. Nor can replacing it between runs. If you edit or replace it, remove its record too.
+- A target that's reached through a link has a record for each name. A restore through one name leaves the other's record, which `--resume` then trusts.
 - If the target is moved or replaced, and the run is killed before it notices, the record stays, and counts the old file's blocks. Remove it, or `--resume` will trust it, as will one that starts before the run has noticed. The same goes for a record that the run says it can't remove.
-- If the disk is slower than the store, a signal or a power cut also loses the blocks that the disk hadn't caught up with.
+- A file that takes the record's name during a run is replaced or removed, with no message.
 - After a failed sync, the target and its record are cut back to before the bytes that were being synced, since writing those again may not save them. That can cost blocks that were recorded, and the run then says so. If the run is killed or the disk fails again before that cut, only resuming a restore of the whole image, with no list in any run, is safe. Otherwise start again with `--overwrite`.
+- If the disk is slower than the store, a signal or a power cut also loses the blocks that the disk hadn't caught up with.
+
+These end the restore with 1:
+- A store that ignores ranges can't be used. A 200 with no Content-Range is never taken for the image, however small that is, since it could be a login page.
+- A store that refuses HEAD has to give the image's size in the probe's Content-Range, and not `*`. For an empty image, it has to answer 416 with `Content-Range: bytes */0`.
+- Such a store has to serve the first cluster, even if you don't list it or it's already restored. If the image is smaller than a cluster, the probe reaches past its end, and the store has to clip that range.
+- A store that only sends its ETag with HEAD is reported as having changed the image.
+- Over HTTPS, a range is refused if it has no Content-Length and only a bare close ends it. The message names a setting that you can't change.
+- If the image is replaced by one that ends before the next range does, the message gives status 416 or a wrong range, and not the change. It may advise `--resume`, which is then refused.
+
+These cost time or memory:
+- Only silence is timed, so an answer or an error page that drips in holds up the restore, with no message. The pause for a 429 or 503, and the lower size for a 400, 413 or 416, only begin once the whole of that answer has come.
+- A single 400, 413 or 416 lowers the size for the whole run, even if it was a stray one or was for a bad cluster. The rest of the run may then fetch one cluster at a time.
+- A store that cuts long ranges short makes the restore crawl, and no message suggests lowering `--max-request`.
+- A list of short runs in no order costs several requests for each run.
+- A cache that's too small for a list's interleaved runs gets no warning, and the same clusters are then fetched many times.
+- More `--connections` than the system's limit on open files stall the run, and can keep it from saving its record.
+- Each line of a list is held whole, so naming a disk image as the list can take twice its size in memory.
 - The record is held in memory, outside the cache, at up to about 100 bytes for each separate run of blocks.
-- If the store answers 400, 413 or 416 for a bad cluster, that's taken for a limit on size, so the rest of the run may fetch one cluster at a time.
-- Only silence is timed, so an answer may drip in for any length of time.
-- A pause starts once the whole of a 429 or 503 has come. Likewise, the size is lowered once the whole of a 400, 413 or 416 has come.
 
 ## What's proved
 The scheduler is the part that chooses each range request and keeps the cache. A miss is a request for a cluster that the restore is waiting for, and a guess is one that fetches ahead.
