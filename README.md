@@ -108,7 +108,7 @@ These cost time or memory:
 - The record is held in memory, outside the cache, at up to about 100 bytes for each separate run of blocks.
 
 ## What's proved
-The scheduler is the part that chooses each range request and keeps the cache. A miss is a request for a cluster that the restore is waiting for, and a guess is one that fetches ahead.
+Stet's prover shows that these rules hold for every input, and `stet prove` checks that. The *scheduler* is the part that chooses each range request and keeps the cache.
 
 These hold for every range request that the scheduler hands out (src/scheduler.stet):
 - It starts and ends on a cluster boundary, or ends at the image's end, and is no larger than `--max-request`.
@@ -140,31 +140,33 @@ These hold for the record (src/progress.stet, src/recorder.stet and src/byte_set
 - A run only adds a byte to it after writing that byte, and then syncing the file, both with success.
 - Each of the regular saves holds just those bytes, and the ones that the run started with.
 
-Those are about the file that the run opened. `Restored.` is only printed if, after the target was finished, its name was looked up and led to the device and inode that the run had noted (src/main.stet and src/recorder.stet). That those are the opened file's is only tested.
+Those are about the file that the run opened. `Restored.` is only printed if, after the target was finished, its name was looked up and led to the device and inode that the run had noted (src/main.stet and src/watch.stet). That those are the opened file's is only tested.
 
-These hold for the steps of a resume (src/record.stet, src/store.stet, src/byte_set.stet and src/target.stet). That a run takes each step, with the right record, and acts on its answer is only tested.
-- The first check only passes if the record has the same address, has a version, and counts no byte past the target's end.
-- After a probe, the check for a changed image only passes if the probe showed the recorded size and version. After a HEAD, that check is only tested.
+These hold for the steps of a resume (src/record.stet, src/store.stet, src/version.stet, src/byte_set.stet and src/target.stet). That a run takes each step, with the right record, and acts on its answer is only tested.
+- The check of the record only passes if it has the same address, has a version, and counts no byte past the target's end.
+- The check for a changed image only passes if the size is the recorded one and, after a probe, if that answer showed the recorded version. Checking the version after a HEAD is only tested.
 - The search for the next bytes to restore skips only recorded bytes, and finds none that's recorded.
 - If the target is cut short before the first block is written, that drops no byte that's being resumed. A run that starts afresh has removed the earlier record before that cut.
 
 The proofs don't cover the HTTP client, or the way from the scheduler's bytes to their place in the target. So only tests show that the finished target matches the image. The proofs about time suppose that the scheduler is told the true time, by a clock that doesn't go backward.
 
 ## What's only tested
-- That the options reach the scheduler, that it's told the true time, that a waiting connection wakes when it should, and that the HTTP client sends nothing twice. A simulated store checks alignment, size, overlap, priority, refused sizes and rate from its own side, with throttling, errors, slow connections and uneven delays.
-- That an answer's body is put together rightly, that the right bytes of each cluster reach the target, even with a failing network or disk, and that a restore finishes.
-- That `--overwrite` discards all of the old contents, and that an earlier record is discarded if the target is missing or empty.
-- That the target is left alone until all of the first block has come, if that takes several clusters, that a list in a file is checked first, and that an empty list changes nothing.
-- Which failures are retried, how often, and how long the pauses are.
-- That a refusal's status is read rightly, and that each lower size is reported.
-- That a refused HEAD leads to a probe, that the size and the version are read rightly from its answer, that its cluster is kept in the cache, and that runs that succeed give the same target with HEAD and without.
-- That a change to the image is noticed, and that a target that's also the list or the program's output is refused.
-- That the record is true after a kill, a power cut or a failing disk at any point, that it keeps up during a pause, that it reads back as it was saved, and that a damaged one is refused.
-- That a target that's moved or replaced is noticed soon, whatever the run is doing, and that this leaves no record and doesn't change the new file.
-- That any series of resumed runs adds up to the image, that a change of version between runs is noticed, and that a refusal changes nothing.
-- That no file but the target and its record is changed. The limits in package.stet can't say that, so they allow any file.
-- That a bad cluster costs a few dozen requests, and that a failure that passes costs few.
-- That the guesses are good, that nearby ones are merged, that they leave a turn for a miss, and that a cluster stays in the cache until that's full.
+No proof covers these rules, but `stet test --scripts` tries them. The tests in src/scenes/ run the whole program on a simulated machine, and the scripts in test/ run the built program against a store on the loopback address.
+- An answer's body is put together rightly, the right bytes of each cluster reach the target, even with a failing network or disk, and a restore finishes.
+- The options reach the scheduler, it's told the true time, a waiting connection wakes when it should, and the HTTP client sends nothing twice. A simulated store checks alignment, size, overlap, priority, refused sizes and rate from its own side, with throttling, errors, slow connections and uneven delays.
+- `--overwrite` discards all of the old contents, and an earlier record is discarded if the target is missing or empty.
+- The target is left alone until all of the first block has come, even if that takes several clusters. A list in a file is checked first, and an empty list changes nothing.
+- The right failures are retried, as often as they should be, and with the right pauses.
+- A refusal's status is read rightly, and each lower size is reported.
+- A refused HEAD leads to a probe, the size and the version are read rightly from its answer, and its cluster is kept in the cache. Runs that succeed give the same target with HEAD and without.
+- A change to the image is noticed, during a run or between runs.
+- A target that's also the list or the program's output is refused.
+- The record is true after a kill, a power cut or a failing disk at any point, and it keeps up during a pause. It reads back as it was saved, and a damaged one is refused.
+- A target that's moved or replaced is noticed soon, whatever the run is doing. That leaves no record, and doesn't change the new file.
+- Any series of resumed runs adds up to the image, and a refusal to resume changes nothing.
+- No file but the target and its record is changed. The limits in package.stet can't say that, so they allow any file.
+- A bad cluster costs a few dozen requests, and a failure that passes costs few.
+- The guesses are good, nearby ones are merged, and they leave a turn for a miss. A cluster stays in the cache until that's full.
 
 ## What's checked at run time
 Each answer's range, length and image version are checked, and so is that the restore waits for one cluster at a time. The record has a checksum. An answer's bytes have no checksum to be checked against.

@@ -54,6 +54,7 @@ pub fn Target.start_afresh(
   overwrite: Bool,
 ) -> Target {
   require start.restored.ranges.is_empty()
+  claim if succeeds { result.mode is :afresh }
   claim if succeeds and result.has_old_contents() { overwrite }
 
   old_size = recorder.file.size()
